@@ -1,12 +1,12 @@
 import server/scenarios { anonymous }
-import ./scenes { log_in, with_server }
+import ./scenes { signed_in, with_server }
 
 with scenarios
 
 test "a member drafts a note, and a stranger can't" {
   with_server(() => {
     body = `{"title":"Dark mode","steps":["Clear the cache"]}`
-    drafted = log_in("root").post("/drafts", body)
+    drafted = signed_in("root").post("/drafts", body)
     expect drafted.status() == 201 and drafted.text_at("title") == "Dark mode"
     expect drafted.json_at("steps") == `["Clear the cache"]`
     expect anonymous().post("/drafts", body).status() == 401
@@ -15,7 +15,7 @@ test "a member drafts a note, and a stranger can't" {
 
 test "a blank title or step is refused" {
   with_server(() => {
-    root = log_in("root")
+    root = signed_in("root")
     for body in [`{}`, `{"title":" "}`, `{"title":"a","steps":[""]}`] {
       expect root.post("/drafts", body).status() == 400
     }

@@ -1,12 +1,27 @@
 // Helpers for the tests that run the real server on a simulated network, disk and clock.
-import server/scenarios { TestClient, anonymous, as_user }
+import json
+import server/scenarios { Reply, TestClient, anonymous, as_user }
 import ./main
 
 pub fn with_server(scene: fn()) {
   scenarios.run(main.main, settings: ["ADMIN_NAME=root", "ADMIN_PASSWORD=root password"], scene)
 }
 
-pub fn log_in(name: Str) -> TestClient {
-  as_user(name)
-    .with_login(anonymous().post("/login", "name={name}&password={name}+password", :form))
+pub fn try_login(name: Str, password: Str) -> Reply {
+  anonymous().post("/login", json.object().put("name", name).put("password", password).finish())
+}
+
+pub fn signed_in(name: Str) -> TestClient {
+  as_user(name).with_login(try_login(name, "{name} password"))
+}
+
+pub fn add_member(adder: TestClient, name: Str, role: Str) -> Reply {
+  body = json.object().put("name", name).put("password", "{name} password").put("role", role)
+  adder.post("/members", body.finish())
+}
+
+// Adds a member with this role, and logs them in.
+pub fn hire(name: Str, role: Str) -> TestClient {
+  expect add_member(signed_in("root"), name, role).status() == 201
+  signed_in(name)
 }

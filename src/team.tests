@@ -1,0 +1,44 @@
+import server/scenarios { anonymous }
+import ./scenes { add_member, hire, signed_in, try_login, with_server }
+
+with scenarios
+
+test "only a release manager adds members, and none above themselves" {
+  with_server(() => {
+    (mia, dev) = (hire("mia", "release_manager"), hire("dev", "developer"))
+    expect add_member(anonymous(), "eve", "developer").status() == 401
+    expect add_member(dev, "eve", "developer").status() == 403
+    expect add_member(mia, "eve", "admin").status() == 403
+    expect try_login("eve", "eve password").status() == 401
+
+    expect add_member(mia, "max", "release_manager").text_at("role") == "release_manager"
+    expect add_member(mia, "max", "developer").status() == 409
+    expect dev.get("/members").int_at("members.size") == 4
+  })
+}
+
+test "a member is removed only by a higher role, and is then shut out" {
+  with_server(() => {
+    mia = hire("mia", "release_manager")
+    id = add_member(mia, "max", "release_manager").text_at("id")
+    max = signed_in("max")
+    expect mia.delete("/members/{id}").status() == 403
+    expect signed_in("root").delete("/members/{id}").status() == 204
+    expect max.get("/members").status() == 401
+    expect signed_in("root").delete("/members/{id}").status() == 404
+  })
+}
+
+test "a new password replaces the old, and logging out ends the session" {
+  with_server(() => {
+    dev = hire("dev", "developer")
+    changed =
+      dev.post("/password", `{"old_password":"dev password","new_password":"only mine now"}`)
+    expect try_login("dev", "dev password").status() == 401
+    expect try_login("dev", "only mine now").status() == 200
+
+    renewed = anonymous().with_login(changed)
+    expect renewed.post("/logout", "").status() == 204
+    expect renewed.get("/members").status() == 401
+  })
+}
