@@ -1,5 +1,7 @@
 // The team's roles, and who may do what.
 import json { Json }
+import server/saved_state { Tx }
+import ./note { Note }
 
 // Each role includes those before it. The admin comes from the server's settings.
 pub table Role    | rank: Int {
@@ -12,4 +14,10 @@ pub Role is Json
 
 pub fn role_with_rank(rank: Int) -> Role {
   Role.all.first_where(role => role.rank == rank) else panic("ranks only come from Role")
+}
+
+pub fn is_release_manager(tx: Tx) -> Bool { tx.role >= Role.release_manager.rank }
+
+pub fn may_edit(tx: Tx, draft: Note) -> Bool {
+  is_release_manager(tx) or draft.author == tx.user_id
 }

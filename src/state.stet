@@ -1,6 +1,7 @@
 // The stored data, and the rules that every change to it follows.
 import server/saved_state { Tx }
 import server/store
+import ./access
 import ./note { Note }
 
 pub type State { pub drafts: store.Table<Text, Note> = store.Table() }
@@ -17,5 +18,8 @@ pub State is saved_state.Stored {
 
     true_author = drafts.all_new_values(before.drafts, note => note.author, id => id == tx.user_id)
     tx.guard_rule("a note's author is whoever drafted it", true_author)
+
+    edited_by_right = drafts.all_old_rows(before.drafts, draft => access.may_edit(tx, draft))
+    tx.guard_rule("only its author or a release manager edits a draft", edited_by_right)
   }
 }
