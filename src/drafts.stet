@@ -6,7 +6,7 @@ import server/http { Created, Reply, Request, Response, SignedIn }
 import server/saved_state { Tx }
 import server/verbs { Verbs }
 import ./access
-import ./note { Details, Note, Steps, Title, Wording }
+import ./note { Details, Kind, Mark, Note, Steps, Title, Wording, effect_of, inherited_steps }
 import ./paging { PageQuery }
 import ./state { database, State }
 
@@ -18,11 +18,22 @@ pub fn add_routes(edit router: http.Router<Text>) {
   router.write("DELETE /drafts/:id", delete)
 }
 
-data DraftResponse is Json { id: Text, author: Text, wording: format.Flat<Wording> }
+data DraftResponse is Json {
+  id: Text,
+  author: Text,
+  mark: format.Flat<Mark>,
+  wording: format.Flat<Wording>,
+}
+
 data DraftsResponse is Json { drafts: List<DraftResponse>, next: Text? }
 
 fn response_for(id: Str, draft: Note) -> DraftResponse {
-  DraftResponse { id, author: draft.author, wording: format.Flat(draft.wording) }
+  DraftResponse {
+    id,
+    author: draft.author,
+    mark: format.Flat(draft.mark),
+    wording: format.Flat(draft.wording),
+  }
 }
 
 fn list(_: SignedIn<Text>, request: Request, query: PageQuery) -> DraftsResponse {
@@ -37,21 +48,43 @@ fn show(_: SignedIn<Text>, request: Request, id: Str) -> DraftResponse {
   database.read(request, state => response_for(id, error.found(state.drafts.get(id))))
 }
 
+// `kind` has no default, so that a rewrite can't turn a backport into a new change by leaving it
+// out.
 data DraftRequest is Json {
+  kind: Kind,
+  of: Text?,
   title: Title,
   details: Details = "",
-  steps: Steps = [],
-  undo_steps: Steps = [],
+  steps: Steps?,
+  undo_steps: Steps?,
 }
 
-fn DraftRequest.to_note(self, author: Str) -> Note {
-  wording = Wording { title: @title, details: @details, steps: @steps, undo_steps: @undo_steps }
-  Note { author, wording }
+fn DraftRequest.to_note(self, state: State, id: Str, author: Str) -> Note {
+  if (@kind is :change) != (@of is none) {
+    fail error.with_field(
+      error.bad_request("is needed by a reversal or a backport, and only by those"),
+      "of",
+    )
+  }
+
+  mark = Mark { kind: @kind, of: @of }
+  original = if @of == id { none } else { state.original_of(mark) }
+  effect = error.check_field("of", effect_of(id, @kind, original), "must be another note's id")
+  (steps, undo_steps) = inherited_steps(@kind, original)
+  wording = Wording {
+    title: @title,
+    details: @details,
+    steps: @steps else steps,
+    undo_steps: @undo_steps else undo_steps,
+  }
+
+  Note { author, mark, effect, wording }
 }
 
 fn create(caller: SignedIn<Text>, request: Request, sent: DraftRequest) -> Response {
   database.write(request, caller, (state, tx) => {
-    (id, draft) = (tx.new_id(), sent.to_note(tx.user_id))
+    id = tx.new_id()
+    draft = sent.to_note(state, id, tx.user_id)
     state.drafts.insert(id, draft)
     Created(response_for(id, draft)).respond()
   })
@@ -59,7 +92,9 @@ fn create(caller: SignedIn<Text>, request: Request, sent: DraftRequest) -> Respo
 
 fn rewrite(caller: SignedIn<Text>, request: Request, id: Str, sent: DraftRequest) -> Response {
   database.write(request, caller, (state, tx) => {
-    draft = sent.to_note(editable_draft(state, tx, id).author)
+    was = editable_draft(state, tx, id)
+    draft = sent.to_note(state, id, was.author)
+    if draft.mark != was.mark { check_not_referred_to(state, id) }
     state.drafts.put(id, draft)
     http.json_of(200, response_for(id, draft))
   })
@@ -68,6 +103,7 @@ fn rewrite(caller: SignedIn<Text>, request: Request, id: Str, sent: DraftRequest
 fn delete(caller: SignedIn<Text>, request: Request, id: Str) -> Response {
   database.write(request, caller, (state, tx) => {
     _ = editable_draft(state, tx, id)
+    check_not_referred_to(state, id)
     state.drafts.remove(id)
     http.empty(204)
   })
@@ -80,4 +116,10 @@ fn editable_draft(state: State, tx: Tx, id: Str) -> Note {
   }
 
   draft
+}
+
+fn check_not_referred_to(state: State, id: Str) {
+  if state.is_referred_to(id) {
+    fail error.conflict("another note reverses or backports this one", code: "referred_to")
+  }
 }

@@ -1,6 +1,7 @@
-// What a release note says.
+// What a release note says, and what it does to the product.
 import json { Json }
 import unicode
+import server/store
 
 pub type Title = Text
   where not unicode.trim(it).is_empty() and it.char_count() <= 200, "must have 1 to 200 characters"
@@ -16,4 +17,48 @@ pub type Steps = List<Step>
 // without it.
 pub data Wording is Json { title: Title, details: Details, steps: Steps, undo_steps: Steps }
 
-pub data Note { author: Text, wording: Wording }
+pub type Kind = change | reversal | backport
+pub Kind is Json
+
+// `of` is the id of the note that this one reverses or copies.
+pub data Mark is Json { kind: Kind, of: Text? } where (kind is :change) == (of is none)
+
+// Every note either adds one change to a branch, or takes it away. A change is known by the id of
+// the note that first described it, however many backports and reversals lie between.
+pub data Effect { change: Text, adds: Bool }
+
+pub data Note { author: Text, mark: Mark, effect: Effect, wording: Wording }
+
+pub data NoteIndexes { of: store.Index<Text> }
+
+pub NoteIndexes is store.Indexes<Text, Note> {
+  fn add_keys(edit self, _id: Text, note: Note) {
+    if note.mark.of is some(id) { @of.add(id) }
+  }
+}
+
+pub type Notes = store.Table<Text, Note, store.InMemory, NoteIndexes>  // by id
+
+// Returns the effect of the note `id`, given the note that it's `of`. Returns none if it needs such
+// a note and has none.
+pub fn effect_of(id: Str, kind: Kind, original: Note?) -> Effect? {
+  match kind {
+    :change => Effect { change: id, adds: true }
+    :backport => (try original).effect
+    :reversal => {
+      effect = (try original).effect
+      Effect { change: effect.change, adds: not effect.adds }
+    }
+  }
+}
+
+// Returns the steps and undo steps for a note that gives none of its own. A customer who gets a fix
+// by a backport is never shown the original's steps, so the backport mustn't lose them by default.
+pub fn inherited_steps(kind: Kind, original: Note?) -> (Steps, Steps) {
+  wording = original?.wording else return ([], [])
+  match kind {
+    :change => ([], [])
+    :backport => (wording.steps, wording.undo_steps)
+    :reversal => (wording.undo_steps, wording.steps)
+  }
+}

@@ -25,3 +25,21 @@ pub fn hire(name: Str, role: Str) -> TestClient {
   expect add_member(signed_in("root"), name, role).status() == 201
   signed_in(name)
 }
+
+// Drafts a note, and returns its id. Its step is "do TITLE", and its undo step is "undo TITLE".
+fn draft(author: TestClient, kind: Str, title: Str, of: Text?) -> Text {
+  (steps, undo_steps): (List<Text>, List<Text>) = (["do {title}"], ["undo {title}"])
+  body = json.object().put("kind", kind).put("of", of).put("title", title)
+  author.post("/drafts", body.put("steps", steps).put("undo_steps", undo_steps).finish())
+    .text_at("id")
+}
+
+pub fn change(author: TestClient, title: Str) -> Text { draft(author, "change", title, none) }
+
+pub fn backport(author: TestClient, title: Str, of: Str) -> Text {
+  draft(author, "backport", title, of)
+}
+
+pub fn reversal(author: TestClient, title: Str, of: Str) -> Text {
+  draft(author, "reversal", title, of)
+}

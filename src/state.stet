@@ -2,12 +2,19 @@
 import server/saved_state { Tx }
 import server/store
 import ./access
-import ./note { Note }
+import ./note { Mark, Note, Notes, effect_of }
 
-pub type State { pub drafts: store.Table<Text, Note> = store.Table() }
+pub type State { pub drafts: Notes = store.Table() }
 pub State is store.Tables
 
 pub const database = saved_state.Database<State>.new()
+
+pub fn State.find_note(self, id: Str) -> Note? { @drafts.get(id) }
+
+// The note that one with this mark reverses or copies.
+pub fn State.original_of(self, mark: Mark) -> Note? { @find_note(try mark.of) }
+
+pub fn State.is_referred_to(self, id: Str) -> Bool { @drafts.count_by(it => it.of, id) > 0 }
 
 pub State is saved_state.Stored {
   keeps_members = true
@@ -21,5 +28,20 @@ pub State is saved_state.Stored {
 
     edited_by_right = drafts.all_old_rows(before.drafts, draft => access.may_edit(tx, draft))
     tx.guard_rule("only its author or a release manager edits a draft", edited_by_right)
+
+    effects_follow_marks = drafts.all_changes(before.drafts, (id, _, changed) => {
+      draft = changed else return true
+      effect_of(id, draft.mark.kind, before.original_of(draft.mark)) == draft.effect
+    })
+
+    tx.guard_rule("a note's effect follows from its mark", effects_follow_marks)
+
+    // Otherwise a fix could be drafted again under a new id, and be listed as new to those who have
+    // its backport.
+    originals_stay = drafts.all_changes(before.drafts, (id, was, _) => {
+      not after.is_referred_to(id) or after.find_note(id)?.mark == was?.mark
+    })
+
+    tx.guard_rule("a note that another refers to stays, and keeps its mark", originals_stay)
   }
 }
