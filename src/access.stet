@@ -18,6 +18,7 @@ pub fn role_with_rank(rank: Int) -> Role {
 
 pub fn is_release_manager(tx: Tx) -> Bool { tx.role >= Role.release_manager.rank }
 
-pub fn may_edit(tx: Tx, draft: Note) -> Bool {
-  is_release_manager(tx) or draft.author == tx.user_id
+// A planned draft is closed to its author, so that what's published is what the manager reviewed.
+pub fn may_edit(tx: Tx, draft: Note, is_planned: Bool) -> Bool {
+  is_release_manager(tx) or (draft.author == tx.user_id and not is_planned)
 }

@@ -21,16 +21,18 @@ pub fn add_routes(edit router: http.Router<Text>) {
 data DraftResponse is Json {
   id: Text,
   author: Text,
+  planned_for: Text?,
   mark: format.Flat<Mark>,
   wording: format.Flat<Wording>,
 }
 
 data DraftsResponse is Json { drafts: List<DraftResponse>, next: Text? }
 
-fn response_for(id: Str, draft: Note) -> DraftResponse {
+fn response_for(state: State, id: Str, draft: Note) -> DraftResponse {
   DraftResponse {
     id,
     author: draft.author,
+    planned_for: state.planned_version(id),
     mark: format.Flat(draft.mark),
     wording: format.Flat(draft.wording),
   }
@@ -38,14 +40,14 @@ fn response_for(id: Str, draft: Note) -> DraftResponse {
 
 fn list(_: SignedIn<Text>, request: Request, query: PageQuery) -> DraftsResponse {
   database.read(request, state => {
-    page =
-      state.drafts.all().page(query.cursor, query.limit, (id, draft) => response_for(id, draft))
+    page = state.drafts.all()
+      .page(query.cursor, query.limit, (id, draft) => response_for(state, id, draft))
     DraftsResponse { drafts: page.items, next: page.next }
   })
 }
 
 fn show(_: SignedIn<Text>, request: Request, id: Str) -> DraftResponse {
-  database.read(request, state => response_for(id, error.found(state.drafts.get(id))))
+  database.read(request, state => response_for(state, id, error.found(state.drafts.get(id))))
 }
 
 // `kind` has no default, so that a rewrite can't turn a backport into a new change by leaving it
@@ -86,7 +88,7 @@ fn create(caller: SignedIn<Text>, request: Request, sent: DraftRequest) -> Respo
     id = tx.new_id()
     draft = sent.to_note(state, id, tx.user_id)
     state.drafts.insert(id, draft)
-    Created(response_for(id, draft)).respond()
+    Created(response_for(state, id, draft)).respond()
   })
 }
 
@@ -96,7 +98,7 @@ fn rewrite(caller: SignedIn<Text>, request: Request, id: Str, sent: DraftRequest
     draft = sent.to_note(state, id, was.author)
     if draft.mark != was.mark { check_not_referred_to(state, id) }
     state.drafts.put(id, draft)
-    http.json_of(200, response_for(id, draft))
+    http.json_of(200, response_for(state, id, draft))
   })
 }
 
@@ -104,6 +106,10 @@ fn delete(caller: SignedIn<Text>, request: Request, id: Str) -> Response {
   database.write(request, caller, (state, tx) => {
     _ = editable_draft(state, tx, id)
     check_not_referred_to(state, id)
+    if state.planned_version(id) is not none {
+      fail error.conflict("take it out of its plan first", code: "planned")
+    }
+
     state.drafts.remove(id)
     http.empty(204)
   })
@@ -111,8 +117,8 @@ fn delete(caller: SignedIn<Text>, request: Request, id: Str) -> Response {
 
 fn editable_draft(state: State, tx: Tx, id: Str) -> Note {
   draft = error.found(state.drafts.get(id))
-  if not access.may_edit(tx, draft) {
-    fail error.forbidden("only its author or a release manager can change a draft")
+  if not access.may_edit(tx, draft, state.planned_version(id) is not none) {
+    fail error.forbidden("a developer can change only their own drafts, until they're planned")
   }
 
   draft

@@ -11,12 +11,14 @@ import server/members
 import server/saved_state
 import ./access { Role }
 import ./drafts
+import ./plans
 import ./state { database }
 import ./team
 
 fn add_routes(edit router: http.Router<Text>) {
   team.add_routes(edit router)
   drafts.add_routes(edit router)
+  plans.add_routes(edit router)
   router.health("/healthz", () => true)
 }
 
@@ -30,7 +32,7 @@ fn main() {
   port = settings.port("PORT") else 8080
   http_config = http.Config {
     max_body: 65_536,
-    logged_params: ["id"],
+    logged_params: ["id", "version"],
     staff_role: Role.release_manager.rank,
   }
 

@@ -43,3 +43,7 @@ pub fn backport(author: TestClient, title: Str, of: Str) -> Text {
 pub fn reversal(author: TestClient, title: Str, of: Str) -> Text {
   draft(author, "reversal", title, of)
 }
+
+pub fn plan_version(manager: TestClient, version: Str, parent: Text?, notes: List<Text>) -> Reply {
+  manager.put("/plans/{version}", json.object().put("parent", parent).put("notes", notes).finish())
+}

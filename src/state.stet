@@ -3,8 +3,13 @@ import server/saved_state { Tx }
 import server/store
 import ./access
 import ./note { Mark, Note, Notes, effect_of }
+import ./version { Version, VersionIndexes }
 
-pub type State { pub drafts: Notes = store.Table() }
+pub type State {
+  pub drafts: Notes = store.Table(),
+  pub plans: store.Table<Text, Version, store.InMemory, VersionIndexes> = store.Table(),  // by name
+}
+
 pub State is store.Tables
 
 pub const database = saved_state.Database<State>.new()
@@ -16,17 +21,23 @@ pub fn State.original_of(self, mark: Mark) -> Note? { @find_note(try mark.of) }
 
 pub fn State.is_referred_to(self, id: Str) -> Bool { @drafts.count_by(it => it.of, id) > 0 }
 
+// The name of the plan that lists this draft.
+pub fn State.planned_version(self, id: Str) -> Text? { @plans.find(it => it.note, id)?.0 }
+
 pub State is saved_state.Stored {
   keeps_members = true
 
   fn rules(before: State, after: State, edit tx: Tx) {
     // A new table won't compile until it's listed here.
-    State { drafts } = after
+    State { drafts, plans } = after
 
     true_author = drafts.all_new_values(before.drafts, note => note.author, id => id == tx.user_id)
     tx.guard_rule("a note's author is whoever drafted it", true_author)
 
-    edited_by_right = drafts.all_old_rows(before.drafts, draft => access.may_edit(tx, draft))
+    edited_by_right = drafts.all_changes(before.drafts, (id, was, _) => {
+      access.may_edit(tx, was else return true, before.planned_version(id) is not none)
+    })
+
     tx.guard_rule("only its author or a release manager edits a draft", edited_by_right)
 
     effects_follow_marks = drafts.all_changes(before.drafts, (id, _, changed) => {
@@ -43,5 +54,8 @@ pub State is saved_state.Stored {
     })
 
     tx.guard_rule("a note that another refers to stays, and keeps its mark", originals_stay)
+
+    planned_by_manager = plans.all_changes(before.plans, (_, _, _) => access.is_release_manager(tx))
+    tx.guard_rule("only a release manager plans a version", planned_by_manager)
   }
 }

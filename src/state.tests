@@ -59,3 +59,10 @@ test "a fix can't be deleted from under its backport" {
   expect broken_rule("ann", :developer, state => state.drafts.remove("fix"))
     == "a note that another refers to stays, and keeps its mark"
 }
+
+test "only a release manager plans a version" {
+  plan = Version { parent: none, notes: ["fix"] }
+  expect broken_rule("mia", :release_manager, state => state.plans.put("2.0", plan)) is none
+  expect broken_rule("ann", :developer, state => state.plans.put("2.0", plan))
+    == "only a release manager plans a version"
+}

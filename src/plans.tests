@@ -1,0 +1,57 @@
+import tasks
+import server/scenarios
+import ./scenes { change, hire, plan_version, with_server }
+
+with scenarios
+
+test "a release manager plans a version, and a developer can only read the plan" {
+  with_server(() => {
+    (mia, ann) = (hire("mia", "release_manager"), hire("ann", "developer"))
+    fix = change(ann, "fix")
+    expect plan_version(ann, "1.1", "1.0", [fix]).status() == 403
+    expect plan_version(mia, "1.1", "1.0", [fix]).status() == 200
+    expect ann.get("/plans/1.1").text_at("notes.0") == fix
+    expect ann.get("/plans").text_at("plans.0.parent") == "1.0"
+    expect ann.delete("/plans/1.1").status() == 403
+    expect mia.delete("/plans/1.1").status() == 204 and ann.get("/plans/1.1").status() == 404
+  })
+}
+
+test "a plan has a plain name, and lists drafts that no other plan has, once each" {
+  with_server(() => {
+    mia = hire("mia", "release_manager")
+    fix = change(mia, "fix")
+    expect plan_version(mia, "1%200", none, []).status() == 400
+    expect plan_version(mia, "1.0", none, ["nothing"]).status() == 400
+    expect plan_version(mia, "1.0", none, [fix, fix]).text_at("field") == "notes[1]"
+    for _ in 0..2 { expect plan_version(mia, "1.0", none, [fix]).status() == 200 }
+    expect plan_version(mia, "2.0", none, [fix]).text_at("error") == "planned"
+  })
+}
+
+test "only a release manager rewrites a planned draft, and nobody deletes it" {
+  with_server(() => {
+    (mia, ann) = (hire("mia", "release_manager"), hire("ann", "developer"))
+    fix = change(ann, "fix")
+    _ = plan_version(mia, "1.0", none, [fix])
+    reworded = `{"kind":"change","title":"Reworded"}`
+    expect ann.put("/drafts/{fix}", reworded).status() == 403
+    expect mia.put("/drafts/{fix}", reworded).text_at("planned_for") == "1.0"
+    expect mia.delete("/drafts/{fix}").text_at("error") == "planned"
+
+    _ = plan_version(mia, "1.0", none, [])
+    expect ann.delete("/drafts/{fix}").status() == 204
+  })
+}
+
+test "if two plans ask for one draft at once, just one gets it" {
+  with_server(() => {
+    mia = hire("mia", "release_manager")
+    fix = change(mia, "fix")
+    statuses = simulate(
+      only: [],
+      () => tasks.map_index(2, i => plan_version(mia, "{i}.0", none, [fix]).status()),
+    )
+    expect statuses.sorted() == [200, 409]
+  })
+}

@@ -1,0 +1,26 @@
+// A version's name, and what it's made of.
+import json { Json }
+import server/store
+
+const name_characters =
+  ascii_set_where(c => c is 'a'..='z' | 'A'..='Z' | '0'..='9' | '.' | '-' | '_' | '+')
+
+// A name says nothing about order, which comes only from each version's parent.
+pub type VersionName = Text
+  where 1 <= it.size <= 100 and it.skip(0, name_characters) == it.size,
+    "must be 1 to 100 letters, digits and . - _ +"
+
+// The largest notes that fit here are still within what the store can write in one change.
+pub type NoteIds = List<Text> where it.size <= 2_000, "can have at most 2,000 notes"
+
+// A version is its parent with these notes applied, in order. The first version has no parent.
+pub data Version { parent: VersionName?, notes: NoteIds }
+pub Version is Json
+
+pub data VersionIndexes { note: store.Index<Text> }
+
+pub VersionIndexes is store.Indexes<Text, Version> {
+  fn add_keys(edit self, _name: Text, version: Version) {
+    for id in version.notes { @note.add_unique(id) }
+  }
+}
