@@ -1,0 +1,36 @@
+// Builds one version's entries from words such as "+a", which adds the change a, and "-a".
+fn entries(version: Str, words: Str) -> List<Entry> {
+  words.words().map(word => {
+    effect = Effect { change: word[1..], adds: word.starts_with("+") }
+    Entry { version, note: "{version}{word}", effect }
+  })
+}
+
+fn notes_only_in(history: [Entry], other: [Entry]) -> List<Text> {
+  only_in(history, other).map(at => history[at].note)
+}
+
+test "a fix that came by a backport isn't new, and isn't lost" {
+  (maintenance, trunk) = (entries("1.1", "+fix +old"), entries("2.0", "+new +fix"))
+  expect notes_only_in(trunk, maintenance) == ["2.0+new"]
+  expect notes_only_in(maintenance, trunk) == ["1.1+old"]
+}
+
+test "a change that's made and reversed is nowhere, and one that's made again is there once" {
+  expect notes_only_in(entries("2", "+a") + entries("3", "-a"), []) == []
+  expect notes_only_in(entries("2", "+a -a") + entries("3", "+a"), []) == ["3+a"]
+}
+
+test "a change that's reversed and made again is no difference" {
+  start = entries("1", "+a")
+  target = start + entries("2", "-a +a")
+  expect only_in(target, start) == [] and only_in(start, target) == []
+}
+
+test "a note misfits if it adds what's there, or reverses what isn't" {
+  history = entries("1", "+a +b -b")
+  expect first_misfit(history, entries("2", "-a +a +b +c -c")) is none
+  expect first_misfit(history, entries("2", "+c +a")) == 1
+  expect first_misfit(history, entries("2", "-b")) == 0
+  expect first_misfit(history, entries("2", "+c +c")) == 1
+}
