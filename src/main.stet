@@ -12,6 +12,7 @@ import server/saved_state
 import ./access { Role }
 import ./drafts
 import ./plans
+import ./publishing
 import ./state { database }
 import ./team
 
@@ -19,6 +20,7 @@ fn add_routes(edit router: http.Router<Text>) {
   team.add_routes(edit router)
   drafts.add_routes(edit router)
   plans.add_routes(edit router)
+  publishing.add_routes(edit router)
   router.health("/healthz", () => true)
 }
 

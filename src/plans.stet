@@ -46,6 +46,7 @@ fn save(caller: Staff<Text>, request: Request, version: Str, plan: Version) -> R
     "must be 1 to 100 letters, digits and . - _ +",
   )
   database.write(request, caller, (state, _) => {
+    state.check_unreleased(name)
     check_notes(state, name, plan.notes)
     state.plans.put(name, plan)
     http.json_of(200, response_for(name, plan))

@@ -47,3 +47,13 @@ pub fn reversal(author: TestClient, title: Str, of: Str) -> Text {
 pub fn plan_version(manager: TestClient, version: Str, parent: Text?, notes: List<Text>) -> Reply {
   manager.put("/plans/{version}", json.object().put("parent", parent).put("notes", notes).finish())
 }
+
+pub fn release(manager: TestClient, version: Str) -> Reply {
+  manager.post("/releases", json.object().put("version", version).finish())
+}
+
+// Plans a version and releases it.
+pub fn ship(manager: TestClient, version: Str, parent: Text?, notes: List<Text>) {
+  expect plan_version(manager, version, parent, notes).status() == 200
+  expect release(manager, version).status() == 201
+}

@@ -1,35 +1,47 @@
 // The stored data, and the rules that every change to it follows.
+import error
 import server/saved_state { Tx }
 import server/store
 import ./access
 import ./note { Mark, Note, Notes, effect_of }
+import ./published { Published }
 import ./version { Version, VersionIndexes }
 
 pub type State {
   pub drafts: Notes = store.Table(),
   pub plans: store.Table<Text, Version, store.InMemory, VersionIndexes> = store.Table(),  // by name
+  pub published: Published = Published {},
 }
 
 pub State is store.Tables
 
 pub const database = saved_state.Database<State>.new()
 
-pub fn State.find_note(self, id: Str) -> Note? { @drafts.get(id) }
+pub fn State.find_note(self, id: Str) -> Note? { @drafts.get(id) else @published.notes.get(id) }
 
 // The note that one with this mark reverses or copies.
 pub fn State.original_of(self, mark: Mark) -> Note? { @find_note(try mark.of) }
 
-pub fn State.is_referred_to(self, id: Str) -> Bool { @drafts.count_by(it => it.of, id) > 0 }
+pub fn State.is_referred_to(self, id: Str) -> Bool {
+  @drafts.count_by(it => it.of, id) > 0 or @published.notes.count_by(it => it.of, id) > 0
+}
 
 // The name of the plan that lists this draft.
 pub fn State.planned_version(self, id: Str) -> Text? { @plans.find(it => it.note, id)?.0 }
+
+pub fn State.check_unreleased(self, version: Str) {
+  if @published.releases.has(version) {
+    fail error.conflict("that version has been released", code: "released")
+  }
+}
 
 pub State is saved_state.Stored {
   keeps_members = true
 
   fn rules(before: State, after: State, edit tx: Tx) {
     // A new table won't compile until it's listed here.
-    State { drafts, plans } = after
+    State { drafts, plans, published } = after
+    Published { releases, notes } = published
 
     true_author = drafts.all_new_values(before.drafts, note => note.author, id => id == tx.user_id)
     tx.guard_rule("a note's author is whoever drafted it", true_author)
@@ -57,5 +69,21 @@ pub State is saved_state.Stored {
 
     planned_by_manager = plans.all_changes(before.plans, (_, _, _) => access.is_release_manager(tx))
     tx.guard_rule("only a release manager plans a version", planned_by_manager)
+
+    by_manager = releases.all_changes(
+      before.published.releases,
+      (_, _, _) => access.is_release_manager(tx),
+    ) and notes.all_changes(before.published.notes, (_, _, _) => access.is_release_manager(tx))
+    tx.guard_rule("only a release manager publishes", by_manager)
+
+    is_final = releases.all_old_rows(before.published.releases, _ => false)
+      and notes.all_old_rows(before.published.notes, _ => false)
+    tx.guard_rule("what's published never changes", is_final)
+
+    parents_first = releases.all_changes(before.published.releases, (_, _, release) => {
+      before.published.releases.has(release?.parent else return true)
+    })
+
+    tx.guard_rule("a release's parent was released before it", parents_first)
   }
 }

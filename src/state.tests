@@ -2,6 +2,7 @@
 // would notice if a rule were weakened or removed.
 import ./access { Role }
 import ./note { Effect, Wording }
+import ./published { Release }
 
 fn change_by(author: Str, id: Str) -> Note {
   Note {
@@ -16,11 +17,17 @@ fn backport_of(id: Str) -> Note {
   Note { ..change_by("ann", id), mark: Mark { kind: :backport, of: id } }
 }
 
-// Ann has drafted "fix", and "copy" as its backport.
+fn release_after(parent: Text?, number: Size) -> Release {
+  Release { parent, number, released_at: Moment.epoch(), entries: [] }
+}
+
+// Ann has drafted "fix", and "copy" as its backport. Version 1.0 and the note "old" are published.
 fn sample_state() -> State {
   var state = State {}
   state.drafts.insert("fix", change_by("ann", "fix"))
   state.drafts.insert("copy", backport_of("fix"))
+  state.published.releases.insert("1.0", release_after(none, 0))
+  state.published.notes.insert("old", change_by("ann", "old"))
   state
 }
 
@@ -65,4 +72,33 @@ test "only a release manager plans a version" {
   expect broken_rule("mia", :release_manager, state => state.plans.put("2.0", plan)) is none
   expect broken_rule("ann", :developer, state => state.plans.put("2.0", plan))
     == "only a release manager plans a version"
+}
+
+test "only a release manager publishes" {
+  next = release_after("1.0", 1)
+  expect broken_rule("mia", :release_manager, state => state.published.releases.put("1.1", next))
+    is none
+  expect broken_rule("ann", :developer, state => state.published.releases.put("1.1", next))
+    == "only a release manager publishes"
+  expect broken_rule(
+    "ann",
+    :developer,
+    state => state.published.notes.put("new", change_by("ann", "new")),
+  ) == "only a release manager publishes"
+}
+
+test "not even the admin changes what's published" {
+  expect broken_rule("root", :admin, state => state.published.releases.remove("1.0"))
+    == "what's published never changes"
+  expect broken_rule(
+    "root",
+    :admin,
+    state => state.published.notes.put("old", change_by("bo", "old")),
+  ) == "what's published never changes"
+}
+
+test "a release can't be its own parent" {
+  looped = release_after("1.1", 1)
+  expect broken_rule("root", :admin, state => state.published.releases.put("1.1", looped))
+    == "a release's parent was released before it"
 }

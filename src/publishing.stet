@@ -1,0 +1,72 @@
+// The route by which a release manager turns a plan into a release.
+import error
+import json { Json }
+import server/http { Created, Reply, Request, Response, Staff }
+import server/verbs { Verbs }
+import ./history { Entry }
+import ./published { Published, Release }
+import ./state { database, State }
+
+pub fn add_routes(edit router: http.Router<Text>) { router.write("POST /releases", create) }
+
+data NewRelease is Json { version: Text }
+data ReleaseCreated is Json { version: Text, released_at: Moment }
+
+fn create(caller: Staff<Text>, request: Request, new: NewRelease) -> Response {
+  database.write(request, caller, (state, tx) => {
+    publish(edit state, new.version, tx.now)
+    Created(ReleaseCreated { version: new.version, released_at: tx.now }).respond()
+  })
+}
+
+fn publish(edit state: State, version: Str, now: Moment) {
+  state.check_unreleased(version)
+  plan = error.found(state.plans.get(version))
+  inherited = inherited_history(state.published, plan.parent)
+
+  var entries = List<Entry>()
+  for id in plan.notes {
+    note = state.drafts.get(id) else panic("a planned draft can't be deleted")
+    entries.push(Entry { version, note: id, effect: note.effect })
+    state.drafts.remove(id)
+    state.published.notes.insert(id, note)
+  }
+
+  check_fit(inherited, entries)
+  number = state.published.releases.size()
+  state.published.releases.insert(version, Release {
+    parent: plan.parent,
+    number,
+    released_at: now,
+    entries,
+  })
+
+  state.plans.remove(version)
+}
+
+fn inherited_history(published: Published, parent: Text?) -> List<Entry> {
+  if parent is some(name) {
+    return published.history(name)
+      else fail error.conflict("its parent has to be released first", code: "parent_unreleased")
+  }
+
+  // A parent that was forgotten would tell customers, for good, that this version has lost
+  // everything.
+  if published.releases.size() > 0 {
+    fail error.conflict("only the first release can have no parent", code: "parent_needed")
+  }
+
+  []
+}
+
+// A note that would do nothing is probably marked wrongly or planned for the wrong branch.
+fn check_fit(inherited: [Entry], entries: [Entry]) {
+  at = history.first_misfit(inherited, entries) else return
+  refusal = if entries[at].effect.adds {
+    error.conflict("adds a change that this branch already has", code: "already_present")
+  } else {
+    error.conflict("reverses a change that this branch doesn't have", code: "nothing_to_reverse")
+  }
+
+  fail error.with_field(refusal, "notes[{at}]")
+}
