@@ -10,6 +10,7 @@ import server/http
 import server/members
 import server/saved_state
 import ./access { Role }
+import ./customers
 import ./drafts
 import ./plans
 import ./publishing
@@ -21,6 +22,7 @@ fn add_routes(edit router: http.Router<Text>) {
   drafts.add_routes(edit router)
   plans.add_routes(edit router)
   publishing.add_routes(edit router)
+  customers.add_routes(edit router)
   router.health("/healthz", () => true)
 }
 

@@ -1,5 +1,6 @@
 // The stored data, and the rules that every change to it follows.
 import error
+import server/http
 import server/saved_state { Tx }
 import server/store
 import ./access
@@ -16,6 +17,14 @@ pub type State {
 pub State is store.Tables
 
 pub const database = saved_state.Database<State>.new()
+
+// Reads for a customer. `answer` has no way to a draft or a plan.
+pub fn read_published<T: Copy + Owned>(
+  request: http.Request,
+  answer: pure fn(Published) -> T fails error.Error,
+) -> T {
+  database.read(request, state => answer(state.published))
+}
 
 pub fn State.find_note(self, id: Str) -> Note? { @drafts.get(id) else @published.notes.get(id) }
 

@@ -1,0 +1,84 @@
+import server/scenarios { Reply, TestClient, anonymous }
+import ./scenes { backport, change, hire, plan_version, reversal, ship, with_server }
+
+with scenarios
+
+// 1.0 - 2.0 - 3.0    2.0 adds search, the fix and sync. 3.0 reverses sync and 1.0's export.
+//    \- 1.1          1.1 has a backport of the fix, and a patch of its own.
+fn ship_sample() -> TestClient {
+  mia = hire("mia", "release_manager")
+  (export, fix, sync) = (change(mia, "export"), change(mia, "fix"), change(mia, "sync"))
+  ship(mia, "1.0", none, [export])
+  ship(mia, "1.1", "1.0", [backport(mia, "old fix", fix), change(mia, "patch")])
+  ship(mia, "2.0", "1.0", [change(mia, "search"), fix, sync])
+  ship(mia, "3.0", "2.0", [reversal(mia, "no sync", sync), reversal(mia, "no export", export)])
+  mia
+}
+
+fn changes(from: Str, to: Str) -> Reply { anonymous().get("/changes?from={from}&to={to}") }
+
+fn listed(reply: Reply, list: Str, field: Str) -> List<Text> {
+  List.filled_by(reply.int_at("{list}.size"), i => reply.text_at("{list}.{i}.{field}"))
+}
+
+test "a customer is told what they would gain and lose" {
+  with_server(() => {
+    _ = ship_sample()
+    for (from, to, gained, lost) in [
+      ("1.0", "2.0", "search, fix, sync", ""),
+      ("1.1", "2.0", "search, sync", "patch"),
+      ("1.0", "3.0", "search, fix", "export"),
+      ("3.0", "1.1", "export, patch", "search"),
+      ("1.1", "1.0", "", "old fix, patch"),
+      ("2.0", "2.0", "", ""),
+    ] {
+      reply = changes(from, to)
+      expect listed(reply, "gained", "title").join(", ") == gained
+      expect listed(reply, "lost", "title").join(", ") == lost
+    }
+
+    expect not changes("1.0", "3.0").contains("sync")
+  })
+}
+
+test "releases are listed newest first, and each shows its own notes" {
+  with_server(() => {
+    _ = ship_sample()
+    first = anonymous().get("/releases?limit=3")
+    expect listed(first, "releases", "version") == ["3.0", "2.0", "1.1"]
+    expect listed(
+      anonymous().get("/releases?cursor={first.text_at("next")}"),
+      "releases",
+      "version",
+    ) == ["1.0"]
+
+    shown = anonymous().get("/releases/1.1")
+    expect shown.text_at("parent") == "1.0"
+      and listed(shown, "notes", "kind") == ["backport", "change"]
+  })
+}
+
+test "a planned version changes no answer, and looks like one that doesn't exist" {
+  with_server(() => {
+    mia = ship_sample()
+    paths = ["/changes?from=1.1&to=3.0", "/changes?from=3.0&to=4.0", "/releases", "/releases/4.0"]
+    before = paths.map(path => anonymous().get(path).body)
+    search = changes("1.0", "3.0").text_at("gained.0.note")
+    expect plan_version(mia, "4.0", "3.0", [reversal(mia, "no search", search)]).status() == 200
+    expect paths.map(path => anonymous().get(path).body) == before
+    expect changes("3.0", "4.0").status() == 404
+      and changes("4.0", "3.0").text_at("field") == "from"
+  })
+}
+
+test "a backport that's released first shows nothing of its original" {
+  with_server(() => {
+    mia = hire("mia", "release_manager")
+    fix = change(mia, "secret")
+    ship(mia, "1.0", none, [])
+    ship(mia, "1.1", "1.0", [backport(mia, "copy", fix)])
+    for reply in [changes("1.0", "1.1"), anonymous().get("/releases/1.1")] {
+      expect reply.contains("copy") and not reply.contains("secret") and not reply.contains(fix)
+    }
+  })
+}
