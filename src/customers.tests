@@ -41,6 +41,35 @@ test "a customer is told what they would gain and lose" {
   })
 }
 
+test "a customer is given the steps in order" {
+  with_server(() => {
+    _ = ship_sample()
+    for (from, to, steps) in [
+      ("1.0", "2.0", "do search, do fix, do sync"),
+      ("1.1", "3.0", "undo patch, do search, do no export"),
+      ("3.0", "1.1", "undo no export, undo search, do patch"),
+      ("2.0", "2.0", ""),
+    ] {
+      expect listed(changes(from, to), "steps", "instruction").join(", ") == steps
+    }
+
+    expect listed(changes("1.1", "3.0"), "steps", "action") == ["undo", "apply", "apply"]
+    expect listed(changes("1.1", "3.0"), "steps", "version") == ["1.1", "2.0", "3.0"]
+  })
+}
+
+test "a note's own steps keep their order, even when it's undone" {
+  with_server(() => {
+    mia = hire("mia", "release_manager")
+    body =
+      `{"kind":"change","title":"a","steps":["stop","migrate"],"undo_steps":["stop","restore"]}`
+    ship(mia, "1.0", none, [])
+    ship(mia, "2.0", "1.0", [mia.post("/drafts", body).text_at("id")])
+    expect listed(changes("1.0", "2.0"), "steps", "instruction") == ["stop", "migrate"]
+    expect listed(changes("2.0", "1.0"), "steps", "instruction") == ["stop", "restore"]
+  })
+}
+
 test "releases are listed newest first, and each shows its own notes" {
   with_server(() => {
     _ = ship_sample()

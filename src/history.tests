@@ -1,10 +1,4 @@
-// Builds one version's entries from words such as "+a", which adds the change a, and "-a".
-fn entries(version: Str, words: Str) -> List<Entry> {
-  words.words().map(word => {
-    effect = Effect { change: word[1..], adds: word.starts_with("+") }
-    Entry { version, note: "{version}{word}", effect }
-  })
-}
+import ./samples { entries }
 
 fn notes_only_in(history: [Entry], other: [Entry]) -> List<Text> {
   only_in(history, other).map(at => history[at].note)
