@@ -6,10 +6,37 @@ import ./note { Effect }
 
 pub data Entry { version: Text, note: Text, effect: Effect }
 
+// A version has a change if the last note about it in its history adds it.
+pub spec fn has(history: [Entry], change: Text) -> Bool {
+  last = history.last() else return false
+  if last.effect.change == change {
+    last.effect.adds
+  } else {
+    has(history[..history.size - 1], change)
+  }
+}
+
+// Whether this note adds a change, and no later one is about that change.
+pub spec fn is_in_force(history: [Entry], at: Int) -> Bool {
+  0 <= at < history.size and history[at].effect.adds and every later in at + 1..history.size {
+    history[later].effect.change != history[at].effect.change
+  }
+}
+
 // Returns each change that a version has, with the position of the note that gave it.
 pub fn holdings(history: [Entry]) -> Map<Text, Size> {
+  claim every change: Text { result.has(change) == has(history, change) }
+  claim every change, at in result {
+    is_in_force(history, at) and history[at].effect.change == change
+  }
+
   var held = Map<Text, Size>()
   for at, entry in history {
+    invariant every change: Text { held.has(change) == has(history[..at], change) }
+    invariant every change, given in held {
+      is_in_force(history[..at], given) and history[given].effect.change == change
+    }
+
     if entry.effect.adds {
       held[entry.effect.change] = at
     } else {
@@ -23,11 +50,32 @@ pub fn holdings(history: [Entry]) -> Map<Text, Size> {
 // Returns the notes, oldest first, that give `history` a change which `other` lacks. These are what
 // a customer gains by moving from `other`, and loses by moving to it.
 pub fn only_in(history: [Entry], other: [Entry]) -> List<Size> {
+  claim every at in result { is_in_force(history, at) }
+  claim every i in 1..result.size { result[i - 1] < result[i] }
+
+  // Each change that differs is listed once, and no other is listed.
+  claim every change: Text {
+    result.count(at => history[at].effect.change == change)
+      == if has(history, change) and not has(other, change) { 1 } else { 0 }
+  }
+
   (held, held_by_other) = (holdings(history), holdings(other))
   var found = List<Size>()
   for at, entry in history {
-    change = entry.effect.change
-    if held.get(change) == at and not held_by_other.has(change) { found.push(at) }
+    invariant every earlier in found { earlier < at and is_in_force(history, earlier) }
+    invariant every i in 1..found.size { found[i - 1] < found[i] }
+    invariant every change: Text {
+      found.count(earlier => history[earlier].effect.change == change)
+        == if held.get(change) is some(given) and given < at and not held_by_other.has(change) {
+          1
+        } else {
+          0
+        }
+    }
+
+    if held.get(entry.effect.change) == at and not held_by_other.has(entry.effect.change) {
+      found.push(at)
+    }
   }
 
   found
@@ -36,8 +84,17 @@ pub fn only_in(history: [Entry], other: [Entry]) -> List<Size> {
 // Returns the position of the first of `entries` that would do nothing after `history`, because it
 // adds a change that's there already, or reverses one that isn't.
 pub fn first_misfit(history: [Entry], entries: [Entry]) -> Size? {
+  claim (result is none) == every at in 0..entries.size {
+    has(history + entries[..at], entries[at].effect.change) != entries[at].effect.adds
+  }
+
   var held = Set.of(holdings(history).keys())
   for at, entry in entries {
+    invariant every each: Text { held.has(each) == has(history + entries[..at], each) }
+    invariant every done in 0..at {
+      has(history + entries[..done], entries[done].effect.change) != entries[done].effect.adds
+    }
+
     Effect { change, adds } = entry.effect
     if held.has(change) == adds { return at }
     if adds { held.add(change) } else { _ = held.swap_remove(change) }
