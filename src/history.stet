@@ -23,6 +23,11 @@ pub spec fn is_in_force(history: [Entry], at: Int) -> Bool {
   }
 }
 
+// How many of the notes at these positions are about `change`.
+pub spec fn mentions(history: [Entry], positions: [Size], change: Text) -> Int {
+  positions.count(at => history.get(at)?.effect.change == change)
+}
+
 // Returns each change that a version has, with the position of the note that gave it.
 pub fn holdings(history: [Entry]) -> Map<Text, Size> {
   claim every change: Text { result.has(change) == has(history, change) }
@@ -55,7 +60,7 @@ pub fn only_in(history: [Entry], other: [Entry]) -> List<Size> {
 
   // Each change that differs is listed once, and no other is listed.
   claim every change: Text {
-    result.count(at => history[at].effect.change == change)
+    mentions(history, result, change)
       == if has(history, change) and not has(other, change) { 1 } else { 0 }
   }
 
@@ -65,7 +70,7 @@ pub fn only_in(history: [Entry], other: [Entry]) -> List<Size> {
     invariant every earlier in found { earlier < at and is_in_force(history, earlier) }
     invariant every i in 1..found.size { found[i - 1] < found[i] }
     invariant every change: Text {
-      found.count(earlier => history[earlier].effect.change == change)
+      mentions(history, found, change)
         == if held.get(change) is some(given) and given < at and not held_by_other.has(change) {
           1
         } else {

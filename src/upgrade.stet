@@ -1,20 +1,83 @@
 // Which notes' steps take a customer from one version to another, and in what order.
-import ./history { Entry, holdings }
+import ./history { Entry, has, holdings, is_in_force, mentions }
+import ./note { Effect }
 
 // The customer first follows the undo steps of `undone`, which are positions in their own history,
 // and then the steps of `applied`, which are positions in the target's.
 pub data Route { undone: List<Size>, applied: List<Size> }
 
 pub fn route(start: [Entry], target: [Entry]) -> Route {
+  claim every at in result.undone { at < start.size and is_past_fork(start, target, at) }
+  claim every at in result.applied { at < target.size and is_past_fork(start, target, at) }
+  claim every i in 1..result.undone.size { result.undone[i - 1] > result.undone[i] }
+  claim every i in 1..result.applied.size { result.applied[i - 1] < result.applied[i] }
+
+  // Each change that differs is dealt with once, and no other is touched.
+  claim every change: Text {
+    mentions(start, result.undone, change) + mentions(target, result.applied, change)
+      == if has(start, change) != has(target, change) { 1 } else { 0 }
+  }
+
+  // Each move goes toward the target, so nobody installs what they're losing, or the reverse.
+  claim every at in result.undone {
+    start[at].effect.adds != has(target, start[at].effect.change)
+  }
+
+  claim every at in result.applied {
+    target[at].effect.adds == has(target, target[at].effect.change)
+  }
+
   fork = shared_size(start, target)
   (leaving, arriving) = (branch_of(start, fork), branch_of(target, fork))
 
+  prove every change, at in leaving.held {
+    at >= fork or arriving.held.has(change) or arriving.reversals.has(change)
+  } by {
+    stays_until_reversed(start, target, fork, at)
+  }
+
+  prove every change, at in arriving.held {
+    at >= fork or leaving.held.has(change) or leaving.reversals.has(change)
+  } by {
+    stays_until_reversed(target, start, fork, at)
+  }
+
   var undone = List<Size>(), applied = List<Size>()
   for at in reverse fork..start.size {
+    invariant every done in undone {
+      at <= done < start.size
+        and move_for(start[done].effect.change, leaving, arriving, fork) == :undo(done)
+    }
+
+    invariant every i in 1..undone.size { undone[i - 1] > undone[i] }
+    invariant every change: Text {
+      mentions(start, undone, change)
+        == if move_for(change, leaving, arriving, fork) is some(:undo(chosen)) and chosen >= at {
+          1
+        } else {
+          0
+        }
+    }
+
     if move_for(start[at].effect.change, leaving, arriving, fork) == :undo(at) { undone.push(at) }
   }
 
   for at in fork..target.size {
+    invariant every done in applied {
+      fork <= done < at
+        and move_for(target[done].effect.change, leaving, arriving, fork) == :apply(done)
+    }
+
+    invariant every i in 1..applied.size { applied[i - 1] < applied[i] }
+    invariant every change: Text {
+      mentions(target, applied, change)
+        == if move_for(change, leaving, arriving, fork) is some(:apply(chosen)) and chosen < at {
+          1
+        } else {
+          0
+        }
+    }
+
     if move_for(target[at].effect.change, leaving, arriving, fork) == :apply(at) {
       applied.push(at)
     }
@@ -23,8 +86,15 @@ pub fn route(start: [Entry], target: [Entry]) -> Route {
   Route { undone, applied }
 }
 
+spec fn is_past_fork(start: [Entry], target: [Entry], at: Int) -> Bool {
+  any earlier in 0..=at { start.get(earlier) != target.get(earlier) }
+}
+
 // How many notes two histories share before they fork.
 fn shared_size(start: [Entry], target: [Entry]) -> Size {
+  claim result <= start.size and result <= target.size and start[..result] == target[..result]
+  claim result == start.size or result == target.size or start[result] != target[result]
+
   var size = 0
   while size < start.size and size < target.size and start[size] == target[size] { size += 1 }
   size
@@ -35,6 +105,20 @@ fn shared_size(start: [Entry], target: [Entry]) -> Size {
 data Branch { held: Map<Text, Size>, reversals: Map<Text, Size> }
 
 fn branch_of(history: [Entry], fork: Size) -> Branch {
+  require fork <= history.size
+  claim every change: Text { result.held.has(change) == has(history, change) }
+  claim every change, at in result.held {
+    is_in_force(history, at) and history[at].effect.change == change
+  }
+
+  claim every change, at in result.reversals {
+    fork <= at < history.size and history[at].effect == Effect { change, adds: false }
+  }
+
+  claim every at in fork..history.size {
+    history[at].effect.adds or result.reversals.has(history[at].effect.change)
+  }
+
   var reversals = Map<Text, Size>()
   for at in reverse fork..history.size {
     if not history[at].effect.adds { reversals[history[at].effect.change] = at }
@@ -63,4 +147,26 @@ fn move_for(change: Str, leaving: Branch, arriving: Branch, fork: Size) -> Move?
     }
     (none, none) | (some(_), some(_)) => none
   }
+}
+
+// A change from before the fork is on the other branch too, unless that branch reversed it.
+proof fn stays_until_reversed(history: [Entry], other: [Entry], fork: Int, at: Int) {
+  require is_in_force(history, at),
+    0 <= fork <= history.size,
+    fork <= other.size,
+    history[..fork] == other[..fork]
+  claim at >= fork or has(other, history[at].effect.change) or any later in fork..other.size {
+    other[later].effect == Effect { change: history[at].effect.change, adds: false }
+  }
+
+  if at < fork { stays_in(other, at) }
+}
+
+proof fn stays_in(history: [Entry], at: Int) {
+  require 0 <= at < history.size, history[at].effect.adds
+  claim has(history, history[at].effect.change) or any later in at + 1..history.size {
+    history[later].effect == Effect { change: history[at].effect.change, adds: false }
+  }
+
+  if at < history.size - 1 { stays_in(history[..history.size - 1], at) }
 }
