@@ -42,6 +42,13 @@ pub type Notes = store.Table<Text, Note, store.InMemory, NoteIndexes>  // by id
 // Returns the effect of the note `id`, given the note that it's `of`. Returns none if it needs such
 // a note and has none.
 pub fn effect_of(id: Str, kind: Kind, original: Note?) -> Effect? {
+  // However it's copied or reversed, a fix is never mistaken for another change.
+  claim if kind is not :change { result?.change == original?.effect.change }
+  claim if kind is :backport { result?.adds == original?.effect.adds }
+  claim if kind is :reversal and original is some(reversed) {
+    result?.adds == not reversed.effect.adds
+  }
+
   match kind {
     :change => Effect { change: id, adds: true }
     :backport => (try original).effect

@@ -21,16 +21,33 @@ pub type Published {
 
 pub Published is store.Tables
 
+// A release's history is its parent's, and then its own notes.
+pub spec fn Published.lineage(self, release: Release) -> [Entry] {
+  decreases release.number
+
+  name = release.parent else return release.entries
+  parent = @releases.row(name) else return release.entries
+  if parent.number < release.number { @lineage(parent) + release.entries } else { release.entries }
+}
+
 // Returns none if no such version has been released.
 pub fn Published.history(self, version: Str) -> List<Entry>? {
-  var newest_first: List<Release> = [try @releases.get(version)]
-  while newest_first.last()?.parent is some(parent) {
-    newest_first.push(@releases.get(parent) else panic("a release's parent is released"))
+  claim match @releases.row(version) {
+    some(release) => result is some(entries) and entries == @lineage(release)
+    none => result is none
   }
 
-  var entries = List<Entry>()
-  while newest_first.pop() is some(release) { entries.append(take release.entries) }
-  entries
+  var release = try @releases.get(version), newest_first = List<Entry>()
+  spec asked = release
+  loop {
+    invariant @lineage(asked) == @lineage(release) + newest_first.reversed()
+
+    newest_first.append(release.entries.reversed())
+    name = release.parent else return newest_first.reversed()
+    parent = @releases.get(name) else panic("a release's parent is released")
+    if parent.number >= release.number { panic("a parent is released before its child") }
+    release = parent
+  }
 }
 
 pub fn Published.note_for(self, entry: Entry) -> Note {

@@ -87,12 +87,14 @@ pub State is saved_state.Stored {
 
     is_final = releases.all_old_rows(before.published.releases, _ => false)
       and notes.all_old_rows(before.published.notes, _ => false)
-    tx.guard_rule("what's published never changes", is_final)
+    kept_final = tx.keeps_rule("what's published never changes", is_final)
+    proved require kept_final
 
     parents_first = releases.all_changes(before.published.releases, (_, _, release) => {
       before.published.releases.has(release?.parent else return true)
     })
 
-    tx.guard_rule("a release's parent was released before it", parents_first)
+    kept_parents_first = tx.keeps_rule("a release's parent was released before it", parents_first)
+    proved require kept_parents_first
   }
 }

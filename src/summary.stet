@@ -1,7 +1,7 @@
 // What a customer is told about moving from one released version to another.
 import error
 import json { Json }
-import ./history { Entry }
+import ./history { Entry, has }
 import ./published { Published }
 import ./upgrade
 
@@ -17,16 +17,27 @@ pub data Summary { from: Text, to: Text, gained: List<Item>, lost: List<Item>, s
 pub Summary is Json
 
 pub fn between(published: Published, from: Str, to: Str) -> Summary {
+  spec first = published.releases.row(from)
+  spec last = published.releases.row(to)
+  claim succeeds == (first is not none and last is not none)
+  claim if succeeds and first is some(leaving) and last is some(arriving) {
+    lists_difference(result.gained, published.lineage(arriving), published.lineage(leaving))
+      and lists_difference(result.lost, published.lineage(leaving), published.lineage(arriving))
+      and has_no_needless_step(
+        result.steps,
+        published.lineage(leaving),
+        published.lineage(arriving),
+      )
+  }
+
   start = published.history(from) else fail not_released("from")
   target = published.history(to) else fail not_released("to")
-  route = upgrade.route(start, target)
   Summary {
     from,
     to,
-    gained: history.only_in(target, start).map(at => item_for(published, target[at])),
-    lost: history.only_in(start, target).map(at => item_for(published, start[at])),
-    steps: route.undone.flat_map(at => steps_for(published, start[at], :undo))
-      + route.applied.flat_map(at => steps_for(published, target[at], :apply)),
+    gained: items_only_in(published, target, start),
+    lost: items_only_in(published, start, target),
+    steps: steps_between(published, start, target),
   }
 }
 
@@ -34,22 +45,74 @@ fn not_released(field: Str) -> error.Error {
   error.with_field(error.not_found("isn't a released version"), field)
 }
 
-fn item_for(published: Published, entry: Entry) -> Item {
-  wording = published.note_for(entry).wording
-  Item { note: entry.note, version: entry.version, title: wording.title, details: wording.details }
+fn items_only_in(published: Published, entries: [Entry], other: [Entry]) -> List<Item> {
+  claim lists_difference(result, entries, other)
+
+  history.only_in(entries, other).map(at => {
+    Entry { note, version, .. } = entries[at]
+    wording = published.note_for(entries[at]).wording
+    Item { note, version, title: wording.title, details: wording.details }
+  })
 }
 
-fn steps_for(published: Published, entry: Entry, action: Action) -> List<Step> {
-  wording = published.note_for(entry).wording
-  instructions = match action {
-    :undo => wording.undo_steps
-    :apply => wording.steps
+fn steps_between(published: Published, start: [Entry], target: [Entry]) -> List<Step> {
+  claim has_no_needless_step(result, start, target)
+
+  route = upgrade.route(start, target)
+  steps_of(published, start, route.undone, :undo)
+    + steps_of(published, target, route.applied, :apply)
+}
+
+fn steps_of(
+  published: Published,
+  entries: [Entry],
+  positions: [Size],
+  action: Action,
+) -> List<Step> {
+  claim every step in result {
+    any at in positions { entries.get(at)?.note == step.note }
   }
 
-  instructions.map(instruction => Step {
-    instruction,
-    action,
-    note: entry.note,
-    version: entry.version,
-  })
+  var steps = List<Step>()
+  for at in positions {
+    Entry { note, version, .. } = entries[at]
+    wording = published.note_for(entries[at]).wording
+    instructions = match action {
+      :undo => wording.undo_steps
+      :apply => wording.steps
+    }
+
+    for instruction in instructions { steps.push(Step { instruction, action, note, version }) }
+  }
+
+  steps
+}
+
+// Whether the items name every change that `entries` has and `other` lacks, and no other.
+spec fn lists_difference(items: [Item], entries: [Entry], other: [Entry]) -> Bool {
+  has_nothing_else = every item in items {
+    any entry in entries {
+      entry.note == item.note
+        and has(entries, entry.effect.change)
+        and not has(other, entry.effect.change)
+    }
+  }
+
+  has_nothing_else and every change: Text {
+    if has(entries, change) and not has(other, change) {
+      any entry in entries {
+        entry.effect.change == change and items.any(item => item.note == entry.note)
+      }
+    }
+  }
+}
+
+// Whether no step comes from a change that both versions have, or that neither has.
+spec fn has_no_needless_step(steps: [Step], start: [Entry], target: [Entry]) -> Bool {
+  every step in steps {
+    any entry in start + target {
+      entry.note == step.note
+        and has(start, entry.effect.change) != has(target, entry.effect.change)
+    }
+  }
 }
