@@ -1,5 +1,5 @@
 import server/scenarios { Reply, TestClient, anonymous }
-import ./scenes { backport, change, hire, plan_version, reversal, ship, with_server }
+import ./scenes { backport, change, hire, listed, plan_version, reversal, ship, with_server }
 
 with scenarios
 
@@ -16,10 +16,6 @@ fn ship_sample() -> TestClient {
 }
 
 fn changes(from: Str, to: Str) -> Reply { anonymous().get("/changes?from={from}&to={to}") }
-
-fn listed(reply: Reply, list: Str, field: Str) -> List<Text> {
-  List.filled_by(reply.int_at("{list}.size"), i => reply.text_at("{list}.{i}.{field}"))
-}
 
 test "a customer is told what they would gain and lose" {
   with_server(() => {

@@ -57,3 +57,8 @@ pub fn ship(manager: TestClient, version: Str, parent: Text?, notes: List<Text>)
   expect plan_version(manager, version, parent, notes).status() == 200
   expect release(manager, version).status() == 201
 }
+
+// One field of each item in a list of the reply.
+pub fn listed(reply: Reply, list: Str, field: Str) -> List<Text> {
+  List.filled_by(reply.int_at("{list}.size"), i => reply.text_at("{list}.{i}.{field}"))
+}
