@@ -2,12 +2,13 @@
 import error
 import format
 import json { Json }
-import server/http { Anyone, Request }
+import server/http { Anyone, Request, Response }
 import server/verbs { Verbs }
 import ./note { Kind, Wording }
 import ./paging { PageQuery }
+import ./published { Release }
 import ./state { read_published }
-import ./summary { Summary }
+import ./summary
 
 pub fn add_routes(edit router: http.Router<Text>) {
   router.read("GET /releases", list_releases)
@@ -39,7 +40,7 @@ data ReleaseResponse is Json {
   notes: List<PublicNote>,
 }
 
-fn show_release(_: Anyone, request: Request, version: Str) -> ReleaseResponse {
+fn show_release(_: Anyone, request: Request, version: Str) -> Response {
   read_published(request, published => {
     release = error.found(published.releases.get(version))
     notes = release.entries.map(entry => {
@@ -47,12 +48,16 @@ fn show_release(_: Anyone, request: Request, version: Str) -> ReleaseResponse {
       PublicNote { id: entry.note, kind: note.mark.kind, wording: format.Flat(note.wording) }
     })
 
-    ReleaseResponse { version, parent: release.parent, released_at: release.released_at, notes }
+    Release { parent, released_at, .. } = release
+    http.json_of(200, ReleaseResponse { version, parent, released_at, notes })
   })
 }
 
 data Journey is http.Query { from: Text, to: Text }
 
-fn show_changes(_: Anyone, request: Request, journey: Journey) -> Summary {
-  read_published(request, published => summary.between(published, journey.from, journey.to))
+// The JSON is written inside the read, where a long answer doesn't hold up other requests.
+fn show_changes(_: Anyone, request: Request, journey: Journey) -> Response {
+  read_published(request, published => {
+    http.json_of(200, summary.between(published, journey.from, journey.to))
+  })
 }

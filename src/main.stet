@@ -35,7 +35,7 @@ fn main() {
   host = settings.host("HOST") else "127.0.0.1"
   port = settings.port("PORT") else 8080
   http_config = http.Config {
-    max_body: 65_536,
+    max_body: 256 << 10,  // The largest note fits, even if every character is escaped.
     logged_params: ["id", "version"],
     staff_role: Role.release_manager.rank,
   }

@@ -12,11 +12,9 @@ pub fn add_routes(edit router: http.Router<Text>) {
   router.read("GET /plans", list)
   router.read("GET /plans/:version", show)
   router.write("DELETE /plans/:version", delete)
-  router.with(
-    http.Options { max_body: 256 << 10 },
-    // allow(mass-assignment): a plan has only what its manager chooses.
-    group => group.write("PUT /plans/:version", save),
-  )
+
+  // allow(mass-assignment): a plan has only what its manager chooses.
+  router.write("PUT /plans/:version", save)
 }
 
 data PlanResponse is Json { version: Text, plan: format.Flat<Version> }

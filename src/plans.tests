@@ -55,3 +55,11 @@ test "if two plans ask for one draft at once, just one gets it" {
     expect statuses.sorted() == [200, 409]
   })
 }
+
+test "a plan has at most 1,000 notes" {
+  with_server(() => {
+    refused =
+      plan_version(hire("mia", "release_manager"), "1.0", none, List.filled_by(1_001, i => "{i}"))
+    expect refused.status() == 400 and refused.contains("at most 1,000 notes")
+  })
+}

@@ -7,7 +7,9 @@ import ./history { Entry }
 import ./published { Published, Release }
 import ./state { database, State }
 
-pub fn add_routes(edit router: http.Router<Text>) { router.write("POST /releases", create) }
+pub fn add_routes(edit router: http.Router<Text>) {
+  router.with(http.Options { cpu: 1s }, group => group.write("POST /releases", create))
+}
 
 data NewRelease is Json { version: Text }
 data ReleaseCreated is Json { version: Text, released_at: Moment }

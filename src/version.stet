@@ -10,8 +10,8 @@ pub type VersionName = Text
   where 1 <= it.size <= 100 and it.skip(0, name_characters) == it.size,
     "must be 1 to 100 letters, digits and . - _ +"
 
-// The largest notes that fit here are still within what the store can write in one change.
-pub type NoteIds = List<Text> where it.size <= 2_000, "can have at most 2,000 notes"
+// A version is released in one change, and this many of the largest notes fit well within one.
+pub type NoteIds = List<Text> where it.size <= 1_000, "can have at most 1,000 notes"
 
 // A version is its parent with these notes applied, in order. The first version has no parent.
 pub data Version { parent: VersionName?, notes: NoteIds }
