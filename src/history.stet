@@ -68,7 +68,6 @@ pub fn only_in(history: [Entry], other: [Entry]) -> List<Size> {
   var found = List<Size>()
   for at, entry in history {
     invariant every earlier in found { earlier < at and is_in_force(history, earlier) }
-    invariant every i in 1..found.size { found[i - 1] < found[i] }
     invariant every change: Text {
       mentions(history, found, change)
         == if held.get(change) is some(given) and given < at and not held_by_other.has(change) {
@@ -96,9 +95,6 @@ pub fn first_misfit(history: [Entry], entries: [Entry]) -> Size? {
   var held = Set.of(holdings(history).keys())
   for at, entry in entries {
     invariant every each: Text { held.has(each) == has(history + entries[..at], each) }
-    invariant every done in 0..at {
-      has(history + entries[..done], entries[done].effect.change) != entries[done].effect.adds
-    }
 
     Effect { change, adds } = entry.effect
     if held.has(change) == adds { return at }

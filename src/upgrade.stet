@@ -158,15 +158,4 @@ proof fn stays_until_reversed(history: [Entry], other: [Entry], fork: Int, at: I
   claim at >= fork or has(other, history[at].effect.change) or any later in fork..other.size {
     other[later].effect == Effect { change: history[at].effect.change, adds: false }
   }
-
-  if at < fork { stays_in(other, at) }
-}
-
-proof fn stays_in(history: [Entry], at: Int) {
-  require 0 <= at < history.size, history[at].effect.adds
-  claim has(history, history[at].effect.change) or any later in at + 1..history.size {
-    history[later].effect == Effect { change: history[at].effect.change, adds: false }
-  }
-
-  if at < history.size - 1 { stays_in(history[..history.size - 1], at) }
 }
