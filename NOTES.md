@@ -17,3 +17,24 @@
    the target's, oldest first.
 5. Unreleased work never affects my answer, and I can't see it.
 6. Only a release manager publishes, and what's published is never changed or lost.
+
+## Other rules
+- A reversal or a backport can be of any note, including a draft, a backport or a reversal. Reversing
+  a reversal brings the change back.
+- A backport may be released before its original. Customers see only the backport's own words.
+- A backport that leaves out `steps` or `undo_steps` gets a copy of the original's when it's saved,
+  and a reversal gets them swapped. Later edits to the original don't reach the copy. `[]` means none.
+- If both versions have a change, it has no steps, even where the backport's differ from the original's.
+- A customer who has a backport of a fix that the target's branch made and reversed does lose it,
+  and is told so.
+- A lost change takes the steps of its first reversal on the target's branch. If there's none, it
+  takes the undo steps of the note that the customer got it by.
+- Going back past a reversal gains the change again, by that reversal's undo steps.
+- A note's own steps always run in the order they were written, and so do its undo steps.
+- A version is released after its parent, and only the first has none. Names say nothing of order.
+- A release is refused if a note adds a change that its branch has, or reverses one that it lacks.
+- A draft is in at most one plan. While it is, only a release manager can rewrite it, and nobody can
+  delete it.
+- A draft that another note reverses or backports can be reworded, but not deleted or marked anew.
+- A member can give a new member any role up to their own, and remove only a lower one, so it takes
+  the admin to remove a release manager. A removed member's notes stay.
