@@ -27,6 +27,10 @@ pub fn route(start: [Entry], target: [Entry]) -> Route {
     target[at].effect.adds == has(target, target[at].effect.change)
   }
 
+  // Exactly the notes that NOTES.md names are chosen.
+  claim result.undone == to_undo(start, target)
+  claim result.applied == to_apply(start, target)
+
   fork = shared_size(start, target)
   (leaving, arriving) = (branch_of(start, fork), branch_of(target, fork))
 
@@ -42,8 +46,23 @@ pub fn route(start: [Entry], target: [Entry]) -> Route {
     stays_until_reversed(target, start, fork, at)
   }
 
+  prove every at: Int {
+    is_past_fork(start, target, at) == (at >= fork and start != target)
+  }
+
+  prove every at in 0..start.size {
+    is_undone(start, target, at)
+      == (at >= fork and move_for(start[at].effect.change, leaving, arriving, fork) == :undo(at))
+  }
+
+  prove every at in 0..target.size {
+    is_applied(start, target, at)
+      == (at >= fork and move_for(target[at].effect.change, leaving, arriving, fork) == :apply(at))
+  }
+
   var undone = List<Size>(), applied = List<Size>()
   for at in reverse fork..start.size {
+    invariant every i in at..start.size { undone.has(i) == is_undone(start, target, i) }
     invariant every done in undone {
       at <= done < start.size
         and move_for(start[done].effect.change, leaving, arriving, fork) == :undo(done)
@@ -63,6 +82,7 @@ pub fn route(start: [Entry], target: [Entry]) -> Route {
   }
 
   for at in fork..target.size {
+    invariant every i in 0..at { applied.has(i) == is_applied(start, target, i) }
     invariant every done in applied {
       fork <= done < at
         and move_for(target[done].effect.change, leaving, arriving, fork) == :apply(done)
@@ -83,7 +103,61 @@ pub fn route(start: [Entry], target: [Entry]) -> Route {
     }
   }
 
+  proof is_to_undo(start, target, undone)
+  proof is_to_apply(start, target, applied)
   Route { undone, applied }
+}
+
+// The positions in the customer's history of the notes that they undo, newest first.
+pub spec fn to_undo(start: [Entry], target: [Entry]) -> [Int] {
+  range_list(0, start.size).filter(at => is_undone(start, target, at)).reversed()
+}
+
+// The positions in the target's history of the notes that they apply, oldest first.
+pub spec fn to_apply(start: [Entry], target: [Entry]) -> [Int] {
+  range_list(0, target.size).filter(at => is_applied(start, target, at))
+}
+
+spec fn is_undone(start: [Entry], target: [Entry], at: Int) -> Bool {
+  opaque
+  Effect { change, adds } = start.get(at)?.effect else return false
+  if adds {
+    // They lose the change that they got by this note, and the target's branch has no reversal.
+    is_in_force(start, at)
+      and not has(target, change)
+      and every other in 0..target.size { not is_reversal_on_branch(target, start, other, change) }
+  } else {
+    // They go back past this reversal, to a change that the target has had since before the fork.
+    is_first_reversal(start, target, at, change)
+      and not has(start, change)
+      and any given in 0..target.size {
+        is_in_force(target, given)
+          and target[given].effect.change == change
+          and not is_past_fork(start, target, given)
+      }
+  }
+}
+
+spec fn is_applied(start: [Entry], target: [Entry], at: Int) -> Bool {
+  opaque
+  Effect { change, adds } = target.get(at)?.effect else return false
+  if adds {
+    // They gain the change that the target's branch got by this note.
+    is_in_force(target, at) and is_past_fork(start, target, at) and not has(start, change)
+  } else {
+    // They lose a change that the target's branch first reversed here.
+    is_first_reversal(target, start, at, change) and has(start, change) and not has(target, change)
+  }
+}
+
+spec fn is_first_reversal(history: [Entry], other: [Entry], at: Int, change: Text) -> Bool {
+  is_reversal_on_branch(history, other, at, change)
+    and every earlier in 0..at { not is_reversal_on_branch(history, other, earlier, change) }
+}
+
+// Whether this note reverses `change`, and comes after `history` has forked from `other`.
+spec fn is_reversal_on_branch(history: [Entry], other: [Entry], at: Int, change: Text) -> Bool {
+  history.get(at)?.effect == Effect { change, adds: false } and is_past_fork(history, other, at)
 }
 
 spec fn is_past_fork(start: [Entry], target: [Entry], at: Int) -> Bool {
@@ -116,7 +190,8 @@ fn branch_of(history: [Entry], fork: Size) -> Branch {
   }
 
   claim every at in fork..history.size {
-    history[at].effect.adds or result.reversals.has(history[at].effect.change)
+    history[at].effect.adds
+      or (result.reversals.get(history[at].effect.change) is some(first) and first <= at)
   }
 
   var reversals = Map<Text, Size>()
@@ -157,5 +232,38 @@ proof fn stays_until_reversed(history: [Entry], other: [Entry], fork: Int, at: I
     history[..fork] == other[..fork]
   claim at >= fork or has(other, history[at].effect.change) or any later in fork..other.size {
     other[later].effect == Effect { change: history[at].effect.change, adds: false }
+  }
+}
+
+// A list that has the right positions, in order, is the only such list.
+proof fn is_to_undo(start: [Entry], target: [Entry], positions: [Int]) {
+  require every at in positions { 0 <= at < start.size }
+  require every i in 1..positions.size { positions[i - 1] > positions[i] }
+  require every at in 0..start.size { positions.has(at) == is_undone(start, target, at) }
+  claim positions == to_undo(start, target)
+
+  is_filtered_range(positions.reversed(), start.size, at => is_undone(start, target, at))
+}
+
+proof fn is_to_apply(start: [Entry], target: [Entry], positions: [Int]) {
+  require every at in positions { 0 <= at < target.size }
+  require every i in 1..positions.size { positions[i - 1] < positions[i] }
+  require every at in 0..target.size { positions.has(at) == is_applied(start, target, at) }
+  claim positions == to_apply(start, target)
+
+  is_filtered_range(positions, target.size, at => is_applied(start, target, at))
+}
+
+proof fn is_filtered_range(positions: [Int], size: Int, is_chosen: fn(Int) -> Bool) {
+  require size >= 0, every at in positions { 0 <= at < size }
+  require every i in 1..positions.size { positions[i - 1] < positions[i] }
+  require every at in 0..size { positions.has(at) == is_chosen(at) }
+  claim positions == range_list(0, size).filter(is_chosen)
+  decreases size
+
+  if size > 0 {
+    prove every i in 0..positions.size - 1 { positions[i] < positions[positions.size - 1] }
+    earlier = if is_chosen(size - 1) { positions[..positions.size - 1] } else { positions }
+    is_filtered_range(earlier, size - 1, is_chosen)
   }
 }

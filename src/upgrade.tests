@@ -33,3 +33,18 @@ test "a reversal from before the fork isn't followed again" {
   older = entries("1", "+a -a")
   expect described(older + entries("2", "+a"), older) == "undo 2+a"
 }
+
+test "a lost change with no reversal is undone by the last note that gave it" {
+  older = entries("1", "+a")
+  expect described(
+    older + entries("2", "-a +b +c") + entries("3", "-b +b"),
+    older + entries("1.1", "-a"),
+  ) == "undo 3+b, undo 2+c"
+}
+
+test "going back past two reversals undoes the first, unless the target made the change again" {
+  older = entries("1", "+a")
+  newer = older + entries("2", "-a +a") + entries("3", "-a")
+  expect described(newer, older) == "undo 2-a"
+  expect described(newer, older + entries("1.1", "-a +a")) == "do 1.1+a"
+}
