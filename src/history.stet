@@ -28,6 +28,15 @@ pub spec fn mentions(history: [Entry], positions: [Size], change: Text) -> Int {
   positions.count(at => history.get(at)?.effect.change == change)
 }
 
+// The positions, oldest first, of the notes in force that are about a change which `other` lacks.
+pub spec fn extras(history: [Entry], other: [Entry]) -> [Int] {
+  range_list(0, history.size).filter(at => is_extra(history, other, at))
+}
+
+spec fn is_extra(history: [Entry], other: [Entry], at: Int) -> Bool {
+  is_in_force(history, at) and not has(other, history[at].effect.change)
+}
+
 // Returns each change that a version has, with the position of the note that gave it.
 pub fn holdings(history: [Entry]) -> Map<Text, Size> {
   claim every change: Text { result.has(change) == has(history, change) }
@@ -55,6 +64,7 @@ pub fn holdings(history: [Entry]) -> Map<Text, Size> {
 // Returns the notes, oldest first, that give `history` a change which `other` lacks. These are what
 // a customer gains by moving from `other`, and loses by moving to it.
 pub fn only_in(history: [Entry], other: [Entry]) -> List<Size> {
+  claim result == extras(history, other)
   claim every at in result { is_in_force(history, at) }
   claim every i in 1..result.size { result[i - 1] < result[i] }
 
@@ -65,8 +75,15 @@ pub fn only_in(history: [Entry], other: [Entry]) -> List<Size> {
   }
 
   (held, held_by_other) = (holdings(history), holdings(other))
+  prove every at in 0..history.size {
+    is_in_force(history, at) == (held.get(history[at].effect.change) == at)
+  } by {
+    has_what_is_in_force(history, at)
+  }
+
   var found = List<Size>()
   for at, entry in history {
+    invariant every i in 0..at { found.has(i) == is_extra(history, other, i) }
     invariant every earlier in found { earlier < at and is_in_force(history, earlier) }
     invariant every change: Text {
       mentions(history, found, change)
@@ -82,6 +99,7 @@ pub fn only_in(history: [Entry], other: [Entry]) -> List<Size> {
     }
   }
 
+  proof is_filtered_range(found, history.size, at => is_extra(history, other, at))
   found
 }
 
@@ -102,4 +120,23 @@ pub fn first_misfit(history: [Entry], entries: [Entry]) -> Size? {
   }
 
   none
+}
+
+// A list that has the chosen positions, in order, is the only such list.
+pub proof fn is_filtered_range(positions: [Int], size: Int, is_chosen: fn(Int) -> Bool) {
+  require size >= 0, every at in positions { 0 <= at < size }
+  require every i in 1..positions.size { positions[i - 1] < positions[i] }
+  require every at in 0..size { positions.has(at) == is_chosen(at) }
+  claim positions == range_list(0, size).filter(is_chosen)
+  decreases size
+
+  if size > 0 {
+    prove every i in 0..positions.size - 1 { positions[i] < positions[positions.size - 1] }
+    earlier = if is_chosen(size - 1) { positions[..positions.size - 1] } else { positions }
+    is_filtered_range(earlier, size - 1, is_chosen)
+  }
+}
+
+proof fn has_what_is_in_force(history: [Entry], at: Int) {
+  claim if is_in_force(history, at) { has(history, history[at].effect.change) }
 }

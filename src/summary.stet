@@ -1,9 +1,9 @@
 // What a customer is told about moving from one released version to another.
 import error
 import json { Json }
-import ./history { Entry, has }
+import ./history { Entry, extras, has }
 import ./published { Published }
-import ./upgrade
+import ./upgrade { to_apply, to_undo }
 
 // `note` is the id of the note that brought the change, and `version` is where that was published.
 pub data Item { note: Text, version: Text, title: Text, details: Text }
@@ -30,6 +30,12 @@ pub fn between(published: Published, from: Str, to: Str) -> Summary {
       )
   }
 
+  // The answer is the chosen notes' own words, in order, with nothing left out or repeated.
+  claim if succeeds { result.from == from and result.to == to }
+  claim if succeeds and first is some(leaving) and last is some(arriving) {
+    is_summary_of(result, published, published.lineage(leaving), published.lineage(arriving))
+  }
+
   start = published.history(from) else fail not_released("from")
   target = published.history(to) else fail not_released("to")
   Summary {
@@ -47,6 +53,7 @@ fn not_released(field: Str) -> error.Error {
 
 fn items_only_in(published: Published, entries: [Entry], other: [Entry]) -> List<Item> {
   claim lists_difference(result, entries, other)
+  claim describes(result, published, entries, extras(entries, other))
 
   history.only_in(entries, other).map(at => {
     Entry { note, version, .. } = entries[at]
@@ -57,6 +64,7 @@ fn items_only_in(published: Published, entries: [Entry], other: [Entry]) -> List
 
 fn steps_between(published: Published, start: [Entry], target: [Entry]) -> List<Step> {
   claim has_no_needless_step(result, start, target)
+  claim result == upgrade_steps(published, start, target)
 
   route = upgrade.route(start, target)
   steps_of(published, start, route.undone, :undo)
@@ -73,8 +81,12 @@ fn steps_of(
     any at in positions { entries.get(at)?.note == step.note }
   }
 
+  claim result == written_steps(published, entries, positions, action)
+
   var steps = List<Step>()
-  for at in positions {
+  for done, at in positions {
+    invariant steps == written_steps(published, entries, positions[..done], action)
+
     Entry { note, version, .. } = entries[at]
     wording = published.note_for(entries[at]).wording
     instructions = match action {
@@ -82,10 +94,70 @@ fn steps_of(
       :apply => wording.steps
     }
 
-    for instruction in instructions { steps.push(Step { instruction, action, note, version }) }
+    spec earlier = steps
+    for i, instruction in instructions {
+      invariant steps == earlier + steps_in(published, entries[at], action)[..i]
+
+      steps.push(Step { instruction, action, note, version })
+    }
   }
 
   steps
+}
+
+// Whether this is the whole answer for a customer who moves between these two histories.
+pub spec fn is_summary_of(
+  summary: Summary,
+  published: Published,
+  start: [Entry],
+  target: [Entry],
+) -> Bool {
+  describes(summary.gained, published, target, extras(target, start))
+    and describes(summary.lost, published, start, extras(start, target))
+    and summary.steps == upgrade_steps(published, start, target)
+}
+
+// Whether there's one item for each of these positions, in order, with the words of its note.
+spec fn describes(items: [Item], published: Published, entries: [Entry], positions: [Int]) -> Bool {
+  items.size == positions.size and every i, item in items {
+    entries.get(positions[i]) is some(entry)
+      and published.notes.row(entry.note) is some(note)
+      and item.note == entry.note
+      and item.version == entry.version
+      and item.title == note.wording.title
+      and item.details == note.wording.details
+  }
+}
+
+// The customer backs out of their own branch, and only then goes up the target's.
+spec fn upgrade_steps(published: Published, start: [Entry], target: [Entry]) -> [Step] {
+  written_steps(published, start, to_undo(start, target), :undo)
+    + written_steps(published, target, to_apply(start, target), :apply)
+}
+
+spec fn written_steps(
+  published: Published,
+  entries: [Entry],
+  positions: [Int],
+  action: Action,
+) -> [Step] {
+  positions.flat_map(at => if entries.get(at) is some(entry) {
+    steps_in(published, entry, action)
+  } else {
+    []
+  })
+}
+
+// All of one note's steps or undo steps, in the order that they were written.
+spec fn steps_in(published: Published, entry: Entry, action: Action) -> [Step] {
+  wording = published.notes.row(entry.note)?.wording else return []
+  instructions = if action is :undo { wording.undo_steps } else { wording.steps }
+  instructions.map(instruction => Step {
+    instruction,
+    action,
+    note: entry.note,
+    version: entry.version,
+  })
 }
 
 // Whether the items name every change that `entries` has and `other` lacks, and no other.

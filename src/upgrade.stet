@@ -1,5 +1,5 @@
 // Which notes' steps take a customer from one version to another, and in what order.
-import ./history { Entry, has, holdings, is_in_force, mentions }
+import ./history { Entry, has, holdings, is_filtered_range, is_in_force, mentions }
 import ./note { Effect }
 
 // The customer first follows the undo steps of `undone`, which are positions in their own history,
@@ -235,7 +235,6 @@ proof fn stays_until_reversed(history: [Entry], other: [Entry], fork: Int, at: I
   }
 }
 
-// A list that has the right positions, in order, is the only such list.
 proof fn is_to_undo(start: [Entry], target: [Entry], positions: [Int]) {
   require every at in positions { 0 <= at < start.size }
   require every i in 1..positions.size { positions[i - 1] > positions[i] }
@@ -252,18 +251,4 @@ proof fn is_to_apply(start: [Entry], target: [Entry], positions: [Int]) {
   claim positions == to_apply(start, target)
 
   is_filtered_range(positions, target.size, at => is_applied(start, target, at))
-}
-
-proof fn is_filtered_range(positions: [Int], size: Int, is_chosen: fn(Int) -> Bool) {
-  require size >= 0, every at in positions { 0 <= at < size }
-  require every i in 1..positions.size { positions[i - 1] < positions[i] }
-  require every at in 0..size { positions.has(at) == is_chosen(at) }
-  claim positions == range_list(0, size).filter(is_chosen)
-  decreases size
-
-  if size > 0 {
-    prove every i in 0..positions.size - 1 { positions[i] < positions[positions.size - 1] }
-    earlier = if is_chosen(size - 1) { positions[..positions.size - 1] } else { positions }
-    is_filtered_range(earlier, size - 1, is_chosen)
-  }
 }
