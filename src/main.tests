@@ -12,79 +12,153 @@ import ./scenes {
 with scenarios
 
 // ## A model
-// It knows a version only as a set of features, and nothing of notes or histories.
+// It knows a version as a set of features, and as the notes on the way down to it. It knows nothing
+// of effects or positions.
 
 type Feature = search | sync | export
 
 // A note that turns a feature on if its branch has it off, and off if it's on. `choice` picks the
 // earlier note about that feature which it copies or reverses.
-data Toggle { feature: Feature, choice: u8 }
+data Toggle { feature: Feature, choice: u8, length: Length }
 type Toggles = List<Toggle> where it.size <= 4
+
+// How many steps and undo steps a note has.
+table Length | steps: Size | undo_steps: Size {
+  even       | 2           | 2
+  one_way    | 3           | 0
+  way_back   | 0           | 1
+}
 
 data NextVersion { parent_choice: u8, toggles: Toggles, is_released: Bool }
 type Versions = List<NextVersion> where it.size <= 6
 
-data ModelVersion { name: Text, features: Set<Text> }
-data ModelNote { id: Text, feature: Feature, turns_on: Bool }
+data ModelVersion { name: Text, features: Set<Text>, notes: List<ModelNote> }
+
+// No two notes have the same details or the same step.
+data ModelNote {
+  id: Text,
+  version: Text,
+  feature: Feature,
+  turns_on: Bool,
+  details: Text,
+  steps: List<Text>,
+  undo_steps: List<Text>,
+}
 
 fn draft_toggle(
   author: TestClient,
-  edit drafted: List<ModelNote>,
+  drafted: [ModelNote],
+  version: Str,
   toggle: Toggle,
   turns_on: Bool,
-) -> Text {
-  (on, off) = ("+{toggle.feature.name}", "-{toggle.feature.name}")
-  steps: List<Text> = [if turns_on { on } else { off }]
-  undo_steps: List<Text> = [if turns_on { off } else { on }]
-  earlier = drafted.filter(note => note.feature == toggle.feature)
-  original = if earlier.is_empty() { none } else { some(earlier[toggle.choice % earlier.size]) }
+) -> ModelNote {
+  Toggle { feature, choice, length } = toggle
+  details = "note {drafted.size}"
+  steps = List.filled_by(length.steps, i => "do {details}.{i}")
+  undo_steps = List.filled_by(length.undo_steps, i => "undo {details}.{i}")
+  earlier = drafted.filter(note => note.feature == feature)
+  original = if earlier.is_empty() { none } else { some(earlier[choice % earlier.size]) }
   kind = match original {
     none => "change"
     some(note) => if note.turns_on == turns_on { "backport" } else { "reversal" }
   }
 
-  body = json.object().put("kind", kind).put("of", original?.id).put("title", toggle.feature.name)
-  id = author.post("/drafts", body.put("steps", steps).put("undo_steps", undo_steps).finish())
-    .text_at("id")
-  drafted.push(ModelNote { id, feature: toggle.feature, turns_on })
-  id
+  body = json.object()
+    .put("kind", kind)
+    .put("of", original?.id)
+    .put("title", feature.name)
+    .put("details", details)
+    .put("steps", steps)
+    .put("undo_steps", undo_steps)
+  id = author.post("/drafts", body.finish()).text_at("id")
+  ModelNote { id, version, feature, turns_on, details, steps, undo_steps }
+}
+
+// The note by which this version got each feature that `other` lacks, oldest first.
+fn ModelVersion.extras(self, other: ModelVersion) -> List<ModelNote> {
+  @notes.filter(note => {
+    note.turns_on
+      and not other.features.has(note.feature.name)
+      and @notes.last_where(each => each.feature == note.feature)?.id == note.id
+  })
+}
+
+// The steps that NOTES.md asks for, each as "action instruction note version".
+fn expected_steps(start: ModelVersion, target: ModelVersion) -> List<Text> {
+  leaving = start.notes.filter(note => not target.notes.has(note))
+  arriving = target.notes.filter(note => not start.notes.has(note))
+  var chosen = Set<Text>()
+  for lost in start.extras(target) {
+    chosen.add(first_reversal(arriving, lost.feature) else lost.id)
+  }
+
+  for gained in target.extras(start) {
+    chosen.add(
+      if arriving.has(gained) {
+        gained.id
+      } else {
+        first_reversal(leaving, gained.feature) else panic("the customer's branch reversed it")
+      }
+    )
+  }
+
+  undone = leaving.filter(note => chosen.has(note.id)).reversed()
+  applied = arriving.filter(note => chosen.has(note.id))
+  undone.flat_map(note => note.undo_steps.map(step => "undo {step} {note.id} {note.version}"))
+    + applied.flat_map(note => note.steps.map(step => "apply {step} {note.id} {note.version}"))
+}
+
+fn first_reversal(notes: [ModelNote], feature: Feature) -> Text? {
+  notes.first_where(note => note.feature == feature and not note.turns_on)?.id
+}
+
+// Each item in a list of the reply, as these fields with spaces between them.
+fn rows(reply: Reply, list: Str, fields: [Str]) -> List<Text> {
+  List.filled_by(reply.int_at("{list}.size"), i => {
+    fields.map(field => reply.text_at("{list}.{i}.{field}")).join(" ")
+  })
 }
 
 fn expect_right_answer(start: ModelVersion, target: ModelVersion) {
   reply = anonymous().get("/changes?from={start.name}&to={target.name}")
-  gained = target.features.difference(start.features).keys()
-  lost = start.features.difference(target.features).keys()
-  expect listed(reply, "gained", "title").sorted() == gained.sorted()
-  expect listed(reply, "lost", "title").sorted() == lost.sorted()
+  for (list, owner, other) in [("gained", target, start), ("lost", start, target)] {
+    expect listed(reply, list, "title").sorted()
+      == owner.features.difference(other.features).keys().sorted()
+    expect rows(reply, list, ["details", "note", "version"])
+      == owner.extras(other).map(note => "{note.details} {note.id} {note.version}")
+  }
 
-  needed = gained.map(feature => "+{feature}") + lost.map(feature => "-{feature}")
-  expect listed(reply, "steps", "instruction").sorted() == needed.sorted()
+  expect rows(reply, "steps", ["action", "instruction", "note", "version"])
+    == expected_steps(start, target)
 }
 
-test "every answer is the difference between two sets of features" (versions: Versions) {
-  set_time_limit(120s)
+// Releases or plans these versions, and checks the answer for every two that are released.
+fn compare_with_model(versions: [NextVersion]) {
   with_server(() => {
     root = signed_in("root")
     ship(root, "first", none, [])
-    var released: List<ModelVersion> = [ModelVersion { name: "first", features: Set() }]
+    var released: List<ModelVersion> = [ModelVersion { name: "first", features: Set(), notes: [] }]
     var drafted = List<ModelNote>()
     for number, next in versions {
       parent = released[next.parent_choice % released.size]
-      var features = copy parent.features, ids = List<Text>()
+      var version = ModelVersion { ..parent, name: "v{number}" }, ids = List<Text>()
       for toggle in next.toggles {
-        turns_on = not features.has(toggle.feature.name)
-        ids.push(draft_toggle(root, edit drafted, toggle, turns_on))
+        turns_on = not version.features.has(toggle.feature.name)
+        note = draft_toggle(root, drafted, version.name, toggle, turns_on)
+        ids.push(note.id)
+        drafted.push(note)
+        version.notes.push(note)
         if turns_on {
-          features.add(toggle.feature.name)
+          version.features.add(toggle.feature.name)
         } else {
-          _ = features.swap_remove(toggle.feature.name)
+          _ = version.features.swap_remove(toggle.feature.name)
         }
       }
 
-      expect plan_version(root, "v{number}", parent.name, ids).status() == 200
+      expect plan_version(root, version.name, parent.name, ids).status() == 200
       if next.is_released {
-        expect release(root, "v{number}").status() == 201
-        released.push(ModelVersion { name: "v{number}", features })
+        expect release(root, version.name).status() == 201
+        released.push(version)
       }
     }
 
@@ -92,6 +166,27 @@ test "every answer is the difference between two sets of features" (versions: Ve
       for target in released { expect_right_answer(start, target) }
     }
   })
+}
+
+test "every answer has the model's items and steps, in its order" (versions: Versions) {
+  set_time_limit(120s)
+  compare_with_model(versions)
+}
+
+// Generated histories seldom have so many notes about one change.
+test "so does every answer in a history that keeps reversing the same changes" {
+  branches: List<(u8, List<Feature>)> = [
+    (0, [:search, :sync]),
+    (1, [:search, :export, :search, :search]),
+    (2, [:sync, :export, :sync, :export]),
+    (1, [:search, :sync, :search, :export]),
+    (0, [:export, :search, :export, :sync]),
+  ]
+
+  compare_with_model(branches.map(((parent_choice, features)) => {
+    toggles = features.map(feature => Toggle { feature, choice: parent_choice, length: :even })
+    NextVersion { parent_choice, toggles, is_released: true }
+  }))
 }
 
 // ## Faults
