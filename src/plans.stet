@@ -52,8 +52,13 @@ fn save(caller: Staff<Text>, request: Request, version: Str, plan: Version) -> R
 }
 
 fn check_notes(state: State, version: Str, ids: [Text]) {
+  claim succeeds == every at in 0..ids.size { is_free_for(state, version, ids, at) }
+
   var seen = Set<Text>()
   for at, id in ids {
+    invariant every each: Text { seen.has(each) == ids[..at].has(each) }
+    invariant every earlier in 0..at { is_free_for(state, version, ids, earlier) }
+
     field = "notes[{at}]"
     if not state.drafts.has(id) or seen.has(id) {
       fail error.with_field(error.bad_request("must be a draft's id, given once"), field)
@@ -65,6 +70,14 @@ fn check_notes(state: State, version: Str, ids: [Text]) {
 
     seen.add(id)
   }
+}
+
+// Whether the id at this position is a draft's, isn't a repeat, and is in no other version's plan.
+spec fn is_free_for(state: State, version: Text, ids: [Text], at: Int) -> Bool {
+  ids.get(at) is some(id)
+    and state.drafts.row(id) is not none
+    and not ids[..at].has(id)
+    and every other: Text { other == version or not state.is_planned_for(other, id) }
 }
 
 // Its drafts stay, and are free for another plan.

@@ -4,6 +4,7 @@ import json { Json }
 import server/http { Created, Reply, Request, Response, Staff }
 import server/verbs { Verbs }
 import ./history { Entry }
+import ./note { Notes }
 import ./published { Published, Release }
 import ./state { database, State }
 
@@ -25,15 +26,7 @@ fn publish(edit state: State, version: Str, now: Moment) {
   state.check_unreleased(version)
   plan = error.found(state.plans.get(version))
   inherited = inherited_history(state.published, plan.parent)
-
-  var entries = List<Entry>()
-  for id in plan.notes {
-    note = state.drafts.get(id) else panic("a planned draft can't be deleted")
-    entries.push(Entry { version, note: id, effect: note.effect })
-    state.drafts.remove(id)
-    state.published.notes.insert(id, note)
-  }
-
+  entries = publish_notes(edit state.drafts, edit state.published.notes, version, plan.notes)
   check_fit(inherited, entries)
   number = state.published.releases.size()
   state.published.releases.insert(version, Release {
@@ -44,6 +37,27 @@ fn publish(edit state: State, version: Str, now: Moment) {
   })
 
   state.plans.remove(version)
+}
+
+// Moves these drafts to the published notes, and returns their entries.
+fn publish_notes(edit drafts: Notes, edit notes: Notes, version: Str, ids: [Text]) -> List<Entry> {
+  claim every id: Text {
+    drafts.row(id) == if ids.has(id) { none } else { (old drafts).row(id) }
+  }
+
+  var entries = List<Entry>()
+  for at, id in ids {
+    invariant every each: Text {
+      drafts.row(each) == if ids[..at].has(each) { none } else { (old drafts).row(each) }
+    }
+
+    note = drafts.get(id) else panic("a planned draft can't be deleted")
+    entries.push(Entry { version, note: id, effect: note.effect })
+    drafts.remove(id)
+    notes.insert(id, note)
+  }
+
+  entries
 }
 
 fn inherited_history(published: Published, parent: Text?) -> List<Entry> {

@@ -1,4 +1,6 @@
 // The stored data, and the rules that every change to it follows.
+part validity
+
 import error
 import server/http
 import server/saved_state { Tx }
@@ -79,6 +81,16 @@ pub State is saved_state.Stored {
     planned_by_manager = plans.all_changes(before.plans, (_, _, _) => access.is_release_manager(tx))
     tx.guard_rule("only a release manager plans a version", planned_by_manager)
 
+    plans_have_drafts = plans.all_changes(before.plans, (_, _, changed) => {
+      plan = changed else return true
+      plan.notes.all(id => drafts.has(id))
+    })
+      and drafts.all_changes(before.drafts, (id, _, _) => {
+        drafts.has(id) or plans.count_by(it => it.note, id) == 0
+      })
+
+    tx.guard_rule("a plan lists only drafts that exist", plans_have_drafts)
+
     by_manager = releases.all_changes(
       before.published.releases,
       (_, _, _) => access.is_release_manager(tx),
@@ -96,5 +108,11 @@ pub State is saved_state.Stored {
 
     kept_parents_first = tx.keeps_rule("a release's parent was released before it", parents_first)
     proved require kept_parents_first
+
+    // Only a test that breaks a rule on purpose skips the proofs. See validity.stet.
+    if not tx.skips_proof {
+      proved require if before.is_valid() { after.is_valid() }
+      proved require if before.is_valid() { plans_have_drafts }
+    }
   }
 }

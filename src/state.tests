@@ -21,11 +21,14 @@ fn release_after(parent: Text?, number: Size) -> Release {
   Release { parent, number, released_at: Moment.epoch(), entries: [] }
 }
 
-// Ann has drafted "fix", and "copy" as its backport. Version 1.0 and the note "old" are published.
+// Ann has drafted "fix", and "copy" as its backport. Version 1.0 and the note "old" are published,
+// and 1.1 is planned with her draft "next".
 fn sample_state() -> State {
   var state = State {}
   state.drafts.insert("fix", change_by("ann", "fix"))
   state.drafts.insert("copy", backport_of("fix"))
+  state.drafts.insert("next", change_by("ann", "next"))
+  state.plans.insert("1.1", Version { parent: "1.0", notes: ["next"] })
   state.published.releases.insert("1.0", release_after(none, 0))
   state.published.notes.insert("old", change_by("ann", "old"))
   state
@@ -72,6 +75,27 @@ test "only a release manager plans a version" {
   expect broken_rule("mia", :release_manager, state => state.plans.put("2.0", plan)) is none
   expect broken_rule("ann", :developer, state => state.plans.put("2.0", plan))
     == "only a release manager plans a version"
+}
+
+test "a plan can't list a missing draft, or lose one" {
+  expect broken_rule("root", :admin, state => {
+    state.plans.put("2.0", Version { parent: "1.0", notes: ["fix", "old"] })
+  }) == "a plan lists only drafts that exist"
+
+  expect broken_rule("root", :admin, state => state.drafts.remove("next"))
+    == "a plan lists only drafts that exist"
+  expect broken_rule("root", :admin, state => {
+    state.drafts.remove("next")
+    state.plans.remove("1.1")
+  }) is none
+}
+
+test "a planned draft is closed to its author" {
+  wording = Wording { title: "Reworded", details: "", steps: [], undo_steps: [] }
+  reworded = Note { ..change_by("ann", "next"), wording }
+  expect broken_rule("mia", :release_manager, state => state.drafts.put("next", reworded)) is none
+  expect broken_rule("ann", :developer, state => state.drafts.put("next", reworded))
+    == "only its author or a release manager edits a draft"
 }
 
 test "only a release manager publishes" {

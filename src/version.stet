@@ -21,6 +21,10 @@ pub data VersionIndexes { note: store.Index<Text> }
 
 pub VersionIndexes is store.Indexes<Text, Version> {
   fn add_keys(edit self, _name: Text, version: Version) {
+    claim every id: Text {
+      @note.has(id) == ((old @note).has(id) or version.notes.has(id))
+    }
+
     for id in version.notes { @note.add_unique(id) }
   }
 }
