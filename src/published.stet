@@ -30,6 +30,36 @@ pub spec fn Published.lineage(self, release: Release) -> [Entry] {
   if parent.number < release.number { @lineage(parent) + release.entries } else { release.entries }
 }
 
+// What's true of all the releases. `State.is_valid` includes it, so every route keeps it true.
+pub spec fn Published.is_valid(self) -> Bool { @is_one_tree() and @has_entries_notes() }
+
+// Each release has its own number. The first has no parent, and every other has an earlier one.
+pub spec fn Published.is_one_tree(self) -> Bool {
+  every name: Text {
+    if @releases.row(name) is some(release) {
+      has_place = match release.parent {
+        none => release.number == 0
+        some(parent) => @releases.row(parent) is some(earlier) and earlier.number < release.number
+      }
+
+      has_place and release.number < @releases.count_in(:all) and every other: Text {
+        other == name or @releases.row(other)?.number != release.number
+      }
+    }
+  }
+}
+
+// Each entry names its own release, and has the effect of a note that's published.
+pub spec fn Published.has_entries_notes(self) -> Bool {
+  every name: Text {
+    if @releases.row(name) is some(release) {
+      every entry in release.entries {
+        entry.version == name and @notes.row(entry.note)?.effect == entry.effect
+      }
+    }
+  }
+}
+
 // Returns none if no such version has been released.
 pub fn Published.history(self, version: Str) -> List<Entry>? {
   claim match @releases.row(version) {

@@ -41,14 +41,18 @@ fn publish(edit state: State, version: Str, now: Moment) {
 
 // Moves these drafts to the published notes, and returns their entries.
 fn publish_notes(edit drafts: Notes, edit notes: Notes, version: Str, ids: [Text]) -> List<Entry> {
-  claim every id: Text {
-    drafts.row(id) == if ids.has(id) { none } else { (old drafts).row(id) }
+  claim has_moved(ids, old drafts, old notes, drafts, notes)
+  claim result.map(entry => entry.note) == ids
+  claim every entry in result {
+    entry.version == version and notes.row(entry.note)?.effect == entry.effect
   }
 
   var entries = List<Entry>()
   for at, id in ids {
-    invariant every each: Text {
-      drafts.row(each) == if ids[..at].has(each) { none } else { (old drafts).row(each) }
+    invariant has_moved(ids[..at], old drafts, old notes, drafts, notes)
+    invariant entries.map(entry => entry.note) == ids[..at]
+    invariant every entry in entries {
+      entry.version == version and notes.row(entry.note)?.effect == entry.effect
     }
 
     note = drafts.get(id) else panic("a planned draft can't be deleted")
@@ -58,6 +62,26 @@ fn publish_notes(edit drafts: Notes, edit notes: Notes, version: Str, ids: [Text
   }
 
   entries
+}
+
+// Whether just these drafts have become published notes, unchanged, and none has replaced another.
+spec fn has_moved(
+  ids: [Text],
+  old_drafts: Notes,
+  old_notes: Notes,
+  drafts: Notes,
+  notes: Notes,
+) -> Bool {
+  every id: Text {
+    if ids.has(id) {
+      drafts.row(id) is none
+        and old_notes.row(id) is none
+        and old_drafts.row(id) is not none
+        and notes.row(id) == old_drafts.row(id)
+    } else {
+      drafts.row(id) == old_drafts.row(id) and notes.row(id) == old_notes.row(id)
+    }
+  }
 }
 
 fn inherited_history(published: Published, parent: Text?) -> List<Entry> {

@@ -109,10 +109,51 @@ pub State is saved_state.Stored {
     kept_parents_first = tx.keeps_rule("a release's parent was released before it", parents_first)
     proved require kept_parents_first
 
+    only_first_is_root = releases.all_changes(before.published.releases, (_, _, changed) => {
+      release = changed else return true
+      release.number == before.published.releases.size()
+        and (release.parent is none) == (release.number == 0)
+    })
+
+    tx.guard_rule(
+      "releases are numbered in turn, and only the first has no parent",
+      only_first_is_root,
+    )
+
+    follows_plan = releases.all_changes(before.published.releases, (name, _, changed) => {
+      release = changed else return true
+      plan = before.plans.get(name) else return false
+      release.parent == plan.parent
+        and release.entries.map(entry => entry.note) == plan.notes
+        and release.entries.all(entry => {
+          entry.version == name and notes.get(entry.note)?.effect == entry.effect
+        })
+    })
+
+    kept_follows_plan =
+      tx.keeps_rule("a release is its plan, with its notes' effects", follows_plan)
+    proved require kept_follows_plan
+
+    // So nothing reaches the customers' tables ahead of its version.
+    were_drafts = notes.all_changes(before.published.notes, (id, _, note) => {
+      version = before.planned_version(id) else return false
+      note == before.drafts.get(id)
+        and not drafts.has(id)
+        and releases.has(version)
+        and not before.published.releases.has(version)
+    })
+
+    tx.guard_rule(
+      "a note is its draft, published with the version that it's planned for",
+      were_drafts,
+    )
+
     // Only a test that breaks a rule on purpose skips the proofs. See validity.stet.
     if not tx.skips_proof {
       proved require if before.is_valid() { after.is_valid() }
       proved require if before.is_valid() { plans_have_drafts }
+      proved require if before.is_valid() { only_first_is_root }
+      proved require if before.is_valid() { were_drafts }
     }
   }
 }

@@ -1,6 +1,7 @@
 // These tests break each rule in `State.rules` on purpose. The routes never do, so nothing else
 // would notice if a rule were weakened or removed.
 import ./access { Role }
+import ./history { Entry }
 import ./note { Effect, Wording }
 import ./published { Release }
 
@@ -32,6 +33,16 @@ fn sample_state() -> State {
   state.published.releases.insert("1.0", release_after(none, 0))
   state.published.notes.insert("old", change_by("ann", "old"))
   state
+}
+
+// Releases 1.1 as it's planned.
+fn publish_next(edit state: State) {
+  note = change_by("ann", "next")
+  entry = Entry { version: "1.1", note: "next", effect: note.effect }
+  state.published.releases.insert("1.1", Release { ..release_after("1.0", 1), entries: [entry] })
+  state.published.notes.insert("next", note)
+  state.drafts.remove("next")
+  state.plans.remove("1.1")
 }
 
 // Returns the name of the rule that this edit of the sample breaks, if any.
@@ -100,8 +111,7 @@ test "a planned draft is closed to its author" {
 
 test "only a release manager publishes" {
   next = release_after("1.0", 1)
-  expect broken_rule("mia", :release_manager, state => state.published.releases.put("1.1", next))
-    is none
+  expect broken_rule("mia", :release_manager, state => publish_next(edit state)) is none
   expect broken_rule("ann", :developer, state => state.published.releases.put("1.1", next))
     == "only a release manager publishes"
   expect broken_rule(
@@ -125,4 +135,55 @@ test "a release can't be its own parent" {
   looped = release_after("1.1", 1)
   expect broken_rule("root", :admin, state => state.published.releases.put("1.1", looped))
     == "a release's parent was released before it"
+}
+
+// Returns the rule that's broken if 1.1 is released with this fault.
+fn broken_by_release(spoil: fn(edit Release)) -> Text? {
+  broken_rule("root", :admin, state => {
+    publish_next(edit state)
+    _ = state.published.releases.update("1.1", release => spoil(edit release))
+  })
+}
+
+test "a later release can't lack a parent, or skip a number" {
+  rule = "releases are numbered in turn, and only the first has no parent"
+  expect broken_by_release(release => release.parent = none) == rule
+  expect broken_by_release(release => release.number = 2) == rule
+}
+
+test "a release can't depart from its plan, or misstate a note's effect" {
+  rule = "a release is its plan, with its notes' effects"
+  expect broken_by_release(release => release.entries.clear()) == rule
+  expect broken_by_release(release => release.entries[0].version = "1.0") == rule
+  expect broken_by_release(release => release.entries[0].effect.adds = false) == rule
+  expect broken_by_release(release => release.entries[0].effect.change = "fix") == rule
+  expect broken_rule("root", :admin, state => {
+    state.published.releases.put("unplanned", release_after("1.0", 1))
+  }) == rule
+
+  expect broken_rule("root", :admin, state => {
+    publish_next(edit state)
+    state.published.notes.remove("next")
+  }) == rule
+}
+
+test "a note can't be published early, or differ from its draft" {
+  rule = "a note is its draft, published with the version that it's planned for"
+  for id in ["fix", "next"] {
+    expect broken_rule("root", :admin, state => {
+      state.plans.remove("1.1")
+      state.drafts.remove(id)
+      state.published.notes.insert(id, change_by("ann", id))
+    }) == rule
+  }
+
+  expect broken_rule("root", :admin, state => {
+    publish_next(edit state)
+    _ = state.published.notes.update("next", note => note.wording.details = "Unreviewed")
+  }) == rule
+
+  expect broken_rule("ann", :release_manager, state => {
+    publish_next(edit state)
+    state.drafts.insert("next", change_by("ann", "next"))
+  }) == rule
 }

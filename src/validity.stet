@@ -2,7 +2,7 @@
 // every route prove that it keeps it so. Nothing tests these as the server runs.
 part of state
 
-pub spec fn State.is_valid(self) -> Bool { @has_valid_plans() }
+pub spec fn State.is_valid(self) -> Bool { @has_valid_plans() and @published.is_valid() }
 
 pub proof fn new_state_is_valid() { claim State {}.is_valid() }
 
