@@ -103,12 +103,18 @@ pub fn only_in(history: [Entry], other: [Entry]) -> List<Size> {
   found
 }
 
+// Whether each of `entries`, coming after `history`, adds a change that's absent or reverses one
+// that's there.
+pub spec fn fits(history: [Entry], entries: [Entry]) -> Bool {
+  every at in 0..entries.size {
+    has(history + entries[..at], entries[at].effect.change) != entries[at].effect.adds
+  }
+}
+
 // Returns the position of the first of `entries` that would do nothing after `history`, because it
 // adds a change that's there already, or reverses one that isn't.
 pub fn first_misfit(history: [Entry], entries: [Entry]) -> Size? {
-  claim (result is none) == every at in 0..entries.size {
-    has(history + entries[..at], entries[at].effect.change) != entries[at].effect.adds
-  }
+  claim (result is none) == fits(history, entries)
 
   var held = Set.of(holdings(history).keys())
   for at, entry in entries {

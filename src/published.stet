@@ -1,7 +1,7 @@
 // All that has been released. A customer's answers are made from this alone, so it holds nothing of
 // a draft or a plan.
 import server/store
-import ./history { Entry }
+import ./history { Entry, fits }
 import ./note { Note, Notes }
 
 // `number` counts releases from 0, in the order that they were published.
@@ -31,7 +31,9 @@ pub spec fn Published.lineage(self, release: Release) -> [Entry] {
 }
 
 // What's true of all the releases. `State.is_valid` includes it, so every route keeps it true.
-pub spec fn Published.is_valid(self) -> Bool { @is_one_tree() and @has_entries_notes() }
+pub spec fn Published.is_valid(self) -> Bool {
+  @is_one_tree() and @has_entries_notes() and @has_fitting_notes()
+}
 
 // Each release has its own number. The first has no parent, and every other has an earlier one.
 pub spec fn Published.is_one_tree(self) -> Bool {
@@ -57,6 +59,42 @@ pub spec fn Published.has_entries_notes(self) -> Bool {
         entry.version == name and @notes.row(entry.note)?.effect == entry.effect
       }
     }
+  }
+}
+
+// No note adds a change that its branch has, or reverses one that it lacks.
+pub spec fn Published.has_fitting_notes(self) -> Bool {
+  every name: Text {
+    if @releases.row(name) is some(release) { fits(@history_of(release.parent), release.entries) }
+  }
+}
+
+// The history of this version, which is empty if there's no such release.
+pub spec fn Published.history_of(self, version: Text?) -> [Entry] {
+  name = version else return []
+  release = @releases.row(name) else return []
+  @lineage(release)
+}
+
+// Whether every release and note of `earlier` is still here, unchanged.
+pub spec fn Published.extends(self, earlier: Published) -> Bool {
+  every key: Text {
+    (earlier.releases.row(key) is none or @releases.row(key) == earlier.releases.row(key))
+      and (earlier.notes.row(key) is none or @notes.row(key) == earlier.notes.row(key))
+  }
+}
+
+// Releasing more leaves a version's history as it was.
+pub proof fn history_is_kept(earlier: Published, later: Published, version: Text) {
+  require earlier.is_one_tree(), later.extends(earlier)
+  claim if earlier.releases.row(version) is not none {
+    later.history_of(version) == earlier.history_of(version)
+  }
+
+  decreases earlier.releases.row(version)?.number else 0
+
+  if earlier.releases.row(version)?.parent is some(parent) {
+    history_is_kept(earlier, later, parent)
   }
 }
 

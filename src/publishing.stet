@@ -3,9 +3,9 @@ import error
 import json { Json }
 import server/http { Created, Reply, Request, Response, Staff }
 import server/verbs { Verbs }
-import ./history { Entry }
+import ./history { Entry, fits }
 import ./note { Notes }
-import ./published { Published, Release }
+import ./published { Published, Release, history_is_kept }
 import ./state { database, State }
 
 pub fn add_routes(edit router: http.Router<Text>) {
@@ -23,6 +23,9 @@ fn create(caller: Staff<Text>, request: Request, new: NewRelease) -> Response {
 }
 
 fn publish(edit state: State, version: Str, now: Moment) {
+  claim if succeeds and (old state).published.is_valid() { state.published.has_fitting_notes() }
+
+  spec earlier = state.published
   state.check_unreleased(version)
   plan = error.found(state.plans.get(version))
   inherited = inherited_history(state.published, plan.parent)
@@ -35,6 +38,14 @@ fn publish(edit state: State, version: Str, now: Moment) {
     released_at: now,
     entries,
   })
+
+  prove every name: Text {
+    if earlier.is_one_tree() and earlier.releases.row(name) is not none {
+      state.published.history_of(name) == earlier.history_of(name)
+    }
+  } by {
+    history_is_kept(earlier, state.published, name)
+  }
 
   state.plans.remove(version)
 }
