@@ -86,6 +86,7 @@ fn DraftRequest.to_note(self, state: State, id: Str, author: Str) -> Note {
 fn create(caller: SignedIn<Text>, request: Request, sent: DraftRequest) -> Response {
   database.write(request, caller, (state, tx) => {
     id = tx.new_id()
+    if state.published.notes.has(id) { panic("a new id isn't in use") }
     draft = sent.to_note(state, id, tx.user_id)
     state.drafts.insert(id, draft)
     Created(response_for(state, id, draft)).respond()

@@ -150,6 +150,8 @@ pub State is saved_state.Stored {
 
     // Only a test that breaks a rule on purpose skips the proofs. See validity.stet.
     if not tx.skips_proof {
+      proof makes_no_circle(before, after)
+      proved require if before.is_valid() { keeps_originals(before, after) }
       proved require if before.is_valid() { after.is_valid() }
       proved require if before.is_valid() { plans_have_drafts }
       proved require if before.is_valid() { only_first_is_root }
