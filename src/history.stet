@@ -143,6 +143,25 @@ pub proof fn is_filtered_range(positions: [Int], size: Int, is_chosen: fn(Int) -
   }
 }
 
-proof fn has_what_is_in_force(history: [Entry], at: Int) {
+pub proof fn has_what_is_in_force(history: [Entry], at: Int) {
   claim if is_in_force(history, at) { has(history, history[at].effect.change) }
+}
+
+// Among the first `size` notes, a change is extra just where it's in force and `other` lacks it.
+pub proof fn extras_name_once(history: [Entry], other: [Entry], change: Text, size: Int) {
+  require 0 <= size <= history.size
+  claim range_list(0, size)
+      .filter(at => is_extra(history, other, at))
+      .count(at => history.get(at)?.effect.change == change)
+    == if not has(other, change) and any at in 0..size {
+      is_in_force(history, at) and history[at].effect.change == change
+    } {
+      1
+    } else {
+      0
+    }
+
+  claim has(history, change) == any at in 0..history.size {
+    is_in_force(history, at) and history[at].effect.change == change
+  }
 }

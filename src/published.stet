@@ -121,3 +121,17 @@ pub fn Published.history(self, version: Str) -> List<Entry>? {
 pub fn Published.note_for(self, entry: Entry) -> Note {
   @notes.get(entry.note) else panic("a release's notes are published with it")
 }
+
+// Every note in a version's history is published, with the effect that its entry gives.
+pub proof fn has_published_notes(published: Published, version: Text) {
+  require published.is_valid()
+  claim every entry in published.history_of(version) {
+    published.notes.row(entry.note)?.effect == entry.effect
+  }
+
+  decreases published.releases.row(version)?.number else 0
+
+  if published.releases.row(version)?.parent is some(parent) {
+    has_published_notes(published, parent)
+  }
+}

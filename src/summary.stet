@@ -118,7 +118,12 @@ pub spec fn is_summary_of(
 }
 
 // Whether there's one item for each of these positions, in order, with the words of its note.
-spec fn describes(items: [Item], published: Published, entries: [Entry], positions: [Int]) -> Bool {
+pub spec fn describes(
+  items: [Item],
+  published: Published,
+  entries: [Entry],
+  positions: [Int],
+) -> Bool {
   items.size == positions.size and every i, item in items {
     entries.get(positions[i]) is some(entry)
       and published.notes.row(entry.note) is some(note)

@@ -1,0 +1,135 @@
+// What customers are promised, proved from the developers' marks through to the answer. Nothing
+// calls this code. `State.rules` proves that the stored data is always valid, and these start from
+// that.
+import ./history { Entry, extras, extras_name_once, has, has_what_is_in_force, is_in_force }
+import ./published { has_published_notes }
+import ./state { Hops, State }
+import ./summary { Item, between, describes }
+
+// Whether following this note's marks, through any backports and reversals, leads to `change`.
+spec fn is_about(state: State, id: Text, change: Text) -> Bool {
+  any hops: Hops { state.first_note(id, hops.count) == change }
+}
+
+// Rule 1. If a note gave me a fix that I still have, nothing that I gain is that fix or a copy of
+// it.
+pub proof fn a_fix_that_i_have_is_never_new(
+  state: State,
+  from: Text,
+  to: Text,
+  mine: Int,
+  fix: Text,
+) {
+  require state.is_valid()
+
+  spec start = state.published.history_of(from)
+
+  require is_in_force(start, mine) and is_about(state, start[mine].note, fix)
+
+  claim if between(state.published, from, to) returns answer {
+    every item in answer.gained { not is_about(state, item.note, fix) }
+  }
+
+  entries_follow_marks(state, from)
+  entries_follow_marks(state, to)
+  has_what_is_in_force(start, mine)
+}
+
+// Rule 2. A change that neither version has, as when it was made and reversed between them, is in
+// no item or step. Nor is one that both have.
+pub proof fn what_doesnt_differ_appears_nowhere(state: State, from: Text, to: Text, change: Text) {
+  require state.is_valid()
+  require has(state.published.history_of(from), change)
+    == has(state.published.history_of(to), change)
+  claim if between(state.published, from, to) returns answer {
+    answer.gained.all(item => not is_about(state, item.note, change))
+      and answer.lost.all(item => not is_about(state, item.note, change))
+      and answer.steps.all(step => not is_about(state, step.note, change))
+  }
+
+  entries_follow_marks(state, from)
+  entries_follow_marks(state, to)
+}
+
+// Rule 3. A change that only the target has is gained once, and one that only the start has is lost
+// once.
+pub proof fn what_differs_is_listed_once(state: State, from: Text, to: Text, change: Text) {
+  require state.is_valid()
+
+  spec had = has(state.published.history_of(from), change)
+  spec will_have = has(state.published.history_of(to), change)
+  claim if between(state.published, from, to) returns answer {
+    answer.gained.count(item => is_about(state, item.note, change))
+        == (if will_have and not had { 1 } else { 0 })
+      and answer.lost.count(item => is_about(state, item.note, change))
+        == (if had and not will_have { 1 } else { 0 })
+  }
+
+  entries_follow_marks(state, from)
+  entries_follow_marks(state, to)
+  spec (start, target) = (state.published.history_of(from), state.published.history_of(to))
+  if between(state.published, from, to) returns answer {
+    is_listed_once(state, answer.gained, target, start, change)
+    is_listed_once(state, answer.lost, start, target, change)
+  }
+}
+
+proof fn is_listed_once(
+  state: State,
+  items: [Item],
+  entries: [Entry],
+  other: [Entry],
+  change: Text,
+) {
+  require every entry in entries {
+    is_about(state, entry.note, change) == (entry.effect.change == change)
+  }
+
+  require describes(items, state.published, entries, extras(entries, other))
+  claim items.count(item => is_about(state, item.note, change))
+    == if has(entries, change) and not has(other, change) { 1 } else { 0 }
+
+  extras_name_once(entries, other, change, entries.size)
+  counts_agree(
+    items,
+    item => is_about(state, item.note, change),
+    extras(entries, other),
+    at => entries.get(at)?.effect.change == change,
+  )
+}
+
+// Each entry of a history is about the change that its note's marks lead to, and about no other.
+proof fn entries_follow_marks(state: State, version: Text) {
+  require state.is_valid()
+  claim every entry in state.published.history_of(version) {
+    every change: Text {
+      is_about(state, entry.note, change) == (entry.effect.change == change)
+    }
+  }
+
+  has_published_notes(state.published, version)
+  prove every id: Text {
+    every hops: Hops {
+      if state.first_note(id, hops.count) is some(first) {
+        state.note_row(id)?.effect.change == first
+      }
+    }
+  } by {
+    effect_names_first_note(state, id, hops.count)
+  }
+}
+
+proof fn effect_names_first_note(state: State, id: Text, hops: Int) {
+  require state.is_valid()
+  claim if state.first_note(id, hops) is some(first) { state.note_row(id)?.effect.change == first }
+  decreases max(hops, 0)
+
+  if hops > 0 and state.note_row(id)?.mark.of is some(of) {
+    effect_names_first_note(state, of, hops - 1)
+  }
+}
+
+proof fn counts_agree<A: Exact, B: Exact>(a: [A], f: fn(A) -> Bool, b: [B], g: fn(B) -> Bool) {
+  require a.size == b.size, every i in 0..a.size { f(a[i]) == g(b[i]) }
+  claim a.count(f) == b.count(g)
+}
