@@ -4,7 +4,7 @@ import json { Json }
 import server/http { Created, Reply, Request, Response, Staff }
 import server/verbs { Verbs }
 import ./history { Entry, fits }
-import ./note { Notes }
+import ./note { Effect, Notes }
 import ./published { Published, Release, history_is_kept }
 import ./state { database, State }
 
@@ -23,6 +23,12 @@ fn create(caller: Staff<Text>, request: Request, new: NewRelease) -> Response {
 }
 
 fn publish(edit state: State, version: Str, now: Moment) {
+  // A plan that's ready is never refused, and no other is released.
+  claim if (old state).is_valid() { succeeds == is_ready(old state, version) }
+  claim if succeeds {
+    state.published.releases.row(version)?.released_at == now and state.plans.row(version) is none
+  }
+
   claim if succeeds and (old state).published.is_valid() { state.published.has_fitting_notes() }
 
   spec earlier = state.published
@@ -50,9 +56,36 @@ fn publish(edit state: State, version: Str, now: Moment) {
   state.plans.remove(version)
 }
 
+// Whether this version is planned and unreleased, has its parent released or is the first, and has
+// only notes that fit.
+spec fn is_ready(state: State, version: Text) -> Bool {
+  plan = state.plans.row(version) else return false
+  releases = state.published.releases
+  has_parent = match plan.parent {
+    some(parent) => releases.row(parent) is not none
+    none => releases.count_in(:all) == 0
+  }
+
+  releases.row(version) is none
+    and has_parent
+    and fits(
+      state.published.history_of(plan.parent),
+      planned_entries(state.drafts, version, plan.notes),
+    )
+}
+
+spec fn planned_entries(drafts: Notes, version: Text, ids: [Text]) -> [Entry] {
+  ids.map(id => {
+    // A valid plan's drafts all exist.
+    effect = drafts.row(id)?.effect else Effect { change: id, adds: true }
+    Entry { version, note: id, effect }
+  })
+}
+
 // Moves these drafts to the published notes, and returns their entries.
 fn publish_notes(edit drafts: Notes, edit notes: Notes, version: Str, ids: [Text]) -> List<Entry> {
   claim has_moved(ids, old drafts, old notes, drafts, notes)
+  claim result == planned_entries(old drafts, version, ids)
   claim result.map(entry => entry.note) == ids
   claim every entry in result {
     entry.version == version and notes.row(entry.note)?.effect == entry.effect
@@ -61,6 +94,7 @@ fn publish_notes(edit drafts: Notes, edit notes: Notes, version: Str, ids: [Text
   var entries = List<Entry>()
   for at, id in ids {
     invariant has_moved(ids[..at], old drafts, old notes, drafts, notes)
+    invariant entries == planned_entries(old drafts, version, ids[..at])
     invariant entries.map(entry => entry.note) == ids[..at]
     invariant every entry in entries {
       entry.version == version and notes.row(entry.note)?.effect == entry.effect
