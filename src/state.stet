@@ -55,13 +55,16 @@ pub State is saved_state.Stored {
     Published { releases, notes } = published
 
     true_author = drafts.all_new_values(before.drafts, note => note.author, id => id == tx.user_id)
-    tx.guard_rule("a note's author is whoever drafted it", true_author)
+    kept_true_author = tx.keeps_rule("a note's author is whoever drafted it", true_author)
+    proved require kept_true_author
 
     edited_by_right = drafts.all_changes(before.drafts, (id, was, _) => {
       access.may_edit(tx, was else return true, before.planned_version(id) is not none)
     })
 
-    tx.guard_rule("only its author or a release manager edits a draft", edited_by_right)
+    kept_edited_by_right =
+      tx.keeps_rule("only its author or a release manager edits a draft", edited_by_right)
+    proved require kept_edited_by_right
 
     effects_follow_marks = drafts.all_changes(before.drafts, (id, _, changed) => {
       draft = changed else return true
@@ -79,7 +82,9 @@ pub State is saved_state.Stored {
     tx.guard_rule("a note that another refers to stays, and keeps its mark", originals_stay)
 
     planned_by_manager = plans.all_changes(before.plans, (_, _, _) => access.is_release_manager(tx))
-    tx.guard_rule("only a release manager plans a version", planned_by_manager)
+    kept_planned_by_manager =
+      tx.keeps_rule("only a release manager plans a version", planned_by_manager)
+    proved require kept_planned_by_manager
 
     plans_have_drafts = plans.all_changes(before.plans, (_, _, changed) => {
       plan = changed else return true
@@ -95,7 +100,8 @@ pub State is saved_state.Stored {
       before.published.releases,
       (_, _, _) => access.is_release_manager(tx),
     ) and notes.all_changes(before.published.notes, (_, _, _) => access.is_release_manager(tx))
-    tx.guard_rule("only a release manager publishes", by_manager)
+    kept_by_manager = tx.keeps_rule("only a release manager publishes", by_manager)
+    proved require kept_by_manager
 
     is_final = releases.all_old_rows(before.published.releases, _ => false)
       and notes.all_old_rows(before.published.notes, _ => false)
@@ -153,6 +159,7 @@ pub State is saved_state.Stored {
       proof makes_no_circle(before, after)
       proved require if before.is_valid() { keeps_originals(before, after) }
       proved require if before.is_valid() { after.is_valid() }
+      proved require if before.is_valid() { effects_follow_marks }
       proved require if before.is_valid() { plans_have_drafts }
       proved require if before.is_valid() { only_first_is_root }
       proved require if before.is_valid() { were_drafts }
