@@ -13,6 +13,7 @@ import ./access { Role }
 import ./customers
 import ./drafts
 import ./plans
+import ./privacy
 import ./promises
 import ./publishing
 import ./state { database }

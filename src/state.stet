@@ -156,6 +156,7 @@ pub State is saved_state.Stored {
 
     // Only a test that breaks a rule on purpose skips the proofs. See validity.stet.
     if not tx.skips_proof {
+      proved require after.published.extends(before.published)
       proof makes_no_circle(before, after)
       proved require if before.is_valid() { keeps_originals(before, after) }
       proved require if before.is_valid() { after.is_valid() }

@@ -193,3 +193,42 @@ spec fn has_no_needless_step(steps: [Step], start: [Entry], target: [Entry]) -> 
     }
   }
 }
+
+// Whether the notes of these entries are worded alike in both.
+pub spec fn have_same_words(one: Published, other: Published, entries: [Entry]) -> Bool {
+  every entry in entries {
+    one.notes.row(entry.note)?.wording == other.notes.row(entry.note)?.wording
+  }
+}
+
+// `is_summary_of` allows just one answer. A field that it doesn't describe would break this.
+pub proof fn is_only_summary(
+  a: Summary,
+  b: Summary,
+  one: Published,
+  other: Published,
+  start: [Entry],
+  target: [Entry],
+) {
+  require is_summary_of(a, one, start, target), is_summary_of(b, other, start, target)
+  require have_same_words(one, other, start), have_same_words(one, other, target)
+  claim a.gained == b.gained and a.lost == b.lost and a.steps == b.steps
+
+  prove every i in 0..a.gained.size { a.gained[i] == b.gained[i] }
+  prove every i in 0..a.lost.size { a.lost[i] == b.lost[i] }
+
+  has_same_steps(one, other, start, to_undo(start, target), :undo)
+  has_same_steps(one, other, target, to_apply(start, target), :apply)
+}
+
+proof fn has_same_steps(
+  one: Published,
+  other: Published,
+  entries: [Entry],
+  positions: [Int],
+  action: Action,
+) {
+  require have_same_words(one, other, entries)
+  claim written_steps(one, entries, positions, action)
+    == written_steps(other, entries, positions, action)
+}
