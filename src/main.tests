@@ -4,7 +4,6 @@ import tasks
 import server/access_test { Customer }
 import server/request_search
 import server/scenarios { Reply, TestClient, anonymous }
-import server/two_worlds
 import ./scenes {
   backport, change, hire, listed, plan_version, release, reversal, ship, signed_in, with_server,
 }
@@ -259,19 +258,4 @@ test "each route refuses those whom it isn't for" {
 test "no sequence of requests breaks a rule" (seed: request_search.Seed) {
   set_time_limit(5m)
   request_search.run(with_server, seed, set_up_team)
-}
-
-test "a customer can't tell that a version is planned" {
-  two_worlds.run(with_server, worlds => {
-    root = signed_in("root")
-    fix = change(root, "fix")
-    ship(root, "1.0", none, [])
-    ship(root, "1.1", "1.0", [backport(root, "copy", fix)])
-    _ = worlds.secretly(
-      owner: root,
-      outsiders: [anonymous()],
-      () => plan_version(root, "2.0", "1.0", [fix]),
-    )
-    worlds.also_get(["/changes?from=1.0&to=1.1", "/changes?from=1.1&to=2.0", "/releases/2.0"])
-  })
 }

@@ -1,0 +1,130 @@
+// Each test plays a scene with and without some unreleased work. A customer has to be sent the same
+// bytes in both.
+import json
+import server/scenarios { Reply, TestClient, anonymous }
+import server/two_worlds
+import ./scenes { backport, change, plan_version, release, reversal, ship, signed_in, with_server }
+
+with scenarios
+
+test "a customer can't tell that a version is planned" {
+  two_worlds.run(with_server, worlds => {
+    root = signed_in("root")
+    fix = change(root, "fix")
+    ship(root, "1.0", none, [])
+    ship(root, "1.1", "1.0", [backport(root, "copy", fix)])
+    _ = worlds.secretly(
+      owner: root,
+      outsiders: [anonymous()],
+      () => plan_version(root, "2.0", "1.0", [fix]),
+    )
+    worlds.also_get(["/changes?from=1.0&to=1.1", "/changes?from=1.1&to=2.0", "/releases/2.0"])
+  })
+}
+
+// Releases 1.0, and 1.1 with a backport of a fix that's still a draft. Returns that fix's id.
+fn ship_backport(manager: TestClient) -> Text {
+  fix = change(manager, "fix")
+  ship(manager, "1.0", none, [change(manager, "export")])
+  ship(manager, "1.1", "1.0", [backport(manager, "copy", fix)])
+  fix
+}
+
+fn ask_about_every_version(edit worlds: two_worlds.Worlds) {
+  for from in ["1.0", "1.1", "2.0"] {
+    worlds.also_get(["/releases/{from}"])
+    for to in ["1.0", "1.1", "2.0"] { worlds.also_get(["/changes?from={from}&to={to}"]) }
+  }
+}
+
+fn secret_note(kind: Str, of: Text?) -> Text {
+  steps: List<Text> = ["secret step"]
+  json.object()
+    .put("kind", kind)
+    .put("of", of)
+    .put("title", "secret")
+    .put("details", "secret")
+    .put("steps", steps)
+    .put("undo_steps", steps)
+    .finish()
+}
+
+test "a customer can't tell that a note is drafted, even of one that they have" {
+  kind = each("change", "reversal", "backport")
+  two_worlds.run(with_server, worlds => {
+    root = signed_in("root")
+    _ = ship_backport(root)
+    released = anonymous().get("/releases/1.1").text_at("notes.0.id")
+    body = secret_note(kind, if kind == "change" { none } else { some(released) })
+    _ = worlds.secretly(owner: root, outsiders: [anonymous()], () => root.post("/drafts", body))
+
+    // What's drafted and released next mustn't count the secret, in its id or its place.
+    ship(root, "2.0", "1.0", [change(root, "search")])
+    ask_about_every_version(edit worlds)
+  })
+}
+
+test "a customer can't tell that the original of their backport is reworded" {
+  two_worlds.run(with_server, worlds => {
+    root = signed_in("root")
+    fix = ship_backport(root)
+    _ = worlds.secretly(owner: root, outsiders: [anonymous()], () => {
+      reworded = root.put("/drafts/{fix}", secret_note("change", none))
+      expect reworded.status() == 200
+      reworded
+    })
+
+    ask_about_every_version(edit worlds)
+  })
+}
+
+test "a customer can't tell which draft their backport is of" {
+  two_worlds.run(with_server, worlds => {
+    root = signed_in("root")
+    (one, other) = (change(root, "one"), change(root, "other"))
+    copied = backport(root, "copy", one)
+    _ = worlds.secretly(owner: root, outsiders: [anonymous()], () => {
+      root.put("/drafts/{copied}", as_copy_of(other))
+    })
+
+    ship(root, "1.0", none, [])
+    ship(root, "1.1", "1.0", [copied])
+
+    // The team can tell, since this draft can only be deleted if nothing refers to it.
+    _ = root.delete("/drafts/{one}")
+    ask_about_every_version(edit worlds)
+  })
+}
+
+fn as_copy_of(id: Str) -> Text {
+  `{"kind":"backport","of":"ID","title":"copy","steps":["do copy"],"undo_steps":["undo copy"]}`.replace(
+    "ID",
+    id,
+  )
+}
+
+// A misfit is only found after the notes have been moved, so this needs the change to be undone.
+test "a customer can't tell that a release was refused" {
+  refusal = each("already_present", "nothing_to_reverse", "parent_unreleased", "parent_needed")
+  two_worlds.run(with_server, worlds => {
+    root = signed_in("root")
+    fix = ship_backport(root)
+    search = change(root, "search")
+    (parent, last): (Text?, Text) = match refusal {
+      "already_present" => ("1.1", fix)
+      "nothing_to_reverse" => ("1.0", reversal(root, "no fix", fix))
+      "parent_unreleased" => ("1.9", fix)
+      else => (none, fix)
+    }
+
+    _ = worlds.secretly(owner: root, outsiders: [anonymous()], () => {
+      expect plan_version(root, "2.0", parent, [search, last]).status() == 200
+      refused = release(root, "2.0")
+      expect refused.text_at("error") == refusal
+      refused
+    })
+
+    ship(root, "1.2", "1.1", [])
+    ask_about_every_version(edit worlds)
+  })
+}
