@@ -77,13 +77,10 @@ pub fn only_in(history: [Entry], other: [Entry]) -> List<Size> {
   (held, held_by_other) = (holdings(history), holdings(other))
   prove every at in 0..history.size {
     is_in_force(history, at) == (held.get(history[at].effect.change) == at)
-  } by {
-    has_what_is_in_force(history, at)
   }
 
   var found = List<Size>()
   for at, entry in history {
-    invariant every i in 0..at { found.has(i) == is_extra(history, other, i) }
     invariant every earlier in found { earlier < at and is_in_force(history, earlier) }
     invariant every change: Text {
       mentions(history, found, change)
@@ -137,7 +134,6 @@ pub proof fn is_filtered_range(positions: [Int], size: Int, is_chosen: fn(Int) -
   decreases size
 
   if size > 0 {
-    prove every i in 0..positions.size - 1 { positions[i] < positions[positions.size - 1] }
     earlier = if is_chosen(size - 1) { positions[..positions.size - 1] } else { positions }
     is_filtered_range(earlier, size - 1, is_chosen)
   }

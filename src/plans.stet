@@ -57,7 +57,6 @@ fn check_notes(state: State, version: Str, ids: [Text]) {
   var seen = Set<Text>()
   for at, id in ids {
     invariant every each: Text { seen.has(each) == ids[..at].has(each) }
-    invariant every earlier in 0..at { is_free_for(state, version, ids, earlier) }
 
     field = "notes[{at}]"
     if not state.drafts.has(id) or seen.has(id) {

@@ -36,6 +36,7 @@ pub proof fn later_releases_change_no_answer(
     if between(later, from, to) returns again { again == answer }
   }
 
+  // Both histories are as they were, and so are their notes.
   if earlier.releases.row(from) is not none and earlier.releases.row(to) is not none {
     history_is_kept(earlier, later, from)
     history_is_kept(earlier, later, to)

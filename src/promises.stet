@@ -30,6 +30,7 @@ pub proof fn a_fix_that_i_have_is_never_new(
     every item in answer.gained { not is_about(state, item.note, fix) }
   }
 
+  // In both histories, the marks say what the effects do.
   entries_follow_marks(state, from)
   entries_follow_marks(state, to)
   has_what_is_in_force(start, mine)
@@ -47,6 +48,7 @@ pub proof fn what_doesnt_differ_appears_nowhere(state: State, from: Text, to: Te
       and answer.steps.all(step => not is_about(state, step.note, change))
   }
 
+  // In both histories, the marks say what the effects do.
   entries_follow_marks(state, from)
   entries_follow_marks(state, to)
 }
@@ -65,6 +67,7 @@ pub proof fn what_differs_is_listed_once(state: State, from: Text, to: Text, cha
         == (if had and not will_have { 1 } else { 0 })
   }
 
+  // In both histories, the marks say what the effects do.
   entries_follow_marks(state, from)
   entries_follow_marks(state, to)
   spec (start, target) = (state.published.history_of(from), state.published.history_of(to))

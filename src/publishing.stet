@@ -92,14 +92,7 @@ fn publish_notes(edit drafts: Notes, edit notes: Notes, version: Str, ids: [Text
   }
 
   var entries = List<Entry>()
-  for at, id in ids {
-    invariant has_moved(ids[..at], old drafts, old notes, drafts, notes)
-    invariant entries == planned_entries(old drafts, version, ids[..at])
-    invariant entries.map(entry => entry.note) == ids[..at]
-    invariant every entry in entries {
-      entry.version == version and notes.row(entry.note)?.effect == entry.effect
-    }
-
+  for id in ids {
     note = drafts.get(id) else panic("a planned draft can't be deleted")
     entries.push(Entry { version, note: id, effect: note.effect })
     drafts.remove(id)

@@ -214,9 +214,6 @@ pub proof fn is_only_summary(
   require have_same_words(one, other, start), have_same_words(one, other, target)
   claim a.gained == b.gained and a.lost == b.lost and a.steps == b.steps
 
-  prove every i in 0..a.gained.size { a.gained[i] == b.gained[i] }
-  prove every i in 0..a.lost.size { a.lost[i] == b.lost[i] }
-
   has_same_steps(one, other, start, to_undo(start, target), :undo)
   has_same_steps(one, other, target, to_apply(start, target), :apply)
 }

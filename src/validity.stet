@@ -89,12 +89,6 @@ proof fn makes_no_circle(before: State, after: State) {
     } by {
       ends_at_first_note(before, after, id, hops.count)
     }
-
-    prove every id: Text {
-      if after.note_row(id) is some(note) and note.mark.of is none {
-        after.first_note(id, Hops { count: 0 }.count) is not none
-      }
-    }
   }
 }
 
