@@ -132,7 +132,7 @@ pub State is saved_state.Stored {
       release.parent == plan.parent
         and release.entries.map(entry => entry.note) == plan.notes
         and release.entries.all(entry => {
-          entry.version == name and notes.get(entry.note)?.effect == entry.effect
+          entry.version == name and notes.read(entry.note, note => note.effect) == entry.effect
         })
     })
 
@@ -143,7 +143,7 @@ pub State is saved_state.Stored {
     // So nothing reaches the customers' tables ahead of its version.
     were_drafts = notes.all_changes(before.published.notes, (id, _, note) => {
       version = before.planned_version(id) else return false
-      note == before.drafts.get(id)
+      before.drafts.read(id, draft => note == draft) == true
         and not drafts.has(id)
         and releases.has(version)
         and not before.published.releases.has(version)
