@@ -29,7 +29,10 @@
   and is told so.
 - A lost change takes the steps of its first reversal on the target's branch. If there's none, it
   takes the undo steps of the note that the customer got it by.
-- Going back past a reversal gains the change again, by that reversal's undo steps.
+- Going back past a reversal gains the change again, by the undo steps of the first reversal on the
+  customer's branch. If the target's branch made the change again, it takes that note's steps instead.
+- What's gained and what's lost are each listed oldest first.
+- A note's id, which is public once it's released, shows when it was drafted.
 - A note's own steps always run in the order they were written, and so do its undo steps.
 - A version is released after its parent, and only the first has none. Names say nothing of order.
 - A release is refused if a note adds a change that its branch has, or reverses one that it lacks.

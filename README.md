@@ -62,28 +62,61 @@ A title has up to 200 characters, and details 8,000 bytes. Each list of steps ha
 
 ## What's proved
 A version *has* a change if the last note about it, from the first release down to that version,
-adds it. For any stored releases:
+adds it.
+
+**The answer** (src/summary.stet and src/upgrade.stet), for any stored releases:
 - Any two released versions get an answer, and an unreleased one gets none.
-- The answer lists as gained every change that the target has and the start lacks, and no other. So
-  a fix that came by a backport isn't new. The same holds for what's lost.
-- No step comes from a change that both versions have, or that neither has. So one that was made and
-  reversed between them appears nowhere.
-- The notes that are chosen for the lists name each change once. Those chosen for the steps deal
-  once with each change that differs, each toward the target: first the customer's own branch,
-  newest first, and then the target's, oldest first. Copying those notes' words into the answer, in
-  that order, is only tested.
-- A backport is worked out to be the same change as its original, and a reversal to be its opposite.
-  Carrying that from a draft into a release is only tested.
+- It lists as gained each change that the target has and the start lacks, once, and no other. The
+  same holds for what's lost. Both lists are oldest first, in the published notes' own words.
+- Each change that differs is dealt with by one note, toward the target, and no other change has a
+  step. A lost change takes its first reversal on the target's branch, or else the undo steps of the
+  note that the customer got it by. A gained one takes the note that the target got it by. If that's
+  from before the fork, it takes the undo steps of the first reversal on the customer's branch.
+- The steps are all of those notes' steps, each note's as they were written: first the customer's
+  own branch, newest first, and then the target's, oldest first.
+
+**The stored data** (src/state.stet and src/validity.stet), whatever requests are made:
+- A backport is the same change as the note that it's of, and a reversal is its opposite. That note
+  stays and keeps its mark, and following marks always ends at a new change.
+- A plan lists drafts that exist, once each, and no other plan lists them.
+- A release has its plan's parent and notes, in order. Those notes are published with it and no
+  sooner, just as the drafts were, and it records each one's own effect.
+- Only the first release has no parent, and every other comes after its parent.
+- No released note adds a change that its branch has, or reverses one that it lacks.
+- The plan of a new version can be released unless it would break one of those last two rules
+  (src/publishing.stet).
+- Only a release manager plans or publishes, and a developer edits only their own unplanned drafts.
+  The test of a role that this rests on, in src/access.stet, is only tested.
 - No route changes or removes a release or a published note.
 
-The proofs are about calls that return, and take the store's word for its tables.
+**From the marks to the answer** (src/promises.stet and src/privacy.stet), for such data:
+- A fix that a customer has is never listed as new, through any chain of backports and reversals.
+- A change that both versions have, or that neither has, is in no item and no step. So one that was
+  made and reversed between them appears nowhere, unless the customer has a backport of it to lose.
+- A change that only one of them has is listed once.
+- An answer depends only on the two versions' histories and their notes' words, and later releases
+  never change it.
+
+**Where the proofs stop:** They start from a draft as it's saved, and end at the answer before it's
+written as JSON. They're about calls that return, so they don't cover a limit on time, memory or
+disk. They take the library's word for its tables and for who is signed in. The proofs about stored
+data start from an empty server, and nothing checks rows that another program saved.
 
 **Checked by the compiler:** customers' routes can read only what's published, and no draft or plan.
+Only src/customers.stet and the login's src/team.stet may open a route to `Anyone`.
 
-**Checked on every write:** only a release manager plans or publishes, a developer edits only their
-own drafts, and a note that another refers to stays and keeps its mark.
+**Also checked on every write,** for the rows that change: who may make the change, a draft's effect
+and the note that it's of, that a plan's drafts exist, a release's parent, notes and effects, and that
+what's published stays. That notes fit their branch is checked by the route that releases them.
 
-**Only tested:** the JSON, accounts and refusals. Generated histories go through the whole server
-and are compared with a model. A release is whole or absent after a crash or a disk fault, and a
-customer can't tell that a version is planned. test/run.stet tries the largest version on the built
-server.
+**Only tested:**
+- The JSON, accounts, the wording of refusals, the steps that a note inherits, and that a valid
+  draft or plan is saved as it was sent.
+- `GET /releases` and `/releases/:version`.
+- The whole server's answers, whose items and steps are compared in order with a model's on
+  generated histories.
+- That a customer is sent the same bytes whether or not a note is drafted, a version is planned, a
+  release is refused, or a released backport's original is reworded or is another draft. How long a
+  reply takes isn't compared.
+- That a release is whole or absent after a crash or a disk fault.
+- The largest version, which test/run.stet tries on the built server.
