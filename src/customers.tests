@@ -107,3 +107,19 @@ test "a backport that's released first shows nothing of its original" {
     }
   })
 }
+
+test "nor does one that leaves out its steps" {
+  with_server(() => {
+    mia = hire("mia", "release_manager")
+    fix = change(mia, "secret")
+    ship(mia, "1.0", none, [])
+    _ = plan_version(mia, "2.0", "1.0", [fix])
+    copied = backport(mia, "copy", fix)
+    retitled = `{"kind":"backport","of":"FIX","title":"A copy"}`.replace("FIX", fix)
+    _ = mia.put("/drafts/{copied}", retitled)
+    ship(mia, "1.1", "1.0", [copied])
+    for reply in [changes("1.0", "1.1"), changes("1.1", "1.0"), anonymous().get("/releases/1.1")] {
+      expect reply.contains(copied) and not reply.contains("secret")
+    }
+  })
+}
