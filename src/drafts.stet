@@ -6,8 +6,9 @@ import server/http { Created, Reply, Request, Response, SignedIn }
 import server/saved_state { Tx }
 import server/verbs { Verbs }
 import ./access
-import ./note { Details, Kind, Mark, Note, Steps, Title, Wording, effect_of, inherited_steps }
+import ./note { Details, Kind, Mark, Note, Step, Steps, Title, Wording, effect_of, inherited_steps }
 import ./paging { PageQuery }
+import ./published { Published }
 import ./state { database, State }
 
 pub fn add_routes(edit router: http.Router<Text>) {
@@ -62,6 +63,15 @@ data DraftRequest is Json {
 }
 
 fn DraftRequest.to_note(self, state: State, id: Str, author: Str) -> Note {
+  // Its words were sent, or have been released. Another draft's would reach customers with this
+  // note, ahead of their own version.
+  claim if succeeds {
+    result.wording.title == @title
+      and result.wording.details == @details
+      and are_sent_or_released(result.wording.steps, @steps, state.published, @of)
+      and are_sent_or_released(result.wording.undo_steps, @undo_steps, state.published, @of)
+  }
+
   if (@kind is :change) != (@of is none) {
     fail error.with_field(
       error.bad_request("is needed by a reversal or a backport, and only by those"),
@@ -81,6 +91,14 @@ fn DraftRequest.to_note(self, state: State, id: Str, author: Str) -> Note {
   }
 
   Note { author, mark, effect, wording }
+}
+
+spec fn are_sent_or_released(steps: [Step], sent: Steps?, published: Published, of: Text?) -> Bool {
+  if sent is some(own) { return steps == own }
+  steps.is_empty()
+    or (of is some(id)
+      and published.notes.row(id) is some(original)
+      and (steps == original.wording.steps or steps == original.wording.undo_steps))
 }
 
 fn create(caller: SignedIn<Text>, request: Request, sent: DraftRequest) -> Response {

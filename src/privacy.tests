@@ -78,6 +78,35 @@ test "a customer can't tell that the original of their backport is reworded" {
   })
 }
 
+test "a customer can't tell what a draft says from a later note that's of it" {
+  (kind, method) = (each("backport", "reversal"), each("POST", "PUT"))
+  own_list = each("", "steps", "undo_steps")
+  two_worlds.run(with_server, worlds => {
+    root = signed_in("root")
+    fix = ship_backport(root)
+    _ = worlds.secretly(
+      owner: root,
+      outsiders: [anonymous()],
+      () => root.put("/drafts/{fix}", secret_note("change", none)),
+    )
+
+    var id = if kind == "backport" { backport(root, "a", fix) } else { reversal(root, "a", fix) }
+    var fields = json.object().put("kind", kind).put("of", fix).put("title", "a")
+    if own_list != "" { fields = fields.put(own_list, List<Text>()) }
+    body = fields.finish()
+    saved = if method == "POST" {
+      root.post("/drafts", body)
+    } else {
+      root.put("/drafts/{id}", body)
+    }
+
+    // It may be refused, but whatever is saved can be released.
+    if saved.status() != 400 { id = saved.text_at("id") }
+    ship(root, "2.0", if kind == "backport" { "1.0" } else { "1.1" }, [id])
+    ask_about_every_version(edit worlds)
+  })
+}
+
 test "a customer can't tell which draft their backport is of" {
   two_worlds.run(with_server, worlds => {
     root = signed_in("root")
