@@ -22,8 +22,9 @@
 - A reversal or a backport can be of any note, including a draft, a backport or a reversal. Reversing
   a reversal brings the change back.
 - A backport may be released before its original. Customers see only the backport's own words.
-- A backport that leaves out `steps` or `undo_steps` gets a copy of the original's when it's saved,
-  and a reversal gets them swapped. Later edits to the original don't reach the copy. `[]` means none.
+- A backport that leaves out `steps` or `undo_steps` gets a copy of its released original's each time
+  it's saved, and a reversal gets them swapped. `[]` means none. A draft's steps are never copied: if
+  the original is a draft that has some, the note is refused until it gives its own.
 - If both versions have a change, it has no steps, even where the backport's differ from the original's.
 - A customer who has a backport of a fix that the target's branch made and reversed does lose it,
   and is told so.

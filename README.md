@@ -52,6 +52,9 @@ The fix isn't in the answer, since 1.1 has its backport:
 | | `POST /releases` | Takes `version`, and publishes that plan for good |
 | | `POST /members`, `DELETE /members/:id` | The first takes `name`, `password` and `role` (`developer` or `release_manager`) |
 
+A reversal or a backport that leaves out `steps` or `undo_steps` takes them from the note that it's
+of. If those are still a draft's, it gets 400 and has to give its own.
+
 A release manager can do all that a developer can, with anyone's drafts. Lists of releases, drafts
 and plans take `limit` and `cursor`, which is the `next` of the page before. An error has `error`,
 `message` and sometimes `field`.
@@ -89,6 +92,9 @@ adds it.
   The test of a role that this rests on, in src/access.stet, is only tested.
 - No route changes or removes a release or a published note.
 
+**A draft's words** (src/drafts.stet): the note that's made from a request has the title, details and
+steps that were sent. Steps that were left out are empty, or a released note's, and never a draft's.
+
 **From the marks to the answer** (src/promises.stet and src/privacy.stet), for such data:
 - A fix that a customer has is never listed as new, through any chain of backports and reversals.
 - A change that both versions have, or that neither has, is in no item and no step. So one that was
@@ -110,13 +116,13 @@ and the note that it's of, that a plan's drafts exist, a release's parent, notes
 what's published stays. That notes fit their branch is checked by the route that releases them.
 
 **Only tested:**
-- The JSON, accounts, the wording of refusals, the steps that a note inherits, and that a valid
-  draft or plan is saved as it was sent.
+- The JSON, accounts, the wording of refusals, which of its released original's steps a note
+  inherits, and that a valid draft or plan is accepted and saved as it was made.
 - `GET /releases` and `/releases/:version`.
 - The whole server's answers, whose items and steps are compared in order with a model's on
   generated histories.
-- That a customer is sent the same bytes whether or not a note is drafted, a version is planned, a
-  release is refused, or a released backport's original is reworded or is another draft. How long a
-  reply takes isn't compared.
+- That a customer is sent the same bytes whether or not a note is drafted, a version is planned or a
+  release is refused, and whichever draft a released note is of, or whatever that draft says. How
+  long a reply takes isn't compared.
 - That a release is whole or absent after a crash or a disk fault.
 - The largest version, which test/run.stet tries on the built server.

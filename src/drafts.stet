@@ -83,14 +83,28 @@ fn DraftRequest.to_note(self, state: State, id: Str, author: Str) -> Note {
   original = if @of == id { none } else { state.original_of(mark) }
   effect = error.check_field("of", effect_of(id, @kind, original), "must be another note's id")
   (steps, undo_steps) = inherited_steps(@kind, original)
+  is_of_draft = @of is some(of) and state.drafts.has(of)
   wording = Wording {
     title: @title,
     details: @details,
-    steps: @steps else steps,
-    undo_steps: @undo_steps else undo_steps,
+    steps: @steps else inherit("steps", steps, is_of_draft),
+    undo_steps: @undo_steps else inherit("undo_steps", undo_steps, is_of_draft),
   }
 
   Note { author, mark, effect, wording }
+}
+
+// A draft's steps can't be copied, and mustn't be dropped unnoticed, so the author has to give
+// some.
+fn inherit(field: Str, take steps: Steps, is_of_draft: Bool) -> Steps {
+  if is_of_draft and not steps.is_empty() {
+    fail error.with_field(
+      error.bad_request("is needed, since the original's steps haven't been released"),
+      field,
+    )
+  }
+
+  steps
 }
 
 spec fn are_sent_or_released(steps: [Step], sent: Steps?, published: Published, of: Text?) -> Bool {

@@ -1,7 +1,7 @@
 import json
 import tasks
 import server/scenarios { anonymous }
-import ./scenes { backport, change, hire, reversal, with_server }
+import ./scenes { backport, change, hire, reversal, ship, with_server }
 
 with scenarios
 
@@ -79,14 +79,16 @@ test "a reversal or a backport names another note, and a change names none" {
 
     other = change(ann, "other")
     of_itself = `{"kind":"backport","of":"ID","title":"a"}`.replace("ID", other)
-    expect ann.put("/drafts/{other}", of_itself).status() == 400
+    refused = ann.put("/drafts/{other}", of_itself)
+    expect refused.status() == 400 and refused.text_at("field") == "of"
   })
 }
 
-test "a backport inherits the steps that it leaves out, and a reversal swaps them" {
+test "a backport inherits the released steps that it leaves out, and a reversal swaps them" {
   with_server(() => {
     ann = hire("ann", "developer")
     fix = change(ann, "fix")
+    ship(hire("mia", "release_manager"), "1.0", none, [fix])
     for (fields, steps, undo_steps) in [
       (`"kind":"backport"`, `["do fix"]`, `["undo fix"]`),
       (`"kind":"backport","steps":[]`, `[]`, `["undo fix"]`),
@@ -101,12 +103,28 @@ test "a backport inherits the steps that it leaves out, and a reversal swaps the
   })
 }
 
+test "a note that's of a draft has to give the steps that it would have inherited" {
+  with_server(() => {
+    ann = hire("ann", "developer")
+    fix = ann.post("/drafts", `{"kind":"change","title":"fix","steps":["do fix"]}`).text_at("id")
+    for (kind, needed) in [("backport", "steps"), ("reversal", "undo_steps")] {
+      bare = json.object().put("kind", kind).put("of", fix).put("title", "a")
+      refused = ann.post("/drafts", bare.finish())
+      expect refused.status() == 400 and refused.text_at("field") == needed
+
+      drafted = ann.post("/drafts", bare.put(needed, List<Text>()).finish())
+      expect drafted.json_at("steps") == "[]" and drafted.json_at("undo_steps") == "[]"
+    }
+  })
+}
+
 test "a draft can be marked anew or deleted only while no other refers to it" {
   with_server(() => {
     ann = hire("ann", "developer")
     (fix, other) = (change(ann, "fix"), change(ann, "other"))
     undone = reversal(ann, "undone", fix)
-    as_backport = `{"kind":"backport","of":"ID","title":"a"}`.replace("ID", other)
+    as_backport =
+      `{"kind":"backport","of":"ID","title":"a","steps":[],"undo_steps":[]}`.replace("ID", other)
     expect ann.put("/drafts/{fix}", as_backport).text_at("error") == "referred_to"
     expect ann.delete("/drafts/{fix}").text_at("error") == "referred_to"
     expect ann.put("/drafts/{fix}", `{"kind":"change","title":"Reworded"}`).status() == 200
@@ -120,7 +138,8 @@ test "if a draft is deleted and backported at once, just one of those happens" {
   with_server(() => {
     ann = hire("ann", "developer")
     fix = change(ann, "fix")
-    body = `{"kind":"backport","of":"FIX","title":"a"}`.replace("FIX", fix)
+    body =
+      `{"kind":"backport","of":"FIX","title":"a","steps":[],"undo_steps":[]}`.replace("FIX", fix)
     statuses = simulate(only: [], () => tasks.map_index(2, i => {
       if i == 0 { ann.delete("/drafts/{fix}").status() } else { ann.post("/drafts", body).status() }
     }))
