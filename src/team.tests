@@ -29,6 +29,16 @@ test "a member is removed only by a higher role, and is then shut out" {
   })
 }
 
+test "the admin can shut out whoever they've added, in any role" {
+  role = each(Role.all)
+  with_server(() => {
+    root = signed_in("root")
+    added = add_member(root, "eve", role.name)
+    if added.status() == 201 { _ = root.delete("/members/{added.text_at("id")}") }
+    expect try_login("eve", "eve password").status() == 401
+  })
+}
+
 test "a new password replaces the old, and logging out ends the session" {
   with_server(() => {
     dev = hire("dev", "developer")
