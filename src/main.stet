@@ -20,6 +20,9 @@ import ./state { database }
 import ./team
 
 fn add_routes(edit router: http.Router<Text>) {
+  // A member is only removed by a higher role, so the admin has to outrank whoever a route adds.
+  claim before members.set_role(_, _, rank, _, _) { rank < Role.admin.rank }
+
   team.add_routes(edit router)
   drafts.add_routes(edit router)
   plans.add_routes(edit router)
