@@ -40,5 +40,6 @@
 - A draft is in at most one plan. While it is, only a release manager can rewrite it, and nobody can
   delete it.
 - A draft that another note reverses or backports can be reworded, but not deleted or marked anew.
-- A member can give a new member any role up to their own, and remove only a lower one, so it takes
-  the admin to remove a release manager. A removed member's notes stay.
+- An admin comes only from the server's settings. A member can remove only a lower role, so it takes
+  the admin to remove a release manager. A removed member's notes stay, and so do the members whom
+  they added.

@@ -95,6 +95,8 @@ adds it.
 **A draft's words** (src/drafts.stet): the note that's made from a request has the title, details and
 steps that were sent. Steps that were left out are empty, or a released note's, and never a draft's.
 
+**Roles** (src/main.stet): no route makes anyone an admin, whom nobody could remove.
+
 **From the marks to the answer** (src/promises.stet and src/privacy.stet), for such data:
 - A fix that a customer has is never listed as new, through any chain of backports and reversals.
 - A change that both versions have, or that neither has, is in no item and no step. So one that was
@@ -116,8 +118,8 @@ and the note that it's of, that a plan's drafts exist, a release's parent, notes
 what's published stays. That notes fit their branch is checked by the route that releases them.
 
 **Only tested:**
-- The JSON, accounts, the wording of refusals, which of its released original's steps a note
-  inherits, and that a valid draft or plan is accepted and saved as it was made.
+- The JSON, the rest of accounts, the wording of refusals, which of its released original's steps a
+  note inherits, and that a valid draft or plan is accepted and saved as it was made.
 - `GET /releases` and `/releases/:version`.
 - The whole server's answers, whose items and steps are compared in order with a model's on
   generated histories.

@@ -229,7 +229,6 @@ test "a customer who asks during a release gets all of it or none" {
 // a draft for the tests to try.
 fn set_up_team(name: Str) -> Customer {
   (manager, developer) = (hire("{name}m", "release_manager"), hire("{name}d", "developer"))
-  _ = hire("{name}a", "admin")
   fix = change(developer, "{name} fix")
   parent = listed(anonymous().get("/releases"), "releases", "version").first()
   ship(manager, "{name}1", parent, [backport(developer, "released copy", fix)])

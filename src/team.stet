@@ -57,15 +57,23 @@ fn list(_: SignedIn<Text>) -> MembersResponse {
   MembersResponse { members: database.members().list().items.map(response_for) }
 }
 
-data NewMember is Json { name: Text, password: Text, role: Role }
+// Nobody could remove an admin, so those come only from the server's settings.
+table GivenRole   | team_role: Role {
+  developer       | :developer
+  release_manager | :release_manager
+}
 
-// The library refuses a role above the caller's own.
+GivenRole is Json
+
+data NewMember is Json { name: Text, password: Text, role: GivenRole }
+
 fn add(caller: Staff<Text>, request: Request, new: NewMember) -> Response {
   password = members.hash_password(new.password, database)
   database.write(request, caller, (_, tx) => {
+    role = new.role.team_role
     member = members.add_account(edit tx, new.name, password, database)
-    members.set_role(edit tx, member.id, new.role.rank, members.as_staff(caller), database)
-    Created(MemberResponse { id: member.id, name: member.name, role: new.role }).respond()
+    members.set_role(edit tx, member.id, role.rank, members.as_staff(caller), database)
+    Created(MemberResponse { id: member.id, name: member.name, role }).respond()
   })
 }
 

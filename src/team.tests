@@ -3,12 +3,16 @@ import ./scenes { add_member, hire, signed_in, try_login, with_server }
 
 with scenarios
 
-test "only a release manager adds members, and none above themselves" {
+test "only a release manager adds members, and nobody adds an admin" {
   with_server(() => {
     (mia, dev) = (hire("mia", "release_manager"), hire("dev", "developer"))
     expect add_member(anonymous(), "eve", "developer").status() == 401
     expect add_member(dev, "eve", "developer").status() == 403
-    expect add_member(mia, "eve", "admin").status() == 403
+    for adder in [mia, signed_in("root")] {
+      refused = add_member(adder, "eve", "admin")
+      expect refused.status() == 400 and refused.text_at("field") == "role"
+    }
+
     expect try_login("eve", "eve password").status() == 401
 
     expect add_member(mia, "max", "release_manager").text_at("role") == "release_manager"
