@@ -95,7 +95,8 @@ adds it.
 **A draft's words** (src/drafts.stet): the note that's made from a request has the title, details and
 steps that were sent. Steps that were left out are empty, or a released note's, and never a draft's.
 
-**Roles** (src/main.stet): no route makes anyone an admin, whom nobody could remove.
+**Who gets in** (src/main.stet): every route needs a signed-in member, except the five that are listed
+above for anyone. No route makes anyone an admin, whom nobody could remove.
 
 **From the marks to the answer** (src/promises.stet and src/privacy.stet), for such data:
 - A fix that a customer has is never listed as new, through any chain of backports and reversals.
@@ -110,8 +111,8 @@ written as JSON. They're about calls that return, so they don't cover a limit on
 disk. They take the library's word for its tables and for who is signed in. The proofs about stored
 data start from an empty server, and nothing checks rows that another program saved.
 
-**Checked by the compiler:** customers' routes can read only what's published, and no draft or plan.
-Only src/customers.stet and the login's src/team.stet may open a route to `Anyone`.
+**Checked by the compiler:** src/customers.stet can't read or change the store itself. It calls
+`read_published`, which has no draft or plan.
 
 **Also checked on every write,** for the rows that change: who may make the change, a draft's effect
 and the note that it's of, that a plan's drafts exist, a release's parent, notes and effects, and that

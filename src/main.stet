@@ -20,6 +20,13 @@ import ./state { database }
 import ./team
 
 fn add_routes(edit router: http.Router<Text>) {
+  // Every other route is for the team, so a customer can't reach a draft or a plan by one.
+  claim before http.Router.adds(_, route, _) {
+    route.entry is :credential | :staff
+      or route.text is "GET /releases" | "GET /releases/:version" | "GET /changes" | "POST /login"
+        | "GET /healthz"
+  }
+
   // A member is only removed by a higher role, so the admin has to outrank whoever a route adds.
   claim before members.set_role(_, _, rank, _, _) { rank < Role.admin.rank }
 
