@@ -68,7 +68,8 @@ A version *has* a change if the last note about it, from the first release down 
 adds it.
 
 **The answer** (src/summary.stet and src/upgrade.stet), for any stored releases:
-- Any two released versions get an answer, and an unreleased one gets none.
+- Any two released versions get an answer, and an unreleased one gets none. Working it out can only
+  panic in the two functions that look up a release's parents and notes.
 - It lists as gained each change that the target has and the start lacks, once, and no other. The
   same holds for what's lost. Both lists are oldest first, in the published notes' own words.
 - Each change that differs is dealt with by one note, toward the target, and no other change has a
@@ -108,8 +109,9 @@ above for anyone. No route makes anyone an admin, whom nobody could remove.
 
 **Where the proofs stop:** They start from a draft as it's saved, and end at the answer before it's
 written as JSON. They're about calls that return, so they don't cover a limit on time, memory or
-disk. They take the library's word for its tables and for who is signed in. The proofs about stored
-data start from an empty server, and nothing checks rows that another program saved.
+disk, or a panic except as said above. They take the library's word for its tables and for who is
+signed in. The proofs about stored data start from an empty server, and nothing checks rows that
+another program saved.
 
 **Checked by the compiler:** src/customers.stet can't read or change the store itself. It calls
 `read_published`, which has no draft or plan.

@@ -161,6 +161,7 @@ pub State is saved_state.Stored {
       proved require if before.is_valid() { keeps_originals(before, after) }
       proved require if before.is_valid() { after.is_valid() }
       proved require if before.is_valid() { effects_follow_marks }
+      proved require if before.is_valid() { originals_stay }
       proved require if before.is_valid() { plans_have_drafts }
       proved require if before.is_valid() { only_first_is_root }
       proved require if before.is_valid() { were_drafts }

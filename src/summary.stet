@@ -20,6 +20,10 @@ pub fn between(published: Published, from: Str, to: Str) -> Summary {
   spec first = published.releases.row(from)
   spec last = published.releases.row(to)
   claim succeeds == (first is not none and last is not none)
+
+  // Those two only panic if a stored release lacks its parent or a note.
+  claim never panics except [Published.history, Published.note_for]
+
   claim if succeeds and first is some(leaving) and last is some(arriving) {
     lists_difference(result.gained, published.lineage(arriving), published.lineage(leaving))
       and lists_difference(result.lost, published.lineage(leaving), published.lineage(arriving))

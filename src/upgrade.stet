@@ -7,6 +7,7 @@ import ./note { Effect }
 pub data Route { undone: List<Size>, applied: List<Size> }
 
 pub fn route(start: [Entry], target: [Entry]) -> Route {
+  claim never panics
   claim every at in result.undone { at < start.size and is_past_fork(start, target, at) }
   claim every at in result.applied { at < target.size and is_past_fork(start, target, at) }
   claim every i in 1..result.undone.size { result.undone[i - 1] > result.undone[i] }
