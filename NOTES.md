@@ -7,7 +7,18 @@
   server may read what's released. One server holds one team's product.
 - **May a published note be corrected?** Here it can't be, so that an answer never changes under a
   customer who is halfway through it. A typo stays, and so does a backport that was wrongly marked
-  as a new change.
+  as a new change. That one breaks rule 1 for good: its customers are told that they lose the
+  backport and gain the fix.
+- **Whose words describe a change that was reversed and brought back?** Here it's the last note's,
+  so a customer who skipped all three sees only "Bring search back" and its steps. If those assume
+  that the first note's steps were run, that customer misses them. The first note's could be used
+  for them instead.
+- **How is an admin removed?** Here they can't be, even if their password is stolen. Starting with a
+  new `ADMIN_NAME` adds another, and the old one stays. The settings could name the only admin.
+- **Can an answer be over 100 MB?** Here it's built in memory, so a much larger one gets 507, and
+  those customers get no answer. It could be streamed.
+- **Are developers trusted not to fill the server?** There's no quota, so one can draft until others'
+  drafts get 507. Customers still get answers, and a release manager can remove them and their drafts.
 
 ## Rules that must always hold
 1. A fix that I already have, through a backport or otherwise, is never listed as new.
