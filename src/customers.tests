@@ -1,5 +1,8 @@
 import server/scenarios { Reply, TestClient, anonymous }
-import ./scenes { backport, change, hire, listed, plan_version, reversal, ship, with_server }
+import ./scenes {
+  backport, change, hire, inheriting, listed, plan_version, reversal, rows, ship,
+  ship_search_that_returns, with_server,
+}
 
 with scenarios
 
@@ -63,6 +66,79 @@ test "a note's own steps keep their order, even when it's undone" {
     ship(mia, "2.0", "1.0", [mia.post("/drafts", body).text_at("id")])
     expect listed(changes("1.0", "2.0"), "steps", "instruction") == ["stop", "migrate"]
     expect listed(changes("2.0", "1.0"), "steps", "instruction") == ["stop", "restore"]
+  })
+}
+
+// The whole answer, with a line for each item and each step.
+fn told(from: Str, to: Str) -> List<Text> {
+  reply = changes(from, to)
+  rows(reply, "gained", ["version", "title"]).map(row => "gain {row}")
+    + rows(reply, "lost", ["version", "title"]).map(row => "lose {row}")
+    + rows(reply, "steps", ["action", "version", "instruction"])
+}
+
+const search_and_export: List<Text> = [
+  "gain 2.0 Search",
+  "gain 2.1 Export",
+  "apply 2.0 Install the indexer",
+  "apply 2.0 Build the index",
+  "apply 2.1 Create the export folder",
+]
+
+const only_export: List<Text> = ["gain 2.1 Export", "apply 2.1 Create the export folder"]
+const only_return: List<Text> = ["gain 2.2 Turn search back on", "apply 2.2 Set SEARCH=on"]
+
+test "a customer who skips a change, its reversal and its return is told to install it" {
+  with_server(() => {
+    (search, _) = ship_search_that_returns(hire("mia", "release_manager"))
+    expect told("1.0", "2.2") == search_and_export
+    expect changes("1.0", "2.2").text_at("gained.0.note") == search
+  })
+}
+
+test "one who goes back past all three is told to remove it" {
+  with_server(() => {
+    _ = ship_search_that_returns(hire("mia", "release_manager"))
+    expect told("2.2", "1.0") == [
+      "lose 2.0 Search",
+      "lose 2.1 Export",
+      "undo 2.1 Delete the export folder",
+      "undo 2.0 Remove the indexer",
+    ]
+  })
+}
+
+test "one who passes only the return is told of that, and two of the three cancel out" {
+  with_server(() => {
+    _ = ship_search_that_returns(hire("mia", "release_manager"))
+    expect told("2.1", "2.2") == only_return
+    expect told("2.2", "2.1") == ["lose 2.2 Turn search back on", "undo 2.2 Set SEARCH=off"]
+    expect told("2.0", "2.2") == only_export
+    expect told("1.0", "2.1") == only_export
+  })
+}
+
+test "a second reversal and return cancel out too" {
+  with_server(() => {
+    mia = hire("mia", "release_manager")
+    (_, back_on) = ship_search_that_returns(mia)
+    off_again = inheriting(mia, "reversal", "Search off again", back_on)
+    ship(mia, "2.3", "2.2", [off_again])
+    ship(mia, "2.4", "2.3", [inheriting(mia, "reversal", "Search is back", off_again)])
+    expect told("1.0", "2.4") == search_and_export
+    expect told("2.1", "2.4") == only_return
+    expect told("1.0", "2.3") == only_export
+  })
+}
+
+test "a customer on another branch installs a change that came back, unless they have its backport" {
+  with_server(() => {
+    mia = hire("mia", "release_manager")
+    (search, _) = ship_search_that_returns(mia)
+    ship(mia, "1.0.1", "1.0", [])
+    ship(mia, "1.1", "1.0", [inheriting(mia, "backport", "Search in 1.x", search)])
+    expect told("1.0.1", "2.2") == search_and_export
+    expect told("1.1", "2.2") == only_export
   })
 }
 

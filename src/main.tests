@@ -5,7 +5,8 @@ import server/access_test { Customer }
 import server/request_search
 import server/scenarios { Reply, TestClient, anonymous }
 import ./scenes {
-  backport, change, hire, listed, plan_version, release, reversal, ship, signed_in, with_server,
+  backport, change, hire, listed, plan_version, release, reversal, rows, ship, signed_in,
+  with_server,
 }
 
 with scenarios
@@ -109,13 +110,6 @@ fn expected_steps(start: ModelVersion, target: ModelVersion) -> List<Text> {
 
 fn first_reversal(notes: [ModelNote], feature: Feature) -> Text? {
   notes.first_where(note => note.feature == feature and not note.turns_on)?.id
-}
-
-// Each item in a list of the reply, as these fields with spaces between them.
-fn rows(reply: Reply, list: Str, fields: [Str]) -> List<Text> {
-  List.filled_by(reply.int_at("{list}.size"), i => {
-    fields.map(field => reply.text_at("{list}.{i}.{field}")).join(" ")
-  })
 }
 
 fn expect_right_answer(start: ModelVersion, target: ModelVersion) {

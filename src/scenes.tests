@@ -62,3 +62,50 @@ pub fn ship(manager: TestClient, version: Str, parent: Text?, notes: List<Text>)
 pub fn listed(reply: Reply, list: Str, field: Str) -> List<Text> {
   List.filled_by(reply.int_at("{list}.size"), i => reply.text_at("{list}.{i}.{field}"))
 }
+
+// 1.0 - 2.0 - 2.1 - 2.2    2.0 adds search. 2.1 turns it off and adds export, and 2.2 turns it back
+// on with the steps that it inherits. Returns the ids of the notes that add search and bring it
+// back.
+pub fn ship_search_that_returns(manager: TestClient) -> (Text, Text) {
+  search = manager.post(
+    "/drafts",
+    """
+      \{"kind":"change","title":"Search",
+       "steps":["Install the indexer","Build the index"],"undo_steps":["Remove the indexer"]}
+      """,
+  ).text_at("id")
+  off = manager.post(
+    "/drafts",
+    """
+      \{"kind":"reversal","of":"{search}","title":"Turn search off",
+       "steps":["Set SEARCH=off"],"undo_steps":["Set SEARCH=on"]}
+      """,
+  ).text_at("id")
+  export = manager.post(
+    "/drafts",
+    """
+      \{"kind":"change","title":"Export",
+       "steps":["Create the export folder"],"undo_steps":["Delete the export folder"]}
+      """,
+  ).text_at("id")
+
+  ship(manager, "1.0", none, [])
+  ship(manager, "2.0", "1.0", [search])
+  ship(manager, "2.1", "2.0", [off, export])
+  back_on = inheriting(manager, "reversal", "Turn search back on", off)
+  ship(manager, "2.2", "2.1", [back_on])
+  (search, back_on)
+}
+
+// Drafts a note that gives no steps of its own, and returns its id.
+pub fn inheriting(author: TestClient, kind: Str, title: Str, of: Str) -> Text {
+  body = json.object().put("kind", kind).put("of", of).put("title", title)
+  author.post("/drafts", body.finish()).text_at("id")
+}
+
+// Each item in a list of the reply, as these fields with spaces between them.
+pub fn rows(reply: Reply, list: Str, fields: [Str]) -> List<Text> {
+  List.filled_by(reply.int_at("{list}.size"), i => {
+    fields.map(field => reply.text_at("{list}.{i}.{field}")).join(" ")
+  })
+}
