@@ -23,6 +23,24 @@ pub spec fn is_in_force(history: [Entry], at: Int) -> Bool {
   }
 }
 
+// Whether this position comes after the notes that two histories share.
+pub spec fn is_past_fork(one: [Entry], other: [Entry], at: Int) -> Bool {
+  any earlier in 0..=at { one.get(earlier) != other.get(earlier) }
+}
+
+// Whether someone on `other` lacks a change that `history` has, and this is the first that its
+// branch says of that change, by adding it. Whatever the branch did with it later, they need this.
+pub spec fn introduces(history: [Entry], other: [Entry], at: Int) -> Bool {
+  Effect { change, adds } = history.get(at)?.effect else return false
+  adds
+    and has(history, change)
+    and not has(other, change)
+    and is_past_fork(history, other, at)
+    and every earlier in 0..at {
+      history[earlier].effect.change != change or not is_past_fork(history, other, earlier)
+    }
+}
+
 // How many of the notes at these positions are about `change`.
 pub spec fn mentions(history: [Entry], positions: [Size], change: Text) -> Int {
   positions.count(at => history.get(at)?.effect.change == change)
@@ -67,6 +85,11 @@ pub fn only_in(history: [Entry], other: [Entry]) -> List<Size> {
   claim result == extras(history, other)
   claim every at in result { is_in_force(history, at) }
   claim every i in 1..result.size { result[i - 1] < result[i] }
+
+  // A change that came back is still listed by the note that introduced it.
+  claim every at in 0..history.size {
+    if introduces(history, other, at) { result.has(at) }
+  }
 
   // Each change that differs is listed once, and no other is listed.
   claim every change: Text {

@@ -74,12 +74,15 @@ fn draft_toggle(
   ModelNote { id, version, feature, turns_on, details, steps, undo_steps }
 }
 
-// The note by which this version got each feature that `other` lacks, oldest first.
+// A note for each feature that this version has and `other` lacks, oldest first. It's the first on
+// this version's branch that turns it on, or else the last that the two share.
 fn ModelVersion.extras(self, other: ModelVersion) -> List<ModelNote> {
   @notes.filter(note => {
-    note.turns_on
+    turned_on = @notes.filter(each => each.feature == note.feature and each.turns_on)
+    on_branch = turned_on.filter(each => not other.notes.has(each))
+    @features.has(note.feature.name)
       and not other.features.has(note.feature.name)
-      and @notes.last_where(each => each.feature == note.feature)?.id == note.id
+      and (on_branch.first()?.id else turned_on.last()?.id) == note.id
   })
 }
 

@@ -1,5 +1,7 @@
 // Which notes' steps take a customer from one version to another, and in what order.
-import ./history { Entry, has, holdings, is_filtered_range, is_in_force, mentions }
+import ./history {
+  Entry, has, holdings, introduces, is_filtered_range, is_in_force, is_past_fork, mentions,
+}
 import ./note { Effect }
 
 // The customer first follows the undo steps of `undone`, which are positions in their own history,
@@ -26,6 +28,18 @@ pub fn route(start: [Entry], target: [Entry]) -> Route {
 
   claim every at in result.applied {
     target[at].effect.adds == has(target, target[at].effect.change)
+  }
+
+  // Nobody is left with a change that they were never told to install. Nor is it left installed
+  // when they go back, unless the target's branch has a reversal to deal with it.
+  claim every at in 0..target.size {
+    if introduces(target, start, at) { result.applied.has(at) }
+  }
+
+  claim every at in 0..start.size {
+    if introduces(start, target, at) {
+      result.undone.has(at) or mentions(target, result.applied, start[at].effect.change) == 1
+    }
   }
 
   // Exactly the notes that NOTES.md names are chosen.
@@ -159,10 +173,6 @@ spec fn is_first_reversal(history: [Entry], other: [Entry], at: Int, change: Tex
 // Whether this note reverses `change`, and comes after `history` has forked from `other`.
 spec fn is_reversal_on_branch(history: [Entry], other: [Entry], at: Int, change: Text) -> Bool {
   history.get(at)?.effect == Effect { change, adds: false } and is_past_fork(history, other, at)
-}
-
-spec fn is_past_fork(start: [Entry], target: [Entry], at: Int) -> Bool {
-  any earlier in 0..=at { start.get(earlier) != target.get(earlier) }
 }
 
 // How many notes two histories share before they fork.

@@ -1,3 +1,4 @@
+import ./history
 import ./samples { entries }
 
 fn described(start: [Entry], target: [Entry]) -> Text {
@@ -47,4 +48,54 @@ test "going back past two reversals undoes the first, unless the target made the
   newer = older + entries("2", "-a +a") + entries("3", "-a")
   expect described(newer, older) == "undo 2-a"
   expect described(newer, older + entries("1.1", "-a +a")) == "do 1.1+a"
+}
+
+type Feature = search | sync
+
+// Returns `earlier`, and then a version for each feature that turns it on if it's off, and off if
+// it's on.
+fn toggled(earlier: [Entry], branch: Str, features: [Feature]) -> List<Entry> {
+  var all = copy earlier
+  for number, feature in features {
+    sign = if is_on(all, feature.name) { "-" } else { "+" }
+    all.append(entries("{branch}.{number}", "{sign}{feature.name}"))
+  }
+
+  all
+}
+
+fn is_on(all: [Entry], change: Str) -> Bool {
+  all.last_where(entry => entry.effect.change == change)?.effect.adds == true
+}
+
+// The history as it would be if no change that it ends with had been reversed, once the branch that
+// starts at `fork` had added it.
+fn never_reversed(all: [Entry], fork: Size) -> List<Entry> {
+  var kept = copy all[..fork], added = Set<Text>()
+  for entry in all[fork..] {
+    Effect { change, adds } = entry.effect
+    if added.has(change) { continue }
+    if adds and is_on(all, change) { added.add(change) }
+    kept.push(entry)
+  }
+
+  kept
+}
+
+// The notes of what's gained, of what's lost and of the steps.
+fn answer(start: [Entry], target: [Entry]) -> (List<Text>, List<Text>, Text) {
+  gained = history.only_in(target, start).map(at => target[at].note)
+  lost = history.only_in(start, target).map(at => start[at].note)
+  (gained, lost, described(start, target))
+}
+
+test "a change that came back is dealt with as if it had never been reversed" (
+  common: List<Feature>,
+  leaving: List<Feature>,
+  arriving: List<Feature>,
+) {
+  base = toggled([], "1", common)
+  (start, target) = (toggled(base, "2", leaving), toggled(base, "3", arriving))
+  expect answer(start, target)
+    == answer(never_reversed(start, base.size), never_reversed(target, base.size))
 }
