@@ -9,10 +9,6 @@
   customer who is halfway through it. A typo stays, and so does a backport that was wrongly marked
   as a new change. That one breaks rule 1 for good: its customers are told that they lose the
   backport and gain the fix.
-- **Whose words describe a change that was reversed and brought back?** Here it's the last note's,
-  so a customer who skipped all three sees only "Bring search back" and its steps. If those assume
-  that the first note's steps were run, that customer misses them. The first note's could be used
-  for them instead.
 - **How is an admin removed?** Here they can't be, even if their password is stolen. Starting with a
   new `ADMIN_NAME` adds another, and the old one stays. The settings could name the only admin.
 - **Can an answer be over 100 MB?** Here it's built in memory, so a much larger one gets 507, and
@@ -28,6 +24,8 @@
    the target's, oldest first.
 5. Unreleased work never affects my answer, and I can't see it.
 6. Only a release manager publishes, and what's published is never changed or lost.
+7. If I skip a change, its reversal and its return, I'm told of it once, with the steps that I'd have
+   had if it had never been reversed.
 
 ## Other rules
 - A reversal or a backport can be of any note, including a draft, a backport or a reversal. Reversing
@@ -39,11 +37,14 @@
 - If both versions have a change, it has no steps, even where the backport's differ from the original's.
 - A customer who has a backport of a fix that the target's branch made and reversed does lose it,
   and is told so.
+- A side's *branch* is its releases after the last one that both versions share. A gained change is
+  listed by the first note on the target's branch that adds it, and a lost one by the first on the
+  customer's. If that branch has none, it's listed by the last shared note that adds it.
+- What's gained and what's lost are each listed oldest first, by those notes.
+- A gained change takes the steps of the note that it's listed by. If that's a shared note, the customer
+  is going back past a reversal, and gets the undo steps of the first reversal on their own branch.
 - A lost change takes the steps of its first reversal on the target's branch. If there's none, it
-  takes the undo steps of the note that the customer got it by.
-- Going back past a reversal gains the change again, by the undo steps of the first reversal on the
-  customer's branch. If the target's branch made the change again, it takes that note's steps instead.
-- What's gained and what's lost are each listed oldest first.
+  takes the undo steps of the note that it's listed by.
 - A note's id, which is public once it's released, shows when it was drafted.
 - A note's own steps always run in the order they were written, and so do its undo steps.
 - A version is released after its parent, and only the first has none. Names say nothing of order.

@@ -55,6 +55,11 @@ The fix isn't in the answer, since 1.1 has its backport:
 A reversal or a backport that leaves out `steps` or `undo_steps` takes them from the note that it's
 of. If those are still a draft's, it gets 400 and has to give its own.
 
+A reversal and the return that follows it cancel out when both lie between the two versions, so a
+customer who skips a change, its reversal and its return gets the first note's words and steps. The
+server can't tell whether a change came back different, so **draft work that comes back needing other
+steps as a new change.**
+
 A release manager can do all that a developer can, with anyone's drafts. Lists of releases, drafts
 and plans take `limit` and `cursor`, which is the `next` of the page before. An error has `error`,
 `message` and sometimes `field`.
@@ -67,17 +72,21 @@ list a fix as lost and then as new.
 
 ## What's proved
 A version *has* a change if the last note about it, from the first release down to that version,
-adds it.
+adds it. A side's *branch* is its releases after the last one that both versions share. The note that
+*speaks for* a change is the first on that side's branch that adds it, or else the last shared one.
 
 **The answer** (src/summary.stet and src/upgrade.stet), for any stored releases:
 - Any two released versions get an answer, and an unreleased one gets none. Working it out can only
   panic in the two functions that look up a release's parents and notes.
 - It lists as gained each change that the target has and the start lacks, once, and no other. The
-  same holds for what's lost. Both lists are oldest first, in the published notes' own words.
+  same holds for what's lost. Each is in the published words of the note that speaks for it, and both
+  lists are oldest first.
 - Each change that differs is dealt with by one note, toward the target, and no other change has a
   step. A lost change takes its first reversal on the target's branch, or else the undo steps of the
-  note that the customer got it by. A gained one takes the note that the target got it by. If that's
+  note that speaks for it. A gained one takes the steps of the note that speaks for it. If that's
   from before the fork, it takes the undo steps of the first reversal on the customer's branch.
+- So if the target's branch introduces a change that the customer gains, they get that first note's
+  item and steps, however often it was reversed and brought back.
 - The steps are all of those notes' steps, each note's as they were written: first the customer's
   own branch, newest first, and then the target's, oldest first.
 
@@ -128,6 +137,7 @@ what's published stays. That notes fit their branch is checked by the route that
 - `GET /releases` and `/releases/:version`.
 - The whole server's answers, whose items and steps are compared in order with a model's on
   generated histories.
+- That an answer has the same notes as if the changes that came back had never been reversed.
 - That a customer is sent the same bytes whether or not a note is drafted, a version is planned or a
   release is refused, and whichever draft a released note is of, or whatever that draft says. How
   long a reply takes isn't compared.

@@ -46,17 +46,42 @@ pub spec fn mentions(history: [Entry], positions: [Size], change: Text) -> Int {
   positions.count(at => history.get(at)?.effect.change == change)
 }
 
-// The positions, oldest first, of the notes in force that are about a change which `other` lacks.
+// Whether this note speaks for a change that `history` has. It's the first to add that change since
+// the fork from `other`, because a reversal and the return that follows it cancel out. If there's
+// no such note, it's the one in force.
+pub spec fn is_source(history: [Entry], other: [Entry], at: Int) -> Bool {
+  opaque
+  Effect { change, adds } = history.get(at)?.effect else return false
+  if is_past_fork(history, other, at) {
+    adds and has(history, change) and every earlier in 0..at {
+      history[earlier].effect != history[at].effect or not is_past_fork(history, other, earlier)
+    }
+  } else {
+    is_in_force(history, at)
+  }
+}
+
+// The positions, oldest first, of the notes that speak for a change which `other` lacks.
 pub spec fn extras(history: [Entry], other: [Entry]) -> [Int] {
   range_list(0, history.size).filter(at => is_extra(history, other, at))
 }
 
 spec fn is_extra(history: [Entry], other: [Entry], at: Int) -> Bool {
-  is_in_force(history, at) and not has(other, history[at].effect.change)
+  is_source(history, other, at) and not has(other, history[at].effect.change)
 }
 
-// Returns each change that a version has, with the position of the note that gave it.
-pub fn holdings(history: [Entry]) -> Map<Text, Size> {
+// How many notes two histories share before they fork.
+pub fn shared_size(one: [Entry], other: [Entry]) -> Size {
+  claim result <= one.size and result <= other.size and one[..result] == other[..result]
+  claim result == one.size or result == other.size or one[result] != other[result]
+
+  var size = 0
+  while size < one.size and size < other.size and one[size] == other[size] { size += 1 }
+  size
+}
+
+// Returns each change that a version has, with the position of the note in force.
+fn holdings(history: [Entry]) -> Map<Text, Size> {
   claim every change: Text { result.has(change) == has(history, change) }
   claim every change, at in result {
     is_in_force(history, at) and history[at].effect.change == change
@@ -79,11 +104,43 @@ pub fn holdings(history: [Entry]) -> Map<Text, Size> {
   held
 }
 
+// Returns each change that `history` has, with the position of the note that speaks for it.
+pub fn sources(history: [Entry], other: [Entry]) -> Map<Text, Size> {
+  claim every change: Text { result.has(change) == has(history, change) }
+  claim every change, at in result {
+    is_source(history, other, at) and history[at].effect.change == change
+  }
+
+  claim every at in 0..history.size {
+    is_source(history, other, at) == (result.get(history[at].effect.change) == at)
+  }
+
+  fork = shared_size(history, other)
+  prove every at in 0..history.size { is_past_fork(history, other, at) == (at >= fork) }
+
+  var held = holdings(history)
+  for at in reverse fork..history.size {
+    invariant every change: Text { held.has(change) == has(history, change) }
+    invariant every change, given in held {
+      history.get(given)?.effect == Effect { change, adds: true }
+        and (given >= at or is_in_force(history, given))
+        and every later in at..history.size {
+          history[later].effect != history[given].effect or fork <= given <= later
+        }
+    }
+
+    Effect { change, adds } = history[at].effect
+    if adds and held.has(change) { held[change] = at }
+  }
+
+  held
+}
+
 // Returns the notes, oldest first, that give `history` a change which `other` lacks. These are what
 // a customer gains by moving from `other`, and loses by moving to it.
 pub fn only_in(history: [Entry], other: [Entry]) -> List<Size> {
   claim result == extras(history, other)
-  claim every at in result { is_in_force(history, at) }
+  claim every at in result { at < history.size and is_source(history, other, at) }
   claim every i in 1..result.size { result[i - 1] < result[i] }
 
   // A change that came back is still listed by the note that introduced it.
@@ -97,14 +154,10 @@ pub fn only_in(history: [Entry], other: [Entry]) -> List<Size> {
       == if has(history, change) and not has(other, change) { 1 } else { 0 }
   }
 
-  (held, held_by_other) = (holdings(history), holdings(other))
-  prove every at in 0..history.size {
-    is_in_force(history, at) == (held.get(history[at].effect.change) == at)
-  }
-
+  (held, held_by_other) = (sources(history, other), holdings(other))
   var found = List<Size>()
   for at, entry in history {
-    invariant every earlier in found { earlier < at and is_in_force(history, earlier) }
+    invariant every earlier in found { earlier < at and is_source(history, other, earlier) }
     invariant every change: Text {
       mentions(history, found, change)
         == if held.get(change) is some(given) and given < at and not held_by_other.has(change) {
@@ -166,14 +219,15 @@ pub proof fn has_what_is_in_force(history: [Entry], at: Int) {
   claim if is_in_force(history, at) { has(history, history[at].effect.change) }
 }
 
-// Among the first `size` notes, a change is extra just where it's in force and `other` lacks it.
+// Among the first `size` notes, a change is extra just where a note speaks for it and `other` lacks
+// it.
 pub proof fn extras_name_once(history: [Entry], other: [Entry], change: Text, size: Int) {
   require 0 <= size <= history.size
   claim range_list(0, size)
       .filter(at => is_extra(history, other, at))
       .count(at => history.get(at)?.effect.change == change)
     == if not has(other, change) and any at in 0..size {
-      is_in_force(history, at) and history[at].effect.change == change
+      is_source(history, other, at) and history[at].effect.change == change
     } {
       1
     } else {
@@ -181,6 +235,6 @@ pub proof fn extras_name_once(history: [Entry], other: [Entry], change: Text, si
     }
 
   claim has(history, change) == any at in 0..history.size {
-    is_in_force(history, at) and history[at].effect.change == change
+    is_source(history, other, at) and history[at].effect.change == change
   }
 }

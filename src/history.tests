@@ -12,7 +12,7 @@ test "a fix that came by a backport isn't new, and isn't lost" {
 
 test "a change that's made and reversed is nowhere, and one that's made again is there once" {
   expect notes_only_in(entries("2", "+a") + entries("3", "-a"), []) == []
-  expect notes_only_in(entries("2", "+a -a") + entries("3", "+a"), []) == ["3+a"]
+  expect notes_only_in(entries("2", "+a -a") + entries("3", "+a"), []) == ["2+a"]
 }
 
 test "a change that's reversed and made again is no difference" {

@@ -5,7 +5,8 @@ import ./history { Entry, extras, has }
 import ./published { Published }
 import ./upgrade { to_apply, to_undo }
 
-// `note` is the id of the note that brought the change, and `version` is where that was published.
+// `note` is the id of the note that speaks for the change, and `version` is where that was
+// published.
 pub data Item { note: Text, version: Text, title: Text, details: Text }
 
 pub type Action = undo | apply

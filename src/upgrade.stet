@@ -1,6 +1,7 @@
 // Which notes' steps take a customer from one version to another, and in what order.
 import ./history {
-  Entry, has, holdings, introduces, is_filtered_range, is_in_force, is_past_fork, mentions,
+  Entry, has, introduces, is_filtered_range, is_in_force, is_past_fork, is_source, mentions,
+  shared_size, sources,
 }
 import ./note { Effect }
 
@@ -47,7 +48,7 @@ pub fn route(start: [Entry], target: [Entry]) -> Route {
   claim result.applied == to_apply(start, target)
 
   fork = shared_size(start, target)
-  (leaving, arriving) = (branch_of(start, fork), branch_of(target, fork))
+  (leaving, arriving) = (branch_of(start, target, fork), branch_of(target, start, fork))
 
   prove every change, at in leaving.held {
     at >= fork or arriving.held.has(change) or arriving.reversals.has(change)
@@ -137,8 +138,8 @@ spec fn is_undone(start: [Entry], target: [Entry], at: Int) -> Bool {
   opaque
   Effect { change, adds } = start.get(at)?.effect else return false
   if adds {
-    // They lose the change that they got by this note, and the target's branch has no reversal.
-    is_in_force(start, at)
+    // They lose the change that this note speaks for, and the target's branch has no reversal.
+    is_source(start, target, at)
       and not has(target, change)
       and every other in 0..target.size { not is_reversal_on_branch(target, start, other, change) }
   } else {
@@ -157,8 +158,8 @@ spec fn is_applied(start: [Entry], target: [Entry], at: Int) -> Bool {
   opaque
   Effect { change, adds } = target.get(at)?.effect else return false
   if adds {
-    // They gain the change that the target's branch got by this note.
-    is_in_force(target, at) and is_past_fork(start, target, at) and not has(start, change)
+    // They gain the change that the target's branch first added here.
+    is_source(target, start, at) and is_past_fork(start, target, at) and not has(start, change)
   } else {
     // They lose a change that the target's branch first reversed here.
     is_first_reversal(target, start, at, change) and has(start, change) and not has(target, change)
@@ -175,25 +176,16 @@ spec fn is_reversal_on_branch(history: [Entry], other: [Entry], at: Int, change:
   history.get(at)?.effect == Effect { change, adds: false } and is_past_fork(history, other, at)
 }
 
-// How many notes two histories share before they fork.
-fn shared_size(start: [Entry], target: [Entry]) -> Size {
-  claim result <= start.size and result <= target.size and start[..result] == target[..result]
-  claim result == start.size or result == target.size or start[result] != target[result]
-
-  var size = 0
-  while size < start.size and size < target.size and start[size] == target[size] { size += 1 }
-  size
-}
-
-// Both maps go from a change to a position. `reversals` has its first reversal after the fork,
-// since a later one only cancels a note that came after the fork too.
+// Both maps go from a change to a position. `held` has the note that speaks for it. `reversals` has
+// its first reversal after the fork, since a later one only cancels a note that came after the fork
+// too.
 data Branch { held: Map<Text, Size>, reversals: Map<Text, Size> }
 
-fn branch_of(history: [Entry], fork: Size) -> Branch {
+fn branch_of(history: [Entry], other: [Entry], fork: Size) -> Branch {
   require fork <= history.size
   claim every change: Text { result.held.has(change) == has(history, change) }
   claim every change, at in result.held {
-    is_in_force(history, at) and history[at].effect.change == change
+    is_source(history, other, at) and history[at].effect.change == change
   }
 
   claim every change, at in result.reversals {
@@ -210,7 +202,7 @@ fn branch_of(history: [Entry], fork: Size) -> Branch {
     if not history[at].effect.adds { reversals[history[at].effect.change] = at }
   }
 
-  Branch { held: holdings(history), reversals }
+  Branch { held: sources(history, other), reversals }
 }
 
 type Move = undo(Size) | apply(Size)

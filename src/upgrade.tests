@@ -35,12 +35,12 @@ test "a reversal from before the fork isn't followed again" {
   expect described(older + entries("2", "+a"), older) == "undo 2+a"
 }
 
-test "a lost change with no reversal is undone by the last note that gave it" {
+test "a lost change with no reversal is undone by the first note on the branch that gave it" {
   older = entries("1", "+a")
   expect described(
     older + entries("2", "-a +b +c") + entries("3", "-b +b"),
     older + entries("1.1", "-a"),
-  ) == "undo 3+b, undo 2+c"
+  ) == "undo 2+c, undo 2+b"
 }
 
 test "going back past two reversals undoes the first, unless the target made the change again" {
