@@ -1,7 +1,8 @@
-import server/scenarios { TestClient, anonymous, start }
+import tasks
+import server/scenarios { TestClient, anonymous, becomes_true, kill, power_loss, start }
 import ./scenes {
-  change, hire, plan_version, release, rows, ship_search_that_returns, signed_in, try_login,
-  with_server,
+  add_member, change, hire, plan_version, release, rows, ship_search_that_returns, signed_in,
+  try_login, with_server,
 }
 
 with scenarios
@@ -53,5 +54,109 @@ test "a start that adds nobody removes nobody" {
       start(["ADMIN_NAME={name}", "ADMIN_PASSWORD={password}"])
       expect team_seen_by(root2) == ["mia release_manager", "root2 admin"]
     }
+  })
+}
+
+type Name = root | ann | bo | cy
+
+// The admin may add and remove release managers, who share their names with would-be admins.
+type Event =
+  | start_with(Name)
+  | start_with_bad_password(Name)
+  | start_with_no_name
+  | add_manager(Name)
+  | remove_manager(Name)
+
+type Events = List<Event> where it.size <= 8
+
+// Each member has a client who signed in when they joined.
+data ModelMember { name: Text, id: Text, role: Text, client: TestClient }
+
+fn joined(name: Str, role: Str) -> ModelMember {
+  login = try_login(name, "{name} password")
+  ModelMember { name, id: login.text_at("id"), role, client: anonymous().with_login(login) }
+}
+
+test "after any starts, the only admin is the last one added, and nobody else is lost" (
+  events: Events,
+) {
+  set_time_limit(120s)
+  with_server(() => {
+    var admin = joined("root", "admin"), replaced = List<ModelMember>()
+    var managers = List<ModelMember>()
+    for event in events {
+      match event {
+        :start_with(name) => {
+          restart_with_admin(name.name)
+          if not (managers + replaced + [admin]).any(member => member.name == name.name) {
+            replaced.push(replace(edit admin, joined(name.name, "admin")))
+          }
+        }
+        :start_with_bad_password(name) => start(["ADMIN_NAME={name.name}", "ADMIN_PASSWORD=x"])
+        :start_with_no_name => start(["ADMIN_NAME=", "ADMIN_PASSWORD=a long password"])
+        :add_manager(name) => {
+          reply = add_member(admin.client, name.name, "release_manager")
+          if reply.status() == 201 { managers.push(joined(name.name, "release_manager")) }
+        }
+        :remove_manager(name) => {
+          at = managers.find_where(member => member.name == name.name) else continue
+          expect admin.client.delete("/members/{managers.remove(at).id}").status() == 204
+        }
+      }
+
+      team = managers + [admin]
+      for member in team {
+        expect team_seen_by(member.client).sorted()
+          == team.map(each => "{each.name} {each.role}").sorted()
+      }
+
+      for earlier in replaced {
+        expect earlier.client.get("/members").status() == 401
+        if not managers.any(member => member.name == earlier.name) {
+          expect try_login(earlier.name, "{earlier.name} password").status() == 401
+        }
+      }
+    }
+  })
+}
+
+test "whatever fails during a start, the admin is replaced or stays, and is never one of two" {
+  with_server(() => {
+    (root, mia) = (signed_in("root"), hire("mia", "release_manager"))
+    simulate(() => restart_with_admin("root2"))
+
+    // A start with no name shows what's on the disk, and can't mend it.
+    power_loss()
+    start(["ADMIN_NAME="])
+    if root.get("/members").status() == 200 {
+      expect team_seen_by(mia) == ["root admin", "mia release_manager"]
+    } else {
+      expect team_seen_by(mia) == ["mia release_manager", "root2 admin"]
+    }
+
+    // An operator whose start failed tries again.
+    restart_with_admin("root2")
+    expect team_seen_by(signed_in("root2")) == ["mia release_manager", "root2 admin"]
+  })
+}
+
+test "a thief who keeps calling as the server starts never gets in" {
+  with_server(() => {
+    thief = signed_in("root")
+    kill()
+    simulate(only: [], () => {
+      _ = tasks.all(
+        () => restart_with_admin("root2"),
+        () => {
+          expect becomes_true(10s, () => {
+            reply = add_member(thief, "eve", "release_manager")
+            if reply.end is :status(code) { expect code == 401 }
+            reply.end is :status(_)
+          })
+        },
+      )
+    })
+
+    expect team_seen_by(signed_in("root2")) == ["root2 admin"]
   })
 }
