@@ -9,8 +9,6 @@
   customer who is halfway through it. A typo stays, and so does a backport that was wrongly marked
   as a new change. That one breaks rule 1 for good: its customers are told that they lose the
   backport and gain the fix.
-- **How is an admin removed?** Here they can't be, even if their password is stolen. Starting with a
-  new `ADMIN_NAME` adds another, and the old one stays. The settings could name the only admin.
 - **Can an answer be over 100 MB?** Here it's built in memory, so a much larger one gets 507, and
   those customers get no answer. It could be streamed.
 - **Are developers trusted not to fill the server?** There's no quota, so one can draft until others'
@@ -26,6 +24,8 @@
 6. Only a release manager publishes, and what's published is never changed or lost.
 7. If I skip a change, its reversal and its return, I'm told of it once, with the steps that I'd have
    had if it had never been reversed.
+8. Once a start has added an admin, no earlier admin can do anything, and no start removes an admin
+   without adding one.
 
 ## Other rules
 - A reversal or a backport can be of any note, including a draft, a backport or a reversal. Reversing
@@ -53,5 +53,5 @@
   delete it.
 - A draft that another note reverses or backports can be reworded, but not deleted or marked anew.
 - An admin comes only from the server's settings. A member can remove only a lower role, so it takes
-  the admin to remove a release manager. A removed member's notes stay, and so do the members whom
-  they added.
+  the admin to remove a release manager. A removed member's notes, plans and releases stay, and so do
+  the members whom they added.

@@ -37,6 +37,17 @@ The fix isn't in the answer, since 1.1 has its backport:
  "steps":[{"instruction":"Build the index","action":"apply","note":"…","version":"2.0"}]}
 ```
 
+### Replacing the admin
+If the admin's password is lost or stolen, restart with an `ADMIN_NAME` that hasn't been used, and a
+new `ADMIN_PASSWORD`. That start adds the new admin and removes every earlier one, together, before
+it serves any request. Their tokens and passwords then get 401. No request can remove an admin.
+
+1. **Sign in as the new admin, to see that it worked.** A start that adds nobody removes nobody, and
+   still serves. It logs a warning if the name is a member's or an earlier start used it, or if the
+   password isn't accepted.
+2. **Look over `GET /members`, and remove anyone whom you don't know.** Those whom the old admin added
+   stay, and a release manager can publish. The old admin's drafts, plans and releases stay too.
+
 ## Routes
 | Who | Route | What it does |
 |-|-|-|
@@ -108,7 +119,7 @@ adds it. A side's *branch* is its releases after the last one that both versions
 steps that were sent. Steps that were left out are empty, or a released note's, and never a draft's.
 
 **Who gets in** (src/main.stet): every route needs a signed-in member, except the five that are listed
-above for anyone. No route makes anyone an admin, whom nobody could remove.
+above for anyone. No route makes anyone an admin.
 
 **From the marks to the answer** (src/promises.stet and src/privacy.stet), for such data:
 - A fix that a customer has is never listed as new, through any chain of backports and reversals.
@@ -125,7 +136,8 @@ signed in. The proofs about stored data start from an empty server, and nothing 
 another program saved.
 
 **Checked by the compiler:** src/customers.stet can't read or change the store itself. It calls
-`read_published`, which has no draft or plan.
+`read_published`, which has no draft or plan. No route uses the permission by which a start removes an
+admin. That a route's own permission covers only lower roles is the library's rule.
 
 **Also checked on every write,** for the rows that change: who may make the change, a draft's effect
 and the note that it's of, that a plan's drafts exist, a release's parent, notes and effects, and that
@@ -142,4 +154,6 @@ what's published stays. That notes fit their branch is checked by the route that
   release is refused, and whichever draft a released note is of, or whatever that draft says. How
   long a reply takes isn't compared.
 - That a release is whole or absent after a crash or a disk fault.
+- That a start which adds an admin removes every earlier one, and that no other does, on generated
+  sequences of starts and under crashes and disk faults.
 - The largest version, which test/run.stet tries on the built server.

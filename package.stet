@@ -10,5 +10,8 @@ limits src/main.stet
   only src/main, src/state, src/team, src/drafts, src/plans, src/publishing may use saved_state.Database.read, saved_state.Database.state, saved_state.Database.write, saved_state.Database.change
   // So a route for drafts or plans can't be opened to customers by mistake. src/team has the login.
   only src/customers, src/team may use http.Anyone.admit
+  // So only a start can remove an admin. Any other edit to a member goes by the caller's rank.
+  only src/admin may use members.allowed_by_app
+  only src/main may use src/admin.stet
   // So the proofs in `State.rules` cover every route.
   nobody may use saved_state.Tx.skip_proof

@@ -39,6 +39,17 @@ test "a start that adds an admin shuts out whoever stole the last one, and keeps
   })
 }
 
+test "no request removes the new admin, even their own" {
+  with_server(() => {
+    mia = hire("mia", "release_manager")
+    restart_with_admin("root2")
+    root2 = joined("root2", "admin")
+    for member in [mia, root2.client] {
+      expect member.delete("/members/{root2.id}").status() == 403
+    }
+  })
+}
+
 test "a start that adds nobody removes nobody" {
   with_server(() => {
     _ = hire("mia", "release_manager")

@@ -10,6 +10,7 @@ import server/http
 import server/members
 import server/saved_state
 import ./access { Role }
+import ./admin
 import ./customers
 import ./drafts
 import ./plans
@@ -29,6 +30,9 @@ fn add_routes(edit router: http.Router<Text>) {
 
   // A member is only removed by a higher role, so the admin has to outrank whoever a route adds.
   claim before members.set_role(_, _, rank, _, _) { rank < Role.admin.rank }
+
+  // Only a start may remove a member without outranking them.
+  claim never uses members.allowed_by_app
 
   team.add_routes(edit router)
   drafts.add_routes(edit router)
@@ -55,7 +59,7 @@ fn main() {
   // Check the settings first, since opening the data may upgrade it, and that can't be undone.
   http_config.validate(host)
   with saved_state.Store = database.open() {
-    members.add_admin_from_env("ADMIN_NAME", "ADMIN_PASSWORD", database, role: Role.admin.rank)
+    admin.replace_from_settings()
     cores.each(config.core_count(port), _ => {
       http.serve(
         host,

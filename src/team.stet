@@ -57,7 +57,7 @@ fn list(_: SignedIn<Text>) -> MembersResponse {
   MembersResponse { members: database.members().list().items.map(response_for) }
 }
 
-// Nobody could remove an admin, so those come only from the server's settings.
+// No request could remove an admin, so those come only from the server's settings.
 table GivenRole   | team_role: Role {
   developer       | :developer
   release_manager | :release_manager
