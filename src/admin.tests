@@ -11,9 +11,9 @@ fn restart_with_admin(name: Str) {
   start(["ADMIN_NAME={name}", "ADMIN_PASSWORD={name} password"])
 }
 
-// Each member's name and role, in the order that they joined.
+// Each member's name and role, sorted. The reply's own order goes by the clock, which can go back.
 fn team_seen_by(member: TestClient) -> List<Text> {
-  rows(member.get("/members"), "members", ["name", "role"])
+  rows(member.get("/members"), "members", ["name", "role"]).sorted()
 }
 
 test "a start that adds an admin shuts out whoever stole the last one, and keeps their work" {
@@ -117,8 +117,7 @@ test "after any starts, the only admin is the last one added, and nobody else is
 
       team = managers + [admin]
       for member in team {
-        expect team_seen_by(member.client).sorted()
-          == team.map(each => "{each.name} {each.role}").sorted()
+        expect team_seen_by(member.client) == team.map(each => "{each.name} {each.role}").sorted()
       }
 
       for earlier in replaced {
@@ -140,7 +139,7 @@ test "whatever fails during a start, the admin is replaced or stays, and is neve
     power_loss()
     start(["ADMIN_NAME="])
     if root.get("/members").status() == 200 {
-      expect team_seen_by(mia) == ["root admin", "mia release_manager"]
+      expect team_seen_by(mia) == ["mia release_manager", "root admin"]
     } else {
       expect team_seen_by(mia) == ["mia release_manager", "root2 admin"]
     }
