@@ -52,6 +52,8 @@
 - A draft is in at most one plan. While it is, only a release manager can rewrite it, and nobody can
   delete it.
 - A draft that another note reverses or backports can be reworded, but not deleted or marked anew.
+- If a start finds that `ADMIN_NAME` is a member's, that name never adds an admin, even once the
+  member is gone. A new name whose password wasn't accepted can be tried again.
 - An admin comes only from the server's settings. A member can remove only a lower role, so it takes
   the admin to remove a release manager. A removed member's notes, plans and releases stay, and so do
   the members whom they added.

@@ -68,6 +68,21 @@ test "a start that adds nobody removes nobody" {
   })
 }
 
+test "a start spends a name that's a member's, but not one whose password it refuses" {
+  with_server(() => {
+    root = signed_in("root")
+    id = add_member(root, "mia", "release_manager").text_at("id")
+    restart_with_admin("mia")
+    expect root.delete("/members/{id}").status() == 204
+    restart_with_admin("mia")
+    expect team_seen_by(root) == ["root admin"]
+
+    start(["ADMIN_NAME=root2", "ADMIN_PASSWORD=x"])
+    restart_with_admin("root2")
+    expect team_seen_by(signed_in("root2")) == ["root2 admin"]
+  })
+}
+
 type Name = root | ann | bo | cy
 
 // The admin may add and remove release managers, who share their names with would-be admins.
@@ -94,12 +109,19 @@ test "after any starts, the only admin is the last one added, and nobody else is
   set_time_limit(120s)
   with_server(() => {
     var admin = joined("root", "admin"), replaced = List<ModelMember>()
-    var managers = List<ModelMember>()
+    var managers = List<ModelMember>(), spent_names = Set<Text>()
+    spent_names.add("root")
     for event in events {
+      if event is :start_with(name) | :start_with_bad_password(name)
+          and managers.any(member => member.name == name.name) {
+        spent_names.add(name.name)
+      }
+
       match event {
         :start_with(name) => {
           restart_with_admin(name.name)
-          if not (managers + replaced + [admin]).any(member => member.name == name.name) {
+          if not spent_names.has(name.name) {
+            spent_names.add(name.name)
             replaced.push(replace(edit admin, joined(name.name, "admin")))
           }
         }
