@@ -1,18 +1,10 @@
 # Notes
 
 ## Open questions
-- **Do branches ever merge?** The spec only says "branching", so a version has one parent. A fix
-  reaches another branch, older or newer, by a note that's marked as its backport.
-- **Are release notes public?** The spec gives customers no accounts, so anyone who can reach the
-  server may read what's released. One server holds one team's product.
-- **May a published note be corrected?** Here it can't be, so that an answer never changes under a
-  customer who is halfway through it. A typo stays, and so does a backport that was wrongly marked
-  as a new change. That one breaks rule 1 for good: its customers are told that they lose the
-  backport and gain the fix.
-- **Can an answer be over 100 MB?** Here it's built in memory, so a much larger one gets 507, and
-  those customers get no answer. It could be streamed.
-- **Are developers trusted not to fill the server?** There's no quota, so one can draft until others'
-  drafts get 507. Customers still get answers, and a release manager can remove them and their drafts.
+- **Should a customer who stopped between a reversal and its return be told to install the change?**
+  Here they aren't. With a change in 2.0, its reversal in 2.1 and its return in 2.2, someone who goes
+  from 1.0 to 2.1 hears nothing of it, and from 2.1 to 2.2 gets only the return's steps. The server
+  can't tell them from someone who came by 2.0.
 
 ## Rules that must always hold
 1. A fix that I already have, through a backport or otherwise, is never listed as new.
@@ -28,6 +20,14 @@
    without adding one.
 
 ## Other rules
+- A version has one parent, and branches never merge. A fix reaches another branch, older or newer,
+  by a note that's marked as its backport.
+- Released notes are public, and one server holds one product.
+- A published note can't be corrected. A typo stays, and so does a backport that was wrongly marked
+  as a new change, whose customers are told that they lose the backport and gain the fix.
+- Drafts have no quota, so one developer can draft until others' drafts get 507. Customers still get
+  answers, and a release manager can remove that developer and their drafts.
+- An answer of much over 100 MB gets 507.
 - A reversal or a backport can be of any note, including a draft, a backport or a reversal. Reversing
   a reversal brings the change back.
 - A backport may be released before its original. Customers see only the backport's own words.

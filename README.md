@@ -78,8 +78,8 @@ and plans take `limit` and `cursor`, which is the `next` of the page before. An 
 A title has up to 200 characters, and details 8,000 bytes. Each list of steps has up to 100, of
 8,000 bytes in all. A version has up to 1,000 notes. An answer that lists 100,000 notes takes about
 0.3 s. One of much over 100 MB gets 507, which takes about 5,000 of the largest notes. Answers for
-the parts of a journey don't add up to its own: they can show a change that's later reversed, or
-list a fix as lost and then as new.
+the parts of a journey don't add up to its own: they can show a change that's later reversed, list
+a fix as lost and then as new, or give a return's steps without those of the change that it brings back.
 
 ## What's proved
 A version *has* a change if the last note about it, from the first release down to that version,
