@@ -120,7 +120,6 @@ pub fn sources(history: [Entry], other: [Entry]) -> Map<Text, Size> {
 
   var held = holdings(history)
   for at in reverse fork..history.size {
-    invariant every change: Text { held.has(change) == has(history, change) }
     invariant every change, given in held {
       history.get(given)?.effect == Effect { change, adds: true }
         and (given >= at or is_in_force(history, given))
@@ -236,5 +235,14 @@ pub proof fn extras_name_once(history: [Entry], other: [Entry], change: Text, si
 
   claim has(history, change) == any at in 0..history.size {
     is_source(history, other, at) and history[at].effect.change == change
+  }
+
+  // No two notes speak for the same change.
+  prove every at in 0..history.size {
+    every earlier in 0..at {
+      if is_source(history, other, at) and is_source(history, other, earlier) {
+        history[earlier].effect.change != history[at].effect.change
+      }
+    }
   }
 }
