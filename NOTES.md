@@ -48,7 +48,7 @@
 - A note's id, which is public once it's released, shows when it was drafted.
 - A note's own steps always run in the order they were written, and so do its undo steps.
 - A version is released after its parent, and only the first has none. Names say nothing of order.
-- A release is refused if a note adds a change that its branch has, or reverses one that it lacks.
+- A release is refused if a note adds a change that its history has, or reverses one that it lacks.
 - A draft is in at most one plan. While it is, only a release manager can rewrite it, and nobody can
   delete it.
 - A draft that another note reverses or backports can be reworded, but not deleted or marked anew.

@@ -108,7 +108,7 @@ adds it. A side's *branch* is its releases after the last one that both versions
 - A release has its plan's parent and notes, in order. Those notes are published with it and no
   sooner, just as the drafts were, and it records each one's own effect.
 - Only the first release has no parent, and every other comes after its parent.
-- No released note adds a change that its branch has, or reverses one that it lacks.
+- No released note adds a change that its history has, or reverses one that it lacks.
 - The plan of a new version can be released unless it would break one of those last two rules
   (src/publishing.stet).
 - Only a release manager plans or publishes, and a developer edits only their own unplanned drafts.
@@ -141,7 +141,7 @@ admin. That a route's own permission covers only lower roles is the library's ru
 
 **Also checked on every write,** for the rows that change: who may make the change, a draft's effect
 and the note that it's of, that a plan's drafts exist, a release's parent, notes and effects, and that
-what's published stays. That notes fit their branch is checked by the route that releases them.
+what's published stays. That notes fit their history is checked by the route that releases them.
 
 **Only tested:**
 - The JSON, the rest of accounts, the wording of refusals, which of its released original's steps a
