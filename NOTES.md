@@ -1,10 +1,7 @@
 # Notes
 
 ## Open questions
-- **Should a customer who stopped between a reversal and its return be told to install the change?**
-  Here they aren't. With a change in 2.0, its reversal in 2.1 and its return in 2.2, someone who goes
-  from 1.0 to 2.1 hears nothing of it, and from 2.1 to 2.2 gets only the return's steps. The server
-  can't tell them from someone who came by 2.0.
+None.
 
 ## Rules that must always hold
 1. A fix that I already have, through a backport or otherwise, is never listed as new.
@@ -13,18 +10,27 @@
 4. The steps are in an order that I can follow: back out of my branch, newest first, and then up
    the target's, oldest first.
 5. Unreleased work never affects my answer, and I can't see it.
-6. Only a release manager publishes, and what's published is never changed or lost.
+6. Only a release manager publishes, and nothing that's published is lost. A note changes only by a
+   release manager's correction, and I can always read what it said before, and why it changed.
 7. If I skip a change, its reversal and its return, I'm told of it once, with the steps that I'd have
    had if it had never been reversed.
 8. Once a start has added an admin, no earlier admin can do anything, and no start removes an admin
    without adding one.
+9. My answer is just what it would have been if every note had been published as it now reads.
 
 ## Other rules
 - A version has one parent, and branches never merge. A fix reaches another branch, older or newer,
   by a note that's marked as its backport.
 - Released notes are public, and one server holds one product.
-- A published note can't be corrected. A typo stays, and so does a backport that was wrongly marked
-  as a new change, whose customers are told that they lose the backport and gain the fix.
+- A correction keeps a note's id, version and place. A version's parent and list of notes never change.
+- Corrected words change in that note alone. Notes that have copied its steps keep their copies.
+- A corrected mark changes no steps. Every note whose marks lead to that one follows it, released or
+  draft, and those get no record of their own.
+- A correction is refused if it changes nothing, if its mark would lead back to the note, even through
+  a draft, or if any released note would then not fit its history. A plan never blocks one.
+- In a correction, a field that's null is left out, and an `of` with no `kind` gets 400 on `kind`.
+- The record of a correction shows `of` only while that names a released note, so an old record gains
+  it when that draft is released. It doesn't say who made the correction.
 - Drafts have no quota, so one developer can draft until others' drafts get 507. Customers still get
   answers, and a release manager can remove that developer and their drafts.
 - An answer of much over 100 MB gets 507.
@@ -45,6 +51,8 @@
   is going back past a reversal, and gets the undo steps of the first reversal on their own branch.
 - A lost change takes the steps of its first reversal on the target's branch. If there's none, it
   takes the undo steps of the note that it's listed by.
+- A customer who stops between a reversal and its return gets only the return's steps when they go on.
+  The server can't tell them from someone who once had the change.
 - A note's id, which is public once it's released, shows when it was drafted.
 - A note's own steps always run in the order they were written, and so do its undo steps.
 - A version is released after its parent, and only the first has none. Names say nothing of order.
