@@ -7,7 +7,7 @@ limits src/main.stet
   // `including` lets an operator link a subfolder to another disk, which they name in MORE_DATA.
   may edit ($DATA or data) including $MORE_DATA
   // Customers' routes can't get at drafts or plans, since they can only use `state.read_published`.
-  only src/main, src/state, src/team, src/drafts, src/plans, src/publishing may use saved_state.Database.read, saved_state.Database.state, saved_state.Database.write, saved_state.Database.change
+  only src/main, src/state, src/team, src/drafts, src/plans, src/publishing, src/correcting may use saved_state.Database.read, saved_state.Database.state, saved_state.Database.write, saved_state.Database.change
   // So a route for drafts or plans can't be opened to customers by mistake. src/team has the login.
   only src/customers, src/team may use http.Anyone.admit
   // So only a start can remove an admin. Any other edit to a member goes by the caller's rank.

@@ -11,6 +11,7 @@ import server/members
 import server/saved_state
 import ./access { Role }
 import ./admin
+import ./correcting
 import ./customers
 import ./drafts
 import ./plans
@@ -38,6 +39,7 @@ fn add_routes(edit router: http.Router<Text>) {
   drafts.add_routes(edit router)
   plans.add_routes(edit router)
   publishing.add_routes(edit router)
+  correcting.add_routes(edit router)
   customers.add_routes(edit router)
   router.health("/healthz", () => true)
 }

@@ -236,6 +236,7 @@ fn set_up_team(name: Str) -> Customer {
     refused: [
       (developer, "PUT DELETE /plans/*"),
       (developer, "POST /releases"),
+      (developer, "POST /corrections"),
       (developer, "POST DELETE /members/*"),
     ],
   }

@@ -29,6 +29,11 @@ pub data Effect { change: Text, adds: Bool }
 
 pub data Note { author: Text, mark: Mark, effect: Effect, wording: Wording }
 
+// The parts of a note that a correction can change.
+pub data Reading { mark: Mark, wording: Wording }
+
+pub fn Note.reading(self) -> Reading { Reading { mark: @mark, wording: @wording } }
+
 pub data NoteIndexes { of: store.Index<Text> }
 
 pub NoteIndexes is store.Indexes<Text, Note> {

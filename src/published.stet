@@ -1,6 +1,7 @@
 // All that has been released. A customer's answers are made from this alone, so it holds nothing of
 // a draft or a plan.
 import server/store
+import ./correction { Corrections }
 import ./history { Entry, fits }
 import ./note { Note, Notes }
 
@@ -17,6 +18,7 @@ pub type Published {
   // by name
   pub releases: store.Table<Text, Release, store.InMemory, ReleaseIndexes> = store.Table(),
   pub notes: Notes = store.Table(),
+  pub corrections: Corrections = store.Table(),
 }
 
 pub Published is store.Tables
@@ -120,6 +122,19 @@ pub fn Published.history(self, version: Str) -> List<Entry>? {
 
 pub fn Published.note_for(self, entry: Entry) -> Note {
   @notes.get(entry.note) else panic("a release's notes are published with it")
+}
+
+// Returns the entries, from every branch, that add or reverse this change, in the order that they
+// were published.
+pub fn Published.entries_about(self, change: Str) -> List<Entry> {
+  var found = List<Entry>()
+  for row in @releases.all_by(it => it.number) {
+    found.append(
+      row.read(release => release.entries.filter(entry => entry.effect.change == change))
+    )
+  }
+
+  found
 }
 
 // Every note in a version's history is published, with the effect that its entry gives.

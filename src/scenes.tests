@@ -109,3 +109,8 @@ pub fn rows(reply: Reply, list: Str, fields: [Str]) -> List<Text> {
     fields.map(field => reply.text_at("{list}.{i}.{field}")).join(" ")
   })
 }
+
+// Sends a correction with these fields, which are JSON without its braces.
+pub fn correct(manager: TestClient, note: Str, fields: Str) -> Reply {
+  manager.post("/corrections", "\{\"note\":\"{note}\",\"reason\":\"A slip\",{fields}}")
+}

@@ -52,7 +52,7 @@ pub State is saved_state.Stored {
   fn rules(before: State, after: State, edit tx: Tx) {
     // A new table won't compile until it's listed here.
     State { drafts, plans, published } = after
-    Published { releases, notes } = published
+    Published { releases, notes, corrections } = published
 
     true_author = drafts.all_new_values(before.drafts, note => note.author, id => id == tx.user_id)
     kept_true_author = tx.keeps_rule("a note's author is whoever drafted it", true_author)
@@ -103,10 +103,37 @@ pub State is saved_state.Stored {
     kept_by_manager = tx.keeps_rule("only a release manager publishes", by_manager)
     proved require kept_by_manager
 
-    is_final = releases.all_old_rows(before.published.releases, _ => false)
-      and notes.all_old_rows(before.published.notes, _ => false)
-    kept_final = tx.keeps_rule("what's published never changes", is_final)
-    proved require kept_final
+    stays = releases.all_old_rows(before.published.releases, _ => false)
+      and notes.all_changes(before.published.notes, (_, was, note) => {
+        was is none or note?.author == was?.author
+      })
+      and corrections.all_old_rows(before.published.corrections, _ => false)
+    kept_stays = tx.keeps_rule("what's published stays, and keeps its place", stays)
+    proved require kept_stays
+
+    next_number = before.published.corrections.size() + 1
+    is_recorded = notes.all_changes(before.published.notes, (id, was, note) => {
+      was is none or note?.reading() == was?.reading() or corrections.get(next_number)?.note == id
+    })
+
+    kept_recorded = tx.keeps_rule("a published note changes only by a correction", is_recorded)
+    proved require kept_recorded
+
+    is_true_record = corrections.all_changes(before.published.corrections, (number, _, changed) => {
+      record = changed else return true
+      number == next_number
+        and access.is_release_manager(tx)
+        and record.corrected_at == tx.now
+        and before.published.notes.get(record.note)?.reading() == record.before
+        and notes.get(record.note)?.reading() == record.after
+    })
+
+    kept_true_record = tx.keeps_rule(
+      "a correction is a release manager's, is numbered in turn, and says what changed",
+      is_true_record,
+    )
+
+    proved require kept_true_record
 
     parents_first = releases.all_changes(before.published.releases, (_, _, release) => {
       before.published.releases.has(release?.parent else return true)
@@ -141,7 +168,8 @@ pub State is saved_state.Stored {
     proved require kept_follows_plan
 
     // So nothing reaches the customers' tables ahead of its version.
-    were_drafts = notes.all_changes(before.published.notes, (id, _, note) => {
+    were_drafts = notes.all_changes(before.published.notes, (id, was, note) => {
+      if was is not none { return true }
       version = before.planned_version(id) else return false
       before.drafts.read(id, draft => note == draft) == true
         and not drafts.has(id)
@@ -156,7 +184,9 @@ pub State is saved_state.Stored {
 
     // Only a test that breaks a rule on purpose skips the proofs. See validity.stet.
     if not tx.skips_proof {
-      proved require after.published.extends(before.published)
+      spec is_correction = before.published.corrections.row(next_number) is none
+        and corrections.row(next_number) is not none
+      proved require is_correction or after.published.extends(before.published)
       proof makes_no_circle(before, after)
       proved require if before.is_valid() { keeps_originals(before, after) }
       proved require if before.is_valid() { after.is_valid() }

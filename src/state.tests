@@ -1,8 +1,9 @@
 // These tests break each rule in `State.rules` on purpose. The routes never do, so nothing else
 // would notice if a rule were weakened or removed.
 import ./access { Role }
+import ./correction { Correction }
 import ./history { Entry }
-import ./note { Effect, Wording }
+import ./note { Effect, Title, Wording }
 import ./published { Release }
 
 fn change_by(author: Str, id: Str) -> Note {
@@ -23,7 +24,7 @@ fn release_after(parent: Text?, number: Size) -> Release {
 }
 
 // Ann has drafted "fix", and "copy" as its backport. Version 1.0 and the note "old" are published,
-// and 1.1 is planned with her draft "next".
+// with one correction, and 1.1 is planned with her draft "next".
 fn sample_state() -> State {
   var state = State {}
   state.drafts.insert("fix", change_by("ann", "fix"))
@@ -32,6 +33,8 @@ fn sample_state() -> State {
   state.plans.insert("1.1", Version { parent: "1.0", notes: ["next"] })
   state.published.releases.insert("1.0", release_after(none, 0))
   state.published.notes.insert("old", change_by("ann", "old"))
+  record = retitle(edit state, "Dark mode")
+  state.published.corrections.insert(1, record)
   state
 }
 
@@ -121,14 +124,64 @@ test "only a release manager publishes" {
   ) == "only a release manager publishes"
 }
 
-test "not even the admin changes what's published" {
-  expect broken_rule("root", :admin, state => state.published.releases.remove("1.0"))
-    == "what's published never changes"
-  expect broken_rule(
-    "root",
-    :admin,
-    state => state.published.notes.put("old", change_by("bo", "old")),
-  ) == "what's published never changes"
+test "not even the admin removes what's published, or changes a release, an author or a record" {
+  rule = "what's published stays, and keeps its place"
+  expect broken_by_admin(state => state.published.releases.remove("1.0")) == rule
+  expect broken_by_admin(state => state.published.releases.put("1.0", release_after(none, 1)))
+    == rule
+  expect broken_by_admin(state => state.published.notes.remove("old")) == rule
+  expect broken_by_admin(state => state.published.notes.put("old", change_by("bo", "old"))) == rule
+  expect broken_by_admin(state => state.published.corrections.remove(1)) == rule
+  expect broken_by_admin(state => {
+    _ = state.published.corrections.update(1, record => record.reason = "A better reason")
+  }) == rule
+}
+
+fn broken_by_admin(make_edit: fn(edit State)) -> Text? { broken_rule("root", :admin, make_edit) }
+
+// Gives the note "old" this title, and returns the record of that.
+fn retitle(edit state: State, title: Title) -> Correction {
+  was = state.published.notes.get("old") else panic("the sample has that note")
+  note = Note { ..was, wording: Wording { ..was.wording, title } }
+  state.published.notes.put("old", note)
+  Correction {
+    note: "old",
+    version: "1.0",
+    reason: "A typo",
+    corrected_at: Moment.epoch(),
+    before: was.reading(),
+    after: note.reading(),
+  }
+}
+
+// Returns the rule that's broken if "old" is retitled, and its record has this number and fault.
+fn broken_by_record(number: Int, spoil: fn(edit Correction)) -> Text? {
+  broken_by_admin(state => {
+    var record = retitle(edit state, "Night mode")
+    spoil(edit record)
+    state.published.corrections.insert(number, record)
+  })
+}
+
+test "a published note can't change without the next record" {
+  rule = "a published note changes only by a correction"
+  expect broken_by_record(2, _ => {}) is none
+  expect broken_by_admin(state => _ = retitle(edit state, "Night mode")) == rule
+  expect broken_by_record(3, _ => {}) == rule
+  expect broken_by_record(2, record => record.note = "next") == rule
+}
+
+test "a record can't misstate a correction, skip a number or be a developer's" {
+  rule = "a correction is a release manager's, is numbered in turn, and says what changed"
+  expect broken_by_record(2, record => record.before.wording.details = "Never said") == rule
+  expect broken_by_record(2, record => record.after.wording.details = "Never said") == rule
+  expect broken_by_record(2, record => record.corrected_at = Moment.from_ms(1)) == rule
+  for (role, number) in [(Role.admin, 3), (Role.developer, 2)] {
+    expect broken_rule("ann", role, state => {
+      record = retitle(edit state, "Dark mode")
+      state.published.corrections.insert(number, record)
+    }) == rule
+  }
 }
 
 test "a release can't be its own parent" {

@@ -1,0 +1,146 @@
+import json
+import server/scenarios { Reply, TestClient, anonymous }
+import ./scenes {
+  backport, change, correct, hire, inheriting, listed, plan_version, reversal, ship, with_server,
+}
+
+with scenarios
+
+// The ids of the sample's released notes.
+data Sample { old_fix: Text, dropped_fix: Text, fix: Text, search: Text, old_search: Text }
+
+// 1.0 - 1.1 - 1.2    1.1 fixes CSV, and 1.2 drops that fix.
+//   |\- 2.0 - (2.1)  2.0 has the same fix, marked as new, and search. 2.1 is only planned.
+//   \-- 1.0.1        1.0.1 has a backport of search.
+fn ship_sample(mia: TestClient) -> Sample {
+  old_fix = mia.post(
+    "/drafts",
+    """
+      \{"kind":"change","title":"Fix CSV (1.x)",
+       "steps":["Clear the cache"],"undo_steps":["Refill the cache"]}
+      """,
+  ).text_at("id")
+  fix = mia.post("/drafts", `{"kind":"change","title":"Fix CSV","steps":["Run migrate 13"]}`)
+    .text_at("id")
+  search = mia.post(
+    "/drafts",
+    `{"kind":"change","title":"Serch","steps":["Delete the data folder"]}`,
+  ).text_at("id")
+
+  ship(mia, "1.0", none, [])
+  ship(mia, "1.1", "1.0", [old_fix])
+  dropped_fix = inheriting(mia, "reversal", "Drop the CSV fix", old_fix)
+  ship(mia, "1.2", "1.1", [dropped_fix])
+  ship(mia, "2.0", "1.0", [fix, search])
+  old_search = inheriting(mia, "backport", "Search for 1.0", search)
+  ship(mia, "1.0.1", "1.0", [old_search])
+  planned = inheriting(mia, "backport", "Fix CSV again", old_fix)
+  expect plan_version(mia, "2.1", "2.0", [planned]).status() == 200
+  Sample { old_fix, dropped_fix, fix, search, old_search }
+}
+
+// The whole answer, with a line for each item and each step.
+fn told(from: Str, to: Str) -> List<Text> {
+  reply = anonymous().get("/changes?from={from}&to={to}")
+  listed(reply, "gained", "title").map(title => "gain {title}")
+    + listed(reply, "lost", "title").map(title => "lose {title}")
+    + scenes.rows(reply, "steps", ["action", "instruction"])
+}
+
+fn related(reply: Reply) -> List<Text> { json.decode<List<Text>>(reply.json_at("related")) }
+
+fn correct_search(mia: TestClient, sample: Sample) -> Reply {
+  body = `{"note":"ID","reason":"Wrong step","title":"Search","steps":["Build the index"]}`
+  mia.post("/corrections", body.replace("ID", sample.search))
+}
+
+test "corrected words reach customers and later drafts, and copies of the old ones stay" {
+  with_server(() => {
+    mia = hire("mia", "release_manager")
+    sample = ship_sample(mia)
+    reply = correct_search(mia, sample)
+    expect reply.status() == 201 and reply.int_at("number") == 1
+    expect reply.text_at("note") == sample.search and reply.text_at("version") == "2.0"
+    expect reply.text_at("reason") == "Wrong step" and reply.is_time_near("corrected_at", 0s)
+    expect reply.json_at("before")
+      == `{"kind":"change","title":"Serch","details":"","steps":["Delete the data folder"],"undo_steps":[]}`
+    expect reply.json_at("after")
+      == `{"kind":"change","title":"Search","details":"","steps":["Build the index"],"undo_steps":[]}`
+    expect related(reply) == [sample.old_search]
+
+    expect told("1.0", "2.0")
+      == ["gain Fix CSV", "gain Search", "apply Run migrate 13", "apply Build the index"]
+    shown = anonymous().get("/releases/2.0")
+    expect listed(shown, "notes", "id") == [sample.fix, sample.search]
+    expect shown.text_at("notes.1.title") == "Search"
+      and shown.json_at("notes.1.steps") == `["Build the index"]`
+    expect told("1.0", "1.0.1") == ["gain Search for 1.0", "apply Delete the data folder"]
+    later = inheriting(mia, "backport", "Search for 1.1", sample.search)
+    expect mia.get("/drafts/{later}").json_at("steps") == `["Build the index"]`
+  })
+}
+
+test "a note is corrected again and again, and keeps what's left out" {
+  with_server(() => {
+    mia = hire("mia", "release_manager")
+    fix = change(mia, "fix")
+    ship(mia, "1.0", none, [fix])
+    for (fields, wording) in [
+      (
+        `"details":"More"`,
+        `"title":"fix","details":"More","steps":["do fix"],"undo_steps":["undo fix"]`,
+      ),
+      (`"steps":[]`, `"title":"fix","details":"More","steps":[],"undo_steps":["undo fix"]`),
+      (`"undo_steps":["a"]`, `"title":"fix","details":"More","steps":[],"undo_steps":["a"]`),
+      (
+        `"details":"","undo_steps":null`,
+        `"title":"fix","details":"","steps":[],"undo_steps":["a"]`,
+      ),
+    ] {
+      expect correct(mia, fix, fields).json_at("after")
+        == `{"kind":"change",WORDS}`.replace("WORDS", wording)
+    }
+
+    expect correct(mia, fix, `"title":"fix"`).text_at("error") == "unchanged"
+    expect correct(mia, fix, `"title":null`).text_at("error") == "unchanged"
+  })
+}
+
+test "only a release manager corrects a note, and has to say why" {
+  with_server(() => {
+    (mia, ann) = (hire("mia", "release_manager"), hire("ann", "developer"))
+    fix = change(ann, "fix")
+    ship(mia, "1.0", none, [fix])
+    expect correct(ann, fix, `"title":"Fix"`).status() == 403
+    expect correct(anonymous(), fix, `"title":"Fix"`).status() == 401
+    for reason in [some("a".repeat(201)), " ", none] {
+      body = json.object().put("note", fix).put("reason", reason).put("title", "Fix")
+      expect_bad_field(mia.post("/corrections", body.finish()), "reason")
+    }
+
+    expect correct(mia, fix, `"title":"Fix"`).int_at("number") == 1
+  })
+}
+
+fn expect_bad_field(reply: Reply, field: Str) {
+  expect reply.status() == 400 and reply.text_at("field") == field
+}
+
+test "a correction is of a released note, and has a draft's limits" {
+  with_server(() => {
+    mia = hire("mia", "release_manager")
+    (fix, draft) = (change(mia, "fix"), change(mia, "draft"))
+    ship(mia, "1.0", none, [fix])
+    for id in [draft, "nothing"] { expect_bad_field(correct(mia, id, `"title":"a"`), "note") }
+
+    too_long = "a".repeat(8_001)
+    for (fields, field) in [
+      (`"title":" "`, "title"),
+      (`"details":"LONG"`, "details"),
+      (`"steps":[""]`, "steps[0]"),
+      (`"undo_steps":["LONG"]`, "undo_steps"),
+    ] {
+      expect_bad_field(correct(mia, fix, fields.replace("LONG", too_long)), field)
+    }
+  })
+}

@@ -1,0 +1,52 @@
+// The public record of how a released note was corrected.
+import format
+import json { Json }
+import server/store
+import ./note { Kind, Notes, Reading, Title, Wording }
+
+// `version` is where the note was published.
+pub data Correction {
+  note: Text,
+  version: Text,
+  reason: Title,
+  corrected_at: Moment,
+  before: Reading,
+  after: Reading,
+}
+
+pub type Corrections = store.Table<Int, Correction>  // by number, from 1
+
+pub data PublicReading { kind: Kind, of: Text?, wording: format.Flat<Wording> }
+
+pub data PublicCorrection is Json {
+  number: Int,
+  note: Text,
+  version: Text,
+  reason: Text,
+  corrected_at: Moment,
+  before: PublicReading,
+  after: PublicReading,
+}
+
+pub fn Correction.to_public(self, number: Int, released: Notes) -> PublicCorrection {
+  PublicCorrection {
+    number,
+    note: @note,
+    version: @version,
+    reason: @reason,
+    corrected_at: @corrected_at,
+    before: public_reading(@before, released),
+    after: public_reading(@after, released),
+  }
+}
+
+// A released note can be of a draft, whose id isn't public until that's released too.
+fn public_reading(reading: Reading, released: Notes) -> PublicReading {
+  Reading { mark, wording } = reading
+  is_of_released = mark.of is some(id) and released.has(id)
+  PublicReading {
+    kind: mark.kind,
+    of: if is_of_released { mark.of } else { none },
+    wording: format.Flat(wording),
+  }
+}
