@@ -144,3 +144,50 @@ test "a correction is of a released note, and has a draft's limits" {
     }
   })
 }
+
+test "anyone reads the record, newest first and in pages" {
+  with_server(() => {
+    mia = hire("mia", "release_manager")
+    fix = change(mia, "0")
+    ship(mia, "1.0", none, [fix])
+    expect anonymous().get("/corrections").body == `{"corrections":[]}`
+    replies = List.filled_by(12, i => correct(mia, fix, `"title":"N"`.replace("N", "{i + 1}")))
+
+    first = anonymous().get("/corrections?limit=4")
+    expect listed(first, "corrections", "before.title") == ["11", "10", "9", "8"]
+    expect first.json_at("corrections.0") == replies[11].body.replace(`,"related":[]`, "")
+    rest = anonymous().get("/corrections?cursor={first.text_at("next")}")
+    expect numbers(rest) == [8, 7, 6, 5, 4, 3, 2, 1] and not rest.contains("next")
+  })
+}
+
+fn numbers(page: Reply) -> List<Int> {
+  List.filled_by(page.int_at("corrections.size"), i => page.int_at("corrections.{i}.number"))
+}
+
+// Releases 2.0.1 with a backport of a draft, and corrects its title. Returns the draft's id, and
+// the reply to the correction.
+fn correct_early_backport(mia: TestClient) -> (Text, Reply) {
+  upload = change(mia, "Fix upload")
+  early = backport(mia, "Fix uplod early", upload)
+  ship(mia, "2.0.1", "2.0", [early])
+  (upload, correct(mia, early, `"title":"Fix upload early"`))
+}
+
+test "the record names what a note is of only once that's released" {
+  with_server(() => {
+    mia = hire("mia", "release_manager")
+    ship(mia, "2.0", none, [])
+    (upload, reply) = correct_early_backport(mia)
+    expect reply.text_at("before.kind") == "backport" and reply.text_at("after.kind") == "backport"
+    for shown in [reply, anonymous().get("/corrections")] {
+      expect shown.contains("Fix upload early")
+      expect not shown.body.contains(`"of"`) and not shown.contains(upload)
+    }
+
+    ship(mia, "3.0", "2.0", [upload])
+    record = anonymous().get("/corrections")
+    expect record.text_at("corrections.0.before.of") == upload
+      and record.text_at("corrections.0.after.of") == upload
+  })
+}

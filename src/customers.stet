@@ -4,6 +4,7 @@ import format
 import json { Json }
 import server/http { Anyone, Request, Response }
 import server/verbs { Verbs }
+import ./correction { PublicCorrection }
 import ./note { Kind, Wording }
 import ./paging { PageQuery }
 import ./published { Release }
@@ -14,6 +15,7 @@ pub fn add_routes(edit router: http.Router<Text>) {
   router.read("GET /releases", list_releases)
   router.read("GET /releases/:version", show_release)
   router.read("GET /changes", show_changes)
+  router.read("GET /corrections", list_corrections)
 }
 
 data ListedRelease { version: Text, parent: Text?, released_at: Moment }
@@ -59,5 +61,18 @@ data Journey is http.Query { from: Text, to: Text }
 fn show_changes(_: Anyone, request: Request, journey: Journey) -> Response {
   read_published(request, published => {
     http.json_of(200, summary.between(published, journey.from, journey.to))
+  })
+}
+
+data CorrectionsResponse is Json { corrections: List<PublicCorrection>, next: Text? }
+
+fn list_corrections(_: Anyone, request: Request, query: PageQuery) -> Response {
+  read_published(request, published => {
+    newest_first = published.corrections.all().reversed()
+    page = newest_first.page(query.cursor, query.limit, (number, record) => {
+      record.to_public(number, published.notes)
+    })
+
+    http.json_of(200, CorrectionsResponse { corrections: page.items, next: page.next })
   })
 }

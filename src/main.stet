@@ -26,7 +26,7 @@ fn add_routes(edit router: http.Router<Text>) {
   claim before http.Router.adds(_, route, _) {
     route.entry is :credential | :staff
       or route.text is "GET /releases" | "GET /releases/:version" | "GET /changes" | "POST /login"
-        | "GET /healthz"
+        | "GET /corrections" | "GET /healthz"
   }
 
   // A member is only removed by a higher role, so the admin has to outrank whoever a route adds.

@@ -5,7 +5,7 @@ import server/access_test { Customer }
 import server/request_search
 import server/scenarios { Reply, TestClient, anonymous }
 import ./scenes {
-  backport, change, hire, listed, plan_version, release, reversal, rows, ship, signed_in,
+  backport, change, correct, hire, listed, plan_version, release, reversal, rows, ship, signed_in,
   with_server,
 }
 
@@ -222,13 +222,15 @@ test "a customer who asks during a release gets all of it or none" {
 
 // ## Made-up requests
 
-// All teams here are one, so this only adds people and their work. It leaves a release, a plan and
-// a draft for the tests to try.
+// All teams here are one, so this only adds people and their work. It leaves a release, a
+// correction, a plan and a draft for the tests to try.
 fn set_up_team(name: Str) -> Customer {
   (manager, developer) = (hire("{name}m", "release_manager"), hire("{name}d", "developer"))
   fix = change(developer, "{name} fix")
   parent = listed(anonymous().get("/releases"), "releases", "version").first()
-  ship(manager, "{name}1", parent, [backport(developer, "released copy", fix)])
+  copied = backport(developer, "released copy", fix)
+  ship(manager, "{name}1", parent, [copied])
+  _ = correct(manager, copied, `"details":"Corrected"`)
   _ = plan_version(manager, "{name}2", "{name}1", [reversal(developer, "{name} reversal", fix)])
   _ = anonymous().get("/changes?from={name}1&to={name}1")
   Customer {
@@ -250,6 +252,7 @@ test "each route refuses those whom it isn't for" {
     :shared_reply("GET /releases"),
     :shared_reply("GET /releases/:version"),
     :shared_reply("GET /changes"),
+    :shared_reply("GET /corrections"),
   ])
 }
 

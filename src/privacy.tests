@@ -3,7 +3,9 @@
 import json
 import server/scenarios { Reply, TestClient, anonymous }
 import server/two_worlds
-import ./scenes { backport, change, plan_version, release, reversal, ship, signed_in, with_server }
+import ./scenes {
+  backport, change, correct, plan_version, release, reversal, ship, signed_in, with_server,
+}
 
 with scenarios
 
@@ -118,6 +120,8 @@ test "a customer can't tell which draft their backport is of" {
 
     ship(root, "1.0", none, [])
     ship(root, "1.1", "1.0", [copied])
+    expect correct(root, copied, `"title":"A copy"`).status() == 201
+    worlds.also_get(["/corrections"])
 
     // The team can tell, since this draft can only be deleted if nothing refers to it.
     _ = root.delete("/drafts/{one}")
