@@ -5,7 +5,8 @@ import json { Json }
 import server/http { Request, Response, Staff }
 import server/verbs { Verbs }
 import ./correction { Correction, PublicCorrection }
-import ./note { Details, Reading, Steps, Title, Wording }
+import ./marks
+import ./note { Details, Kind, Mark, Note, Notes, Reading, Steps, Title, Wording, checked_mark }
 import ./state { database, State }
 
 pub fn add_routes(edit router: http.Router<Text>) {
@@ -20,6 +21,8 @@ data NewCorrection is Json {
   details: Details?,
   steps: Steps?,
   undo_steps: Steps?,
+  kind: Kind?,
+  of: Text?,
 }
 
 // `related` is the other released notes about the same change, which may have copied the mistake.
@@ -35,14 +38,20 @@ fn make_correction(edit state: State, sent: NewCorrection, now: Moment) -> Corre
   id = sent.note
   note = error.check_field("note", state.published.notes.get(id), "must be a released note's id")
   before = note.reading()
-  after = sent.applied_to(before)
+  after = Reading {
+    mark: sent.mark(state.published.notes) else before.mark,
+    wording: sent.applied_to(before.wording),
+  }
+
   if after == before {
     fail error.conflict("the note already reads that way", code: "unchanged")
   }
 
-  _ = state.published.notes.update(id, stored => stored.wording = after.wording)
+  if after.mark != before.mark { marks.change_mark(edit state, id, after.mark) }
+  remarked = state.published.notes.get(id) else panic("a corrected note stays")
+  state.published.notes.put(id, Note { ..remarked, wording: after.wording })
 
-  entries = state.published.entries_about(note.effect.change)
+  entries = state.published.entries_about(remarked.effect.change)
   own = entries.first_where(entry => entry.note == id) else panic("a published note has a release")
   record = Correction {
     note: id,
@@ -61,14 +70,22 @@ fn make_correction(edit state: State, sent: NewCorrection, now: Moment) -> Corre
   }
 }
 
-fn NewCorrection.applied_to(self, reading: Reading) -> Reading {
-  Wording { title, details, steps, undo_steps } = reading.wording
-  wording = Wording {
-    title: @title else title,
-    details: @details else details,
-    steps: @steps else steps,
-    undo_steps: @undo_steps else undo_steps,
+// Returns none if the mark is left out.
+fn NewCorrection.mark(self, released: Notes) -> Mark? {
+  if @kind is none and @of is none { return none }
+  mark = checked_mark(error.check_field("kind", @kind, "is needed along with `of`"), @of)
+  if mark.of is some(of) and not released.has(of) {
+    fail error.with_field(error.bad_request("must be a released note's id"), "of")
   }
 
-  Reading { mark: reading.mark, wording }
+  mark
+}
+
+fn NewCorrection.applied_to(self, wording: Wording) -> Wording {
+  Wording {
+    title: @title else wording.title,
+    details: @details else wording.details,
+    steps: @steps else wording.steps,
+    undo_steps: @undo_steps else wording.undo_steps,
+  }
 }

@@ -1,7 +1,8 @@
 import json
-import server/scenarios { Reply, TestClient, anonymous }
+import server/scenarios { Reply, TestClient, anonymous, kill, start }
 import ./scenes {
-  backport, change, correct, hire, inheriting, listed, plan_version, reversal, ship, with_server,
+  backport, change, correct, hire, inheriting, listed, plan_version, release, remark, reversal,
+  ship, with_server,
 }
 
 with scenarios
@@ -145,6 +146,19 @@ test "a correction is of a released note, and has a draft's limits" {
   })
 }
 
+test "a corrected mark has a kind, and is of a released note unless it's a change" {
+  with_server(() => {
+    mia = hire("mia", "release_manager")
+    (fix, other, draft) = (change(mia, "fix"), change(mia, "other"), change(mia, "draft"))
+    ship(mia, "1.0", none, [fix, other])
+    expect_bad_field(correct(mia, fix, `"kind":"backport"`), "of")
+    expect_bad_field(correct(mia, fix, `"of":"ID"`.replace("ID", other)), "kind")
+    expect_bad_field(remark(mia, fix, "copy", other), "kind")
+    expect_bad_field(remark(mia, fix, "change", other), "of")
+    for of in [draft, "nothing"] { expect_bad_field(remark(mia, fix, "backport", of), "of") }
+  })
+}
+
 test "anyone reads the record, newest first and in pages" {
   with_server(() => {
     mia = hire("mia", "release_manager")
@@ -189,5 +203,148 @@ test "the record names what a note is of only once that's released" {
     record = anonymous().get("/corrections")
     expect record.text_at("corrections.0.before.of") == upload
       and record.text_at("corrections.0.after.of") == upload
+  })
+}
+
+test "two changes become one, and a plan that no longer fits is refused only at its release" {
+  with_server(() => {
+    mia = hire("mia", "release_manager")
+    sample = ship_sample(mia)
+    _ = correct_search(mia, sample)
+    expect told("1.1", "2.0")[..3] == ["gain Fix CSV", "gain Search", "lose Fix CSV (1.x)"]
+    expect told("2.0", "1.2") == ["lose Fix CSV", "lose Search"]
+
+    expect related(remark(mia, sample.old_fix, "backport", sample.fix))
+      == [sample.dropped_fix, sample.fix]
+    expect told("1.1", "2.0") == ["gain Search", "apply Build the index"]
+    expect told("2.0", "1.2") == ["lose Fix CSV", "lose Search", "apply Refill the cache"]
+    expect anonymous().get("/releases/1.1").text_at("notes.0.kind") == "backport"
+    expect_conflict(release(mia, "2.1"), "already_present")
+  })
+}
+
+fn expect_conflict(reply: Reply, code: Str) {
+  expect reply.status() == 409 and reply.text_at("error") == code
+}
+
+test "one change becomes two and then one again, and no step changes" {
+  with_server(() => {
+    mia = hire("mia", "release_manager")
+    sample = ship_sample(mia)
+    _ = correct_search(mia, sample)
+    as_backport = told("1.0.1", "2.0")
+    expect as_backport == ["gain Fix CSV", "apply Run migrate 13"]
+
+    expect related(correct(mia, sample.old_search, `"kind":"change"`)).is_empty()
+    expect told("1.0.1", "2.0") == [
+      "gain Fix CSV",
+      "gain Search",
+      "lose Search for 1.0",
+      "apply Run migrate 13",
+      "apply Build the index",
+    ]
+
+    restored = remark(mia, sample.old_search, "backport", sample.search)
+    expect restored.json_at("after.steps") == `["Delete the data folder"]`
+    expect told("1.0.1", "2.0") == as_backport
+  })
+}
+
+// Makes the four corrections of the tests above.
+fn correct_sample(mia: TestClient, sample: Sample) {
+  expect correct_search(mia, sample).status() == 201
+  expect remark(mia, sample.old_fix, "backport", sample.fix).status() == 201
+  expect correct(mia, sample.old_search, `"kind":"change"`).status() == 201
+  expect remark(mia, sample.old_search, "backport", sample.search).status() == 201
+}
+
+// The record, and every release and answer.
+fn all_that_customers_see() -> List<Text> {
+  versions = listed(anonymous().get("/releases"), "releases", "version")
+  var paths: List<Text> = ["/corrections"]
+  for from in versions {
+    paths.push("/releases/{from}")
+    for to in versions { paths.push("/changes?from={from}&to={to}") }
+  }
+
+  paths.map(path => anonymous().get(path).body)
+}
+
+test "a correction that's refused changes nothing" {
+  with_server(() => {
+    mia = hire("mia", "release_manager")
+    sample = ship_sample(mia)
+    correct_sample(mia, sample)
+    seen = all_that_customers_see()
+
+    expect_conflict(correct_search(mia, sample), "unchanged")
+    for of in [sample.old_fix, sample.dropped_fix, sample.fix] {
+      expect_conflict(remark(mia, sample.fix, "backport", of), "circular")
+    }
+
+    fields = `"title":"Find","kind":"backport","of":"ID"`.replace("ID", sample.fix)
+    twice = correct(mia, sample.search, fields)
+    expect_conflict(twice, "already_present")
+    expect twice.text_at("message")
+      == "version 2.0 would add a change that its history has, in note {sample.search}"
+
+    absent = remark(mia, sample.dropped_fix, "reversal", sample.search)
+    expect_conflict(absent, "nothing_to_reverse")
+    expect absent.text_at("message")
+      == "version 1.2 would reverse a change that its history lacks, in note {sample.dropped_fix}"
+    expect all_that_customers_see() == seen
+  })
+}
+
+test "the record has each mark before and after, and outlasts a restart along with the answers" {
+  with_server(() => {
+    mia = hire("mia", "release_manager")
+    sample = ship_sample(mia)
+    correct_sample(mia, sample)
+    _ = correct_early_backport(mia)
+
+    first = anonymous().get("/corrections?limit=3")
+    rest = anonymous().get("/corrections?limit=3&cursor={first.text_at("next")}")
+    expect numbers(first) == [5, 4, 3] and numbers(rest) == [2, 1]
+    expect rest.text_at("corrections.0.before.kind") == "change"
+    expect rest.text_at("corrections.0.after.kind") == "backport"
+      and rest.text_at("corrections.0.after.of") == sample.fix
+
+    seen = all_that_customers_see()
+    kill()
+    start([])
+    expect all_that_customers_see() == seen
+  })
+}
+
+test "a released note follows through a draft, which can close a circle too" {
+  with_server(() => {
+    mia = hire("mia", "release_manager")
+    (fix, other) = (change(mia, "fix"), change(mia, "other"))
+    copied = backport(mia, "copy", backport(mia, "draft", fix))
+    ship(mia, "1.0", none, [])
+    for (version, id) in [("1.1", copied), ("2.0", fix), ("3.0", other)] {
+      ship(mia, version, "1.0", [id])
+    }
+
+    expect_conflict(remark(mia, fix, "backport", copied), "circular")
+    expect related(remark(mia, fix, "backport", other)) == [copied, other]
+    expect told("1.1", "3.0").is_empty()
+  })
+}
+
+test "a note that didn't follow can be the one that no longer fits, whatever its version's name" {
+  name = each("2.1", "2.1+build", "9".repeat(100))
+  with_server(() => {
+    mia = hire("mia", "release_manager")
+    fix = change(mia, "fix")
+    copied = backport(mia, "copy", fix)
+    ship(mia, "1.0", none, [])
+    ship(mia, "1.1", "1.0", [fix])
+    ship(mia, "2.0", "1.0", [copied])
+    ship(mia, name, "2.0", [reversal(mia, "no fix", fix)])
+    refused = correct(mia, copied, `"kind":"change"`)
+    expect_conflict(refused, "nothing_to_reverse")
+    expect refused.text_at("message").contains(name)
   })
 }

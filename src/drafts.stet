@@ -6,7 +6,9 @@ import server/http { Created, Reply, Request, Response, SignedIn }
 import server/saved_state { Tx }
 import server/verbs { Verbs }
 import ./access
-import ./note { Details, Kind, Mark, Note, Step, Steps, Title, Wording, effect_of, inherited_steps }
+import ./note {
+  Details, Kind, Mark, Note, Step, Steps, Title, Wording, checked_mark, effect_of, inherited_steps,
+}
 import ./paging { PageQuery }
 import ./published { Published }
 import ./state { database, State }
@@ -72,14 +74,7 @@ fn DraftRequest.to_note(self, state: State, id: Str, author: Str) -> Note {
       and are_sent_or_released(result.wording.undo_steps, @undo_steps, state.published, @of)
   }
 
-  if (@kind is :change) != (@of is none) {
-    fail error.with_field(
-      error.bad_request("is needed by a reversal or a backport, and only by those"),
-      "of",
-    )
-  }
-
-  mark = Mark { kind: @kind, of: @of }
+  mark = checked_mark(@kind, @of)
   original = if @of == id { none } else { state.original_of(mark) }
   effect = error.check_field("of", effect_of(id, @kind, original), "must be another note's id")
   (steps, undo_steps) = inherited_steps(@kind, original)

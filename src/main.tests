@@ -5,8 +5,8 @@ import server/access_test { Customer }
 import server/request_search
 import server/scenarios { Reply, TestClient, anonymous }
 import ./scenes {
-  backport, change, correct, hire, listed, plan_version, release, reversal, rows, ship, signed_in,
-  with_server,
+  backport, change, correct, hire, listed, plan_version, release, remark, reversal, rows, ship,
+  signed_in, with_server,
 }
 
 with scenarios
@@ -222,15 +222,18 @@ test "a customer who asks during a release gets all of it or none" {
 
 // ## Made-up requests
 
-// All teams here are one, so this only adds people and their work. It leaves a release, a
-// correction, a plan and a draft for the tests to try.
+// All teams here are one, so this only adds people and their work. It leaves a release,
+// corrections, a plan and a draft for the tests to try.
 fn set_up_team(name: Str) -> Customer {
   (manager, developer) = (hire("{name}m", "release_manager"), hire("{name}d", "developer"))
   fix = change(developer, "{name} fix")
   parent = listed(anonymous().get("/releases"), "releases", "version").first()
   copied = backport(developer, "released copy", fix)
-  ship(manager, "{name}1", parent, [copied])
+  (on, off, back) = (change(developer, "on"), change(developer, "off"), change(developer, "back"))
+  ship(manager, "{name}1", parent, [copied, on, off, back])
   _ = correct(manager, copied, `"details":"Corrected"`)
+  _ = remark(manager, off, "reversal", on)
+  _ = remark(manager, back, "backport", on)
   _ = plan_version(manager, "{name}2", "{name}1", [reversal(developer, "{name} reversal", fix)])
   _ = anonymous().get("/changes?from={name}1&to={name}1")
   Customer {

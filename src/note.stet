@@ -1,4 +1,5 @@
 // What a release note says, and what it does to the product.
+import error
 import json { Json }
 import unicode
 import server/store
@@ -22,6 +23,18 @@ pub Kind is Json
 
 // `of` is the id of the note that this one reverses or copies.
 pub data Mark is Json { kind: Kind, of: Text? } where (kind is :change) == (of is none)
+
+// Makes a mark from a request's fields, and fails with 400 unless they go together.
+pub fn checked_mark(kind: Kind, of: Text?) -> Mark {
+  if (kind is :change) != (of is none) {
+    fail error.with_field(
+      error.bad_request("is needed by a reversal or a backport, and only by those"),
+      "of",
+    )
+  }
+
+  Mark { kind, of }
+}
 
 // Every note either adds one change to a branch, or takes it away. A change is known by the id of
 // the note that first described it, however many backports and reversals lie between.

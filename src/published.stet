@@ -3,7 +3,7 @@
 import server/store
 import ./correction { Corrections }
 import ./history { Entry, fits }
-import ./note { Note, Notes }
+import ./note { Effect, Note, Notes }
 
 // `number` counts releases from 0, in the order that they were published.
 pub data Release { parent: Text?, number: Size, released_at: Moment, entries: List<Entry> }
@@ -14,9 +14,10 @@ pub ReleaseIndexes is store.Indexes<Text, Release> {
   fn add_keys(edit self, _name: Text, release: Release) { @number.add_unique(release.number) }
 }
 
+pub type Releases = store.Table<Text, Release, store.InMemory, ReleaseIndexes>  // by name
+
 pub type Published {
-  // by name
-  pub releases: store.Table<Text, Release, store.InMemory, ReleaseIndexes> = store.Table(),
+  pub releases: Releases = store.Table(),
   pub notes: Notes = store.Table(),
   pub corrections: Corrections = store.Table(),
 }
@@ -30,6 +31,17 @@ pub spec fn Published.lineage(self, release: Release) -> [Entry] {
   name = release.parent else return release.entries
   parent = @releases.row(name) else return release.entries
   if parent.number < release.number { @lineage(parent) + release.entries } else { release.entries }
+}
+
+// Whether these differ in nothing but their notes' effects, which a correction can change.
+pub fn Release.has_same_place(self, other: Release) -> Bool {
+  @parent == other.parent
+    and @number == other.number
+    and @released_at == other.released_at
+    and @entries.size == other.entries.size
+    and every at, entry in @entries {
+      entry.note == other.entries[at].note and entry.version == other.entries[at].version
+    }
 }
 
 // What's true of all the releases. `State.is_valid` includes it, so every route keeps it true.
@@ -135,6 +147,31 @@ pub fn Published.entries_about(self, change: Str) -> List<Entry> {
   }
 
   found
+}
+
+// Returns the first entry, in the order of publishing, that adds one of these changes where its
+// history has it, or reverses one where it doesn't. This reads each release once, where checking
+// each against its own history would take time that grows with the square of a branch's length.
+pub fn Published.first_misfit(self, changes: [Text]) -> Entry? {
+  var held_by = Map<Text, Set<Text>>()  // which of `changes` each version has
+  for name in @releases.all_by(it => it.number).keys() {
+    release = @releases.get(name) else panic("the index has only releases' names")
+    var held = match release.parent {
+      none => Set<Text>()
+      some(parent) => held_by.get(parent) else panic("a parent is released before its child")
+    }
+
+    for entry in release.entries {
+      Effect { change, adds } = entry.effect
+      if not changes.has(change) { continue }
+      if held.has(change) == adds { return entry }
+      if adds { held.add(change) } else { _ = held.swap_remove(change) }
+    }
+
+    held_by[name] = held
+  }
+
+  none
 }
 
 // Every note in a version's history is published, with the effect that its entry gives.

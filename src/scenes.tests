@@ -114,3 +114,8 @@ pub fn rows(reply: Reply, list: Str, fields: [Str]) -> List<Text> {
 pub fn correct(manager: TestClient, note: Str, fields: Str) -> Reply {
   manager.post("/corrections", "\{\"note\":\"{note}\",\"reason\":\"A slip\",{fields}}")
 }
+
+// Corrects a note's mark to a backport or a reversal of another.
+pub fn remark(manager: TestClient, note: Str, kind: Str, of: Str) -> Reply {
+  correct(manager, note, `"kind":"KIND","of":"OF"`.replace("KIND", kind).replace("OF", of))
+}

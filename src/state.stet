@@ -46,6 +46,13 @@ pub fn State.check_unreleased(self, version: Str) {
   }
 }
 
+// The note that it's of has to be older than this change, but a correction may have changed its
+// effect too.
+fn effect_follows_mark(before: State, after: State, id: Str, note: Note) -> Bool {
+  (note.mark.of is none or before.original_of(note.mark) is not none)
+    and effect_of(id, note.mark.kind, after.original_of(note.mark)) == note.effect
+}
+
 pub State is saved_state.Stored {
   keeps_members = true
 
@@ -66,10 +73,13 @@ pub State is saved_state.Stored {
       tx.keeps_rule("only its author or a release manager edits a draft", edited_by_right)
     proved require kept_edited_by_right
 
-    effects_follow_marks = drafts.all_changes(before.drafts, (id, _, changed) => {
-      draft = changed else return true
-      effect_of(id, draft.mark.kind, before.original_of(draft.mark)) == draft.effect
-    })
+    effects_follow_marks = drafts.all_changes(
+      before.drafts,
+      (id, _, draft) => effect_follows_mark(before, after, id, draft else return true),
+    )
+      and notes.all_changes(before.published.notes, (id, was, note) => {
+        was is none or effect_follows_mark(before, after, id, note else return true)
+      })
 
     tx.guard_rule("a note's effect follows from its mark", effects_follow_marks)
 
@@ -79,7 +89,7 @@ pub State is saved_state.Stored {
       not after.is_referred_to(id) or after.find_note(id)?.mark == was?.mark
     })
 
-    tx.guard_rule("a note that another refers to stays, and keeps its mark", originals_stay)
+    tx.guard_rule("a draft that another note refers to stays, and keeps its mark", originals_stay)
 
     planned_by_manager = plans.all_changes(before.plans, (_, _, _) => access.is_release_manager(tx))
     kept_planned_by_manager =
@@ -103,7 +113,10 @@ pub State is saved_state.Stored {
     kept_by_manager = tx.keeps_rule("only a release manager publishes", by_manager)
     proved require kept_by_manager
 
-    stays = releases.all_old_rows(before.published.releases, _ => false)
+    stays = releases.all_changes(before.published.releases, (_, was, release) => {
+      earlier = was else return true
+      release?.has_same_place(earlier) == true
+    })
       and notes.all_changes(before.published.notes, (_, was, note) => {
         was is none or note?.author == was?.author
       })
@@ -135,14 +148,15 @@ pub State is saved_state.Stored {
 
     proved require kept_true_record
 
-    parents_first = releases.all_changes(before.published.releases, (_, _, release) => {
-      before.published.releases.has(release?.parent else return true)
+    parents_first = releases.all_changes(before.published.releases, (_, was, release) => {
+      was is not none or before.published.releases.has(release?.parent else return true)
     })
 
     kept_parents_first = tx.keeps_rule("a release's parent was released before it", parents_first)
     proved require kept_parents_first
 
-    only_first_is_root = releases.all_changes(before.published.releases, (_, _, changed) => {
+    only_first_is_root = releases.all_changes(before.published.releases, (_, was, changed) => {
+      if was is not none { return true }
       release = changed else return true
       release.number == before.published.releases.size()
         and (release.parent is none) == (release.number == 0)
@@ -153,7 +167,8 @@ pub State is saved_state.Stored {
       only_first_is_root,
     )
 
-    follows_plan = releases.all_changes(before.published.releases, (name, _, changed) => {
+    follows_plan = releases.all_changes(before.published.releases, (name, was, changed) => {
+      if was is not none { return true }
       release = changed else return true
       plan = before.plans.get(name) else return false
       release.parent == plan.parent
@@ -166,6 +181,14 @@ pub State is saved_state.Stored {
     kept_follows_plan =
       tx.keeps_rule("a release is its plan, with its notes' effects", follows_plan)
     proved require kept_follows_plan
+
+    keeps_effects = releases.all_changes(before.published.releases, (_, was, changed) => {
+      if was is none { return true }
+      release = changed else return true
+      release.entries.all(entry => notes.read(entry.note, note => note.effect) == entry.effect)
+    })
+
+    tx.guard_rule("a corrected release has its notes' effects", keeps_effects)
 
     // So nothing reaches the customers' tables ahead of its version.
     were_drafts = notes.all_changes(before.published.notes, (id, was, note) => {
@@ -195,6 +218,7 @@ pub State is saved_state.Stored {
       proved require if before.is_valid() { plans_have_drafts }
       proved require if before.is_valid() { only_first_is_root }
       proved require if before.is_valid() { were_drafts }
+      proved require if before.is_valid() { keeps_effects }
     }
   }
 }

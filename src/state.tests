@@ -50,7 +50,10 @@ fn publish_next(edit state: State) {
 
 // Returns the name of the rule that this edit of the sample breaks, if any.
 fn broken_rule(user_id: Str, role: Role, make_edit: fn(edit State)) -> Text? {
-  before = sample_state()
+  broken_rule_from(sample_state(), user_id, role, make_edit)
+}
+
+fn broken_rule_from(before: State, user_id: Str, role: Role, make_edit: fn(edit State)) -> Text? {
   var after = copy before, tx = saved_state.fake_tx(user_id, Moment.epoch(), role.rank)
   make_edit(edit after)
   saved_state.run_rules(before, after, edit tx)
@@ -81,7 +84,7 @@ test "a backport can't pass for a change of its own" {
 
 test "a fix can't be deleted from under its backport" {
   expect broken_rule("ann", :developer, state => state.drafts.remove("fix"))
-    == "a note that another refers to stays, and keeps its mark"
+    == "a draft that another note refers to stays, and keeps its mark"
 }
 
 test "only a release manager plans a version" {
@@ -239,4 +242,39 @@ test "a note can't be published early, or differ from its draft" {
     publish_next(edit state)
     state.drafts.insert("next", change_by("ann", "next"))
   }) == rule
+}
+
+// Returns the rule that's broken by this edit, once 1.1 has been released.
+fn broken_after_release(make_edit: fn(edit State)) -> Text? {
+  var released = sample_state()
+  publish_next(edit released)
+  broken_rule_from(released, "root", :admin, make_edit)
+}
+
+fn broken_by_editing_release(spoil: fn(edit Release)) -> Text? {
+  broken_after_release(state => {
+    _ = state.published.releases.update("1.1", release => spoil(edit release))
+  })
+}
+
+test "a release keeps its parent, its time and its list of notes" {
+  rule = "what's published stays, and keeps its place"
+  expect broken_by_editing_release(release => release.parent = none) == rule
+  expect broken_by_editing_release(release => release.released_at = Moment.from_ms(1)) == rule
+  expect broken_by_editing_release(release => release.entries.clear()) == rule
+  expect broken_by_editing_release(release => release.entries[0].note = "old") == rule
+  expect broken_by_editing_release(release => release.entries[0].version = "1.0") == rule
+}
+
+test "a published effect can't change without its mark" {
+  expect broken_by_editing_release(release => release.entries[0].effect.change = "old")
+    == "a corrected release has its notes' effects"
+  expect broken_after_release(state => {
+    _ = state.published.notes.update("next", note => note.effect.change = "old")
+  }) == "a note's effect follows from its mark"
+}
+
+test "a published mark can't change without a record" {
+  expect broken_after_release(state => state.published.notes.put("next", backport_of("old")))
+    == "a published note changes only by a correction"
 }
