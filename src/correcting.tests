@@ -1,8 +1,9 @@
 import json
+import tasks
 import server/scenarios { Reply, TestClient, anonymous, kill, start }
 import ./scenes {
   backport, change, correct, hire, inheriting, listed, plan_version, release, remark, reversal,
-  ship, with_server,
+  rows, ship, signed_in, with_server,
 }
 
 with scenarios
@@ -45,7 +46,7 @@ fn told(from: Str, to: Str) -> List<Text> {
   reply = anonymous().get("/changes?from={from}&to={to}")
   listed(reply, "gained", "title").map(title => "gain {title}")
     + listed(reply, "lost", "title").map(title => "lose {title}")
-    + scenes.rows(reply, "steps", ["action", "instruction"])
+    + rows(reply, "steps", ["action", "instruction"])
 }
 
 fn related(reply: Reply) -> List<Text> { json.decode<List<Text>>(reply.json_at("related")) }
@@ -346,5 +347,60 @@ test "a note that didn't follow can be the one that no longer fits, whatever its
     refused = correct(mia, copied, `"kind":"change"`)
     expect_conflict(refused, "nothing_to_reverse")
     expect refused.text_at("message").contains(name)
+  })
+}
+
+test "whatever fails, a correction and its record are whole or absent, and kept once acknowledged" {
+  with_server(() => {
+    mia = signed_in("root")
+    sample = ship_sample(mia)
+    as_published = told("2.0", "1.2")
+    corrector = mia.with_header("idempotency-key", "one-fix")
+    reply = simulate(() => remark(corrector, sample.old_fix, "backport", sample.fix))
+
+    is_recorded = numbers(anonymous().get("/corrections")) == [1]
+    if reply.end is :status(201) { expect is_recorded }
+    expect anonymous().get("/releases/1.1").text_at("notes.0.kind")
+      == if is_recorded { "backport" } else { "change" }
+    expect told("2.0", "1.2")
+      == if is_recorded { as_published + ["apply Refill the cache"] } else { as_published }
+
+    // A manager who got no reply tries again.
+    expect remark(corrector, sample.old_fix, "backport", sample.fix).int_at("number") == 1
+    expect_conflict(release(mia, "2.1"), "already_present")
+  })
+}
+
+test "if two managers mark two notes as each other's backports at once, one is refused" {
+  with_server(() => {
+    (mia, max) = (hire("mia", "release_manager"), hire("max", "release_manager"))
+    Sample { old_fix, fix, .. } = ship_sample(mia)
+    replies = simulate(only: [], () => tasks.map_index(2, i => {
+      if i == 0 {
+        remark(mia, old_fix, "backport", fix)
+      } else {
+        remark(max, fix, "backport", old_fix)
+      }
+    }))
+
+    expect replies.count(reply => reply.status() == 201) == 1
+    expect replies.count(reply => reply.contains("circular")) == 1
+  })
+}
+
+test "of a correction and a release that clash, just one happens, and a customer sees all or none" {
+  with_server(() => {
+    mia = hire("mia", "release_manager")
+    sample = ship_sample(mia)
+    path = "/changes?from=1.1&to=2.0"
+    earlier = anonymous().get(path).body
+    replies = simulate(only: [], () => tasks.map_index(3, i => match i {
+      0 => remark(mia, sample.old_fix, "backport", sample.fix)
+      1 => release(mia, "2.1")
+      else => anonymous().get(path)
+    }))
+
+    expect replies[..2].map(reply => reply.status()).sorted() == [201, 409]
+    expect replies[2].body == earlier or replies[2].body == anonymous().get(path).body
   })
 }
