@@ -2,6 +2,7 @@
 import error
 import format
 import json { Json }
+import system
 import server/http { Request, Response, Staff }
 import server/verbs { Verbs }
 import ./correction { Correction, PublicCorrection }
@@ -10,7 +11,9 @@ import ./note { Details, Kind, Mark, Note, Notes, Reading, Steps, Title, Wording
 import ./state { database, State }
 
 pub fn add_routes(edit router: http.Router<Text>) {
-  router.with(http.Options { cpu: 1s }, group => group.write("POST /corrections", create))
+  // A corrected mark rewrites every note that follows it, and nothing limits how many those are.
+  options = http.Options { cpu: 30s, memory: system.no_limit }
+  router.with(options, group => group.write("POST /corrections", create))
 }
 
 // What's left out stays as it is.

@@ -58,9 +58,13 @@ fn main() {
     staff_role: Role.release_manager.rank,
   }
 
+  // A correction is one change, however many notes follow it. Other changes have limits of their
+  // own.
+  store_options = saved_state.Options { max_change_bytes: system.no_limit }
+
   // Check the settings first, since opening the data may upgrade it, and that can't be undone.
   http_config.validate(host)
-  with saved_state.Store = database.open() {
+  with saved_state.Store = database.open(store_options) {
     admin.replace_from_settings()
     cores.each(config.core_count(port), _ => {
       http.serve(
