@@ -8,7 +8,7 @@ import server/verbs { Verbs }
 import ./correction { Correction, PublicCorrection }
 import ./marks
 import ./note { Details, Kind, Mark, Note, Notes, Reading, Steps, Title, Wording, checked_mark }
-import ./state { database, State }
+import ./state { database, State, words_keep_it_valid }
 
 pub fn add_routes(edit router: http.Router<Text>) {
   // A corrected mark rewrites every note that follows it, and nothing limits how many those are.
@@ -38,6 +38,33 @@ fn create(caller: Staff<Text>, request: Request, sent: NewCorrection) -> Respons
 }
 
 fn make_correction(edit state: State, sent: NewCorrection, now: Moment) -> CorrectionCreated {
+  // The note has the words and the mark that were sent, and keeps the rest. No other note's change.
+  claim if succeeds {
+    (old state).published.notes.row(sent.note) is some(was)
+      and state.published.notes.row(sent.note) is some(note)
+      and note.wording.title == (sent.title else was.wording.title)
+      and note.wording.details == (sent.details else was.wording.details)
+      and note.wording.steps == (sent.steps else was.wording.steps)
+      and note.wording.undo_steps == (sent.undo_steps else was.wording.undo_steps)
+      and note.mark.kind == (sent.kind else was.mark.kind)
+      and note.mark.of == if sent.kind is none { was.mark.of } else { sent.of }
+  }
+
+  claim if succeeds {
+    every id: Text {
+      state.drafts.row(id)?.reading() == (old state).drafts.row(id)?.reading()
+        and (id == sent.note
+          or state.published.notes.row(id)?.reading()
+            == (old state).published.notes.row(id)?.reading())
+    }
+  }
+
+  claim if succeeds {
+    state.published.corrections.row(result.record.value.number) is some(record)
+      and record.note == sent.note
+      and record.reason == sent.reason
+  }
+
   id = sent.note
   note = error.check_field("note", state.published.notes.get(id), "must be a released note's id")
   before = note.reading()
@@ -51,10 +78,13 @@ fn make_correction(edit state: State, sent: NewCorrection, now: Moment) -> Corre
   }
 
   if after.mark != before.mark { marks.change_mark(edit state, id, after.mark) }
-  remarked = state.published.notes.get(id) else panic("a corrected note stays")
-  state.published.notes.put(id, Note { ..remarked, wording: after.wording })
+  spec remarked = state
+  corrected = Note {
+    ..state.published.notes.get(id) else panic("a corrected note stays"),
+    wording: after.wording,
+  }
 
-  entries = state.published.entries_about(remarked.effect.change)
+  entries = state.published.entries_about(corrected.effect.change)
   own = entries.first_where(entry => entry.note == id) else panic("a published note has a release")
   record = Correction {
     note: id,
@@ -66,7 +96,9 @@ fn make_correction(edit state: State, sent: NewCorrection, now: Moment) -> Corre
   }
 
   number = state.published.corrections.size() + 1
+  state.published.notes.put(id, corrected)
   state.published.corrections.insert(number, record)
+  proof words_keep_it_valid(remarked, state)
   CorrectionCreated {
     record: format.Flat(record.to_public(number, state.published.notes)),
     related: entries.map(entry => entry.note).filter(other => other != id),

@@ -29,6 +29,10 @@ pub data PublicCorrection is Json {
 }
 
 pub fn Correction.to_public(self, number: Int, released: Notes) -> PublicCorrection {
+  claim result.number == number and result.note == @note and result.version == @version
+  claim result.reason == @reason and result.corrected_at == @corrected_at
+  claim shows(result.before, @before, released) and shows(result.after, @after, released)
+
   PublicCorrection {
     number,
     note: @note,
@@ -48,5 +52,13 @@ fn public_reading(reading: Reading, released: Notes) -> PublicReading {
     kind: mark.kind,
     of: if is_of_released { mark.of } else { none },
     wording: format.Flat(wording),
+  }
+}
+
+// Whether this is all of `reading`, but with `of` just if that's a released note's id.
+spec fn shows(shown: PublicReading, reading: Reading, released: Notes) -> Bool {
+  shown.kind == reading.mark.kind and shown.wording.value == reading.wording and match shown.of {
+    some(id) => reading.mark.of == id and released.row(id) is not none
+    none => if reading.mark.of is some(id) { released.row(id) is none } else { true }
   }
 }

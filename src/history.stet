@@ -183,6 +183,15 @@ pub spec fn fits(history: [Entry], entries: [Entry]) -> Bool {
   }
 }
 
+// The same, of just those entries that are about one of `changes`.
+pub spec fn fits_for(history: [Entry], entries: [Entry], changes: [Text]) -> Bool {
+  every at in 0..entries.size {
+    if changes.has(entries[at].effect.change) {
+      has(history + entries[..at], entries[at].effect.change) != entries[at].effect.adds
+    }
+  }
+}
+
 // Returns the position of the first of `entries` that would do nothing after `history`, because it
 // adds a change that's there already, or reverses one that isn't.
 pub fn first_misfit(history: [Entry], entries: [Entry]) -> Size? {
@@ -244,5 +253,48 @@ pub proof fn extras_name_once(history: [Entry], other: [Entry], change: Text, si
         history[earlier].effect.change != history[at].effect.change
       }
     }
+  }
+}
+
+// Whether two lists have the same effects, except where both are about one of `changes`.
+spec fn differ_only_among(one: [Entry], other: [Entry], changes: [Text]) -> Bool {
+  one.size == other.size and every at in 0..one.size {
+    one[at].effect == other[at].effect
+      or (changes.has(one[at].effect.change) and changes.has(other[at].effect.change))
+  }
+}
+
+// Moving notes among some changes can't make a note about another change misfit.
+pub proof fn fits_after_moves(
+  old_history: [Entry],
+  old_entries: [Entry],
+  history: [Entry],
+  entries: [Entry],
+  changes: [Text],
+) {
+  require fits(old_history, old_entries), fits_for(history, entries, changes)
+  require differ_only_among(old_history, history, changes)
+  require differ_only_among(old_entries, entries, changes)
+  claim fits(history, entries)
+
+  prove every at in 0..entries.size {
+    has(history + entries[..at], entries[at].effect.change) != entries[at].effect.adds
+  } by {
+    has_other_changes_alike(
+      old_history + old_entries[..at],
+      history + entries[..at],
+      changes,
+      entries[at].effect.change,
+    )
+  }
+}
+
+proof fn has_other_changes_alike(one: [Entry], other: [Entry], changes: [Text], change: Text) {
+  require differ_only_among(one, other, changes)
+  claim changes.has(change) or has(one, change) == has(other, change)
+  decreases one.size
+
+  if one.size > 0 {
+    has_other_changes_alike(one[..one.size - 1], other[..other.size - 1], changes, change)
   }
 }

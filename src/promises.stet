@@ -2,7 +2,8 @@
 // calls this code. `State.rules` proves that the stored data is always valid, and these start from
 // that.
 import ./history { Entry, extras, extras_name_once, has, has_what_is_in_force, is_in_force }
-import ./published { has_published_notes }
+import ./privacy { answer_has_no_other_source }
+import ./published { has_published_notes, have_same_places, histories_line_up }
 import ./state { Hops, State }
 import ./summary { Item, between, describes }
 
@@ -74,6 +75,60 @@ pub proof fn what_differs_is_listed_once(state: State, from: Text, to: Text, cha
   if between(state.published, from, to) returns answer {
     is_listed_once(state, answer.gained, target, start, change)
     is_listed_once(state, answer.lost, start, target, change)
+  }
+}
+
+// Rule 9. An answer depends on how the notes now read, and not on how they came to. So a server
+// that was corrected answers like one where each note was published that way.
+pub proof fn only_how_notes_now_read_matters(one: State, other: State, from: Text, to: Text) {
+  require one.is_valid(), other.is_valid()
+  require have_same_places(one.published.releases, other.published.releases)
+  require every id: Text {
+    one.note_row(id)?.mark == other.note_row(id)?.mark
+      and one.published.notes.row(id)?.wording == other.published.notes.row(id)?.wording
+  }
+
+  claim if between(one.published, from, to) returns answer {
+    if between(other.published, from, to) returns again { again == answer }
+  }
+
+  marks_decide_history(one, other, from)
+  marks_decide_history(one, other, to)
+  answer_has_no_other_source(one.published, other.published, from, to)
+}
+
+proof fn marks_decide_history(one: State, other: State, version: Text) {
+  require one.is_valid(), other.is_valid()
+  require have_same_places(one.published.releases, other.published.releases)
+  require every id: Text { one.note_row(id)?.mark == other.note_row(id)?.mark }
+  claim one.published.history_of(version) == other.published.history_of(version)
+
+  prove every id: Text {
+    every hops: Hops {
+      if one.first_note(id, hops.count) is not none {
+        one.note_row(id)?.effect == other.note_row(id)?.effect
+      }
+    }
+  } by {
+    marks_decide_effect(one, other, id, hops.count)
+  }
+
+  histories_line_up(one.published, other.published, version)
+  has_published_notes(one.published, version)
+  has_published_notes(other.published, version)
+}
+
+proof fn marks_decide_effect(one: State, other: State, id: Text, hops: Int) {
+  require one.has_valid_notes(), other.has_valid_notes()
+  require every each: Text { one.note_row(each)?.mark == other.note_row(each)?.mark }
+  claim if one.first_note(id, hops) is not none {
+    one.note_row(id)?.effect == other.note_row(id)?.effect
+  }
+
+  decreases max(hops, 0)
+
+  if hops > 0 and one.note_row(id)?.mark.of is some(of) {
+    marks_decide_effect(one, other, of, hops - 1)
   }
 }
 

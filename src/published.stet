@@ -2,7 +2,7 @@
 // a draft or a plan.
 import server/store
 import ./correction { Corrections }
-import ./history { Entry, fits }
+import ./history { Entry, fits, fits_for, has, fits_after_moves }
 import ./note { Effect, Note, Notes }
 
 // `number` counts releases from 0, in the order that they were published.
@@ -83,6 +83,15 @@ pub spec fn Published.has_fitting_notes(self) -> Bool {
   }
 }
 
+// The same, of just the notes that are about one of `changes`.
+pub spec fn Published.has_fitting_notes_for(self, changes: [Text]) -> Bool {
+  every name: Text {
+    if @releases.row(name) is some(release) {
+      fits_for(@history_of(release.parent), release.entries, changes)
+    }
+  }
+}
+
 // The history of this version, which is empty if there's no such release.
 pub spec fn Published.history_of(self, version: Text?) -> [Entry] {
   name = version else return []
@@ -109,6 +118,82 @@ pub proof fn history_is_kept(earlier: Published, later: Published, version: Text
 
   if earlier.releases.row(version)?.parent is some(parent) {
     history_is_kept(earlier, later, parent)
+  }
+}
+
+// Whether both have the same releases, with the same parents and lists of notes.
+pub spec fn have_same_places(one: Releases, other: Releases) -> Bool {
+  one.count_in(:all) == other.count_in(:all) and every name: Text {
+    match one.row(name) {
+      some(release) => other.row(name) is some(twin) and release.has_same_place(twin)
+      none => other.row(name) is none
+    }
+  }
+}
+
+// Then a version's history has the same notes in both.
+pub proof fn histories_line_up(one: Published, other: Published, version: Text) {
+  require have_same_places(one.releases, other.releases), one.is_one_tree()
+
+  spec (history, twin) = (one.history_of(version), other.history_of(version))
+  claim history.size == twin.size and every at in 0..history.size {
+    history[at].note == twin[at].note and history[at].version == twin[at].version
+  }
+
+  decreases one.releases.row(version)?.number else 0
+
+  if one.releases.row(version)?.parent is some(parent) { histories_line_up(one, other, parent) }
+}
+
+// If a correction only moves notes among some changes, those are all that need to be checked.
+pub proof fn stays_valid(earlier: Published, later: Published, changes: [Text]) {
+  require earlier.is_valid(), have_same_places(earlier.releases, later.releases)
+  require later.has_entries_notes(), later.has_fitting_notes_for(changes)
+  require moves_only_among(earlier.notes, later.notes, changes)
+  claim later.is_valid()
+
+  prove later.is_one_tree()
+  prove every name: Text {
+    if later.releases.row(name) is some(release) {
+      fits(later.history_of(release.parent), release.entries)
+    }
+  } by {
+    still_fits(earlier, later, changes, name)
+  }
+}
+
+// Whether each note keeps its effect, or was about one of `changes` and still is.
+spec fn moves_only_among(earlier: Notes, later: Notes, changes: [Text]) -> Bool {
+  every id: Text {
+    if earlier.row(id) is some(was) and later.row(id) is some(note) {
+      note.effect == was.effect
+        or (changes.has(was.effect.change) and changes.has(note.effect.change))
+    }
+  }
+}
+
+proof fn still_fits(earlier: Published, later: Published, changes: [Text], name: Text) {
+  require earlier.is_valid(), have_same_places(earlier.releases, later.releases)
+  require later.is_one_tree(), later.has_entries_notes(), later.has_fitting_notes_for(changes)
+  require moves_only_among(earlier.notes, later.notes, changes)
+  claim if later.releases.row(name) is some(release) {
+    fits(later.history_of(release.parent), release.entries)
+  }
+
+  if earlier.releases.row(name) is some(was) and later.releases.row(name) is some(release) {
+    if release.parent is some(parent) {
+      histories_line_up(earlier, later, parent)
+      has_published_notes(earlier, parent)
+      has_published_notes(later, parent)
+    }
+
+    fits_after_moves(
+      earlier.history_of(was.parent),
+      was.entries,
+      later.history_of(release.parent),
+      release.entries,
+      changes,
+    )
   }
 }
 
@@ -153,15 +238,34 @@ pub fn Published.entries_about(self, change: Str) -> List<Entry> {
 // history has it, or reverses one where it doesn't. This reads each release once, where checking
 // each against its own history would take time that grows with the square of a branch's length.
 pub fn Published.first_misfit(self, changes: [Text]) -> Entry? {
+  claim if @is_one_tree() { (result is none) == @has_fitting_notes_for(changes) }
+
   var held_by = Map<Text, Set<Text>>()  // which of `changes` each version has
-  for name in @releases.all_by(it => it.number).keys() {
+  names = @releases.all_by(it => it.number).keys()
+  for done, name in names {
+    invariant every earlier in names[..done] { held_by.has(earlier) }
+    invariant if @is_one_tree() {
+      every version, held in held_by {
+        @releases.row(version) is some(release)
+          and fits_for(@history_of(release.parent), release.entries, changes)
+          and every change in changes { held.has(change) == has(@history_of(version), change) }
+      }
+    }
+
     release = @releases.get(name) else panic("the index has only releases' names")
     var held = match release.parent {
       none => Set<Text>()
       some(parent) => held_by.get(parent) else panic("a parent is released before its child")
     }
 
-    for entry in release.entries {
+    spec inherited = @history_of(release.parent)
+    for at, entry in release.entries {
+      invariant if @is_one_tree() {
+        fits_for(inherited, release.entries[..at], changes) and every change in changes {
+          held.has(change) == has(inherited + release.entries[..at], change)
+        }
+      }
+
       Effect { change, adds } = entry.effect
       if not changes.has(change) { continue }
       if held.has(change) == adds { return entry }
@@ -176,7 +280,7 @@ pub fn Published.first_misfit(self, changes: [Text]) -> Entry? {
 
 // Every note in a version's history is published, with the effect that its entry gives.
 pub proof fn has_published_notes(published: Published, version: Text) {
-  require published.is_valid()
+  require published.is_one_tree(), published.has_entries_notes()
   claim every entry in published.history_of(version) {
     published.notes.row(entry.note)?.effect == entry.effect
   }

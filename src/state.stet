@@ -7,7 +7,7 @@ import server/saved_state { Tx }
 import server/store
 import ./access
 import ./note { Mark, Note, Notes, effect_of }
-import ./published { Published }
+import ./published { Published, stays_valid }
 import ./version { Version, VersionIndexes }
 
 pub type State {
@@ -125,8 +125,12 @@ pub State is saved_state.Stored {
     proved require kept_stays
 
     next_number = before.published.corrections.size() + 1
+    is_correction =
+      corrections.has(next_number) and not before.published.corrections.has(next_number)
     is_recorded = notes.all_changes(before.published.notes, (id, was, note) => {
-      was is none or note?.reading() == was?.reading() or corrections.get(next_number)?.note == id
+      was is none
+        or note?.reading() == was?.reading()
+        or (is_correction and corrections.get(next_number)?.note == id)
     })
 
     kept_recorded = tx.keeps_rule("a published note changes only by a correction", is_recorded)
@@ -207,14 +211,13 @@ pub State is saved_state.Stored {
 
     // Only a test that breaks a rule on purpose skips the proofs. See validity.stet.
     if not tx.skips_proof {
-      spec is_correction = before.published.corrections.row(next_number) is none
-        and corrections.row(next_number) is not none
       proved require is_correction or after.published.extends(before.published)
       proof makes_no_circle(before, after)
-      proved require if before.is_valid() { keeps_originals(before, after) }
+      proved require if before.is_valid() { is_correction or keeps_originals(before, after) }
       proved require if before.is_valid() { after.is_valid() }
       proved require if before.is_valid() { effects_follow_marks }
       proved require if before.is_valid() { originals_stay }
+      proof plans_list_only_drafts(after)
       proved require if before.is_valid() { plans_have_drafts }
       proved require if before.is_valid() { only_first_is_root }
       proved require if before.is_valid() { were_drafts }

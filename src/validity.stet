@@ -10,7 +10,7 @@ pub proof fn new_state_is_valid() { claim State {}.is_valid() }
 
 // An id is a draft's or a published note's, and never both. Each note's effect is what its mark
 // says, given the note that it's of as that is now.
-spec fn State.has_valid_notes(self) -> Bool {
+pub spec fn State.has_valid_notes(self) -> Bool {
   every id: Text {
     (@drafts.row(id) is none or @published.notes.row(id) is none)
       and if @note_row(id) is some(note) { @follows_mark(id, note) }
@@ -26,7 +26,7 @@ spec fn State.follows_mark(self, id: Text, note: Note) -> Bool {
 }
 
 // Following a note's marks always ends at a new change.
-spec fn State.has_no_circle(self) -> Bool {
+pub spec fn State.has_no_circle(self) -> Bool {
   every id: Text {
     @note_row(id) is none or any hops: Hops { @first_note(id, hops.count) is not none }
   }
@@ -102,5 +102,30 @@ proof fn ends_at_first_note(before: State, after: State, id: Text, hops: Int) {
 
   if hops > 0 and after.note_row(id)?.mark.of is some(of) {
     ends_at_first_note(before, after, of, hops - 1)
+  }
+}
+
+// Validity doesn't depend on published notes' words, or on the record of corrections.
+pub proof fn words_keep_it_valid(before: State, after: State) {
+  require identical(after.drafts, before.drafts), identical(after.plans, before.plans)
+  require identical(after.published.releases, before.published.releases)
+  require every id: Text {
+    after.published.notes.row(id)?.mark == before.published.notes.row(id)?.mark
+      and after.published.notes.row(id)?.effect == before.published.notes.row(id)?.effect
+  }
+
+  claim if before.is_valid() { after.is_valid() }
+
+  if before.is_valid() {
+    makes_no_circle(before, after)
+    stays_valid(before.published, after.published, [])
+  }
+}
+
+proof fn plans_list_only_drafts(state: State) {
+  claim if state.has_valid_plans() {
+    every id: Text {
+      state.drafts.row(id) is not none or state.plans.count_by(it => it.note, id) == 0
+    }
   }
 }
