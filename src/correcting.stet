@@ -38,7 +38,7 @@ fn create(caller: Staff<Text>, request: Request, sent: NewCorrection) -> Respons
 }
 
 fn make_correction(edit state: State, sent: NewCorrection, now: Moment) -> CorrectionCreated {
-  // The note has the words and the mark that were sent, and keeps the rest. No other note's change.
+  // The note has the words and the mark that were sent, and keeps the rest.
   claim if succeeds {
     (old state).published.notes.row(sent.note) is some(was)
       and state.published.notes.row(sent.note) is some(note)
@@ -50,6 +50,7 @@ fn make_correction(edit state: State, sent: NewCorrection, now: Moment) -> Corre
       and note.mark.of == if sent.kind is none { was.mark.of } else { sent.of }
   }
 
+  // Every other note reads as it did.
   claim if succeeds {
     every id: Text {
       state.drafts.row(id)?.reading() == (old state).drafts.row(id)?.reading()

@@ -93,8 +93,6 @@ pub proof fn closes_no_circle(earlier: State, later: State, id: Text, followers:
     } by {
       keeps_its_chain(earlier, later, id, followers, of, max(hops.count, 0))
     }
-  } else {
-    prove later.first_note(id, Hops { count: 0 }.count) is not none
   }
 
   prove every other: Text {

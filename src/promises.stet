@@ -92,6 +92,7 @@ pub proof fn only_how_notes_now_read_matters(one: State, other: State, from: Tex
     if between(other.published, from, to) returns again { again == answer }
   }
 
+  // The same marks give the same effects, so both histories are alike on the two servers.
   marks_decide_history(one, other, from)
   marks_decide_history(one, other, to)
   answer_has_no_other_source(one.published, other.published, from, to)
@@ -113,6 +114,7 @@ proof fn marks_decide_history(one: State, other: State, version: Text) {
     marks_decide_effect(one, other, id, hops.count)
   }
 
+  // Both have the same notes in the same places, and each entry has its note's effect.
   histories_line_up(one.published, other.published, version)
   has_published_notes(one.published, version)
   has_published_notes(other.published, version)

@@ -7,7 +7,7 @@ import server/saved_state { Tx }
 import server/store
 import ./access
 import ./note { Mark, Note, Notes, effect_of }
-import ./published { Published, stays_valid }
+import ./published { Published }
 import ./version { Version, VersionIndexes }
 
 pub type State {
@@ -46,8 +46,8 @@ pub fn State.check_unreleased(self, version: Str) {
   }
 }
 
-// The note that it's of has to be older than this change, but a correction may have changed its
-// effect too.
+// The original has to be older than this change, so that a note can't be of itself. Its effect is
+// read from `after`, since a correction changes a whole chain at once.
 fn effect_follows_mark(before: State, after: State, id: Str, note: Note) -> Bool {
   (note.mark.of is none or before.original_of(note.mark) is not none)
     and effect_of(id, note.mark.kind, after.original_of(note.mark)) == note.effect

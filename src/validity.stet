@@ -116,10 +116,7 @@ pub proof fn words_keep_it_valid(before: State, after: State) {
 
   claim if before.is_valid() { after.is_valid() }
 
-  if before.is_valid() {
-    makes_no_circle(before, after)
-    stays_valid(before.published, after.published, [])
-  }
+  if before.is_valid() { makes_no_circle(before, after) }
 }
 
 proof fn plans_list_only_drafts(state: State) {
