@@ -28,7 +28,9 @@ None.
   draft, and those get no record of their own.
 - A correction is refused if it changes nothing, if its mark would lead back to the note, even through
   a draft, or if any released note would then not fit its history. A plan never blocks one.
-- In a correction, a field that's null is left out, and an `of` with no `kind` gets 400 on `kind`.
+- Any number of notes can follow a corrected mark, until rewriting them takes 30 s or the server's
+  memory. The correction is then refused whole.
+- In a correction, a field that's null counts as left out, and an `of` with no `kind` gets 400 on `kind`.
 - The record of a correction shows `of` only while that names a released note, so an old record gains
   it when that draft is released. It doesn't say who made the correction.
 - Drafts have no quota, so one developer can draft until others' drafts get 507. Customers still get

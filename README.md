@@ -3,7 +3,7 @@ An HTTP service that publishes release notes, and tells a customer what they wou
 between any two versions, with the upgrade steps in order. It allows for backports and reversals.
 
 Developers draft notes. A release manager plans a version from drafts, on top of a parent version,
-and then releases it. Customers need no account.
+and then releases it, and can later correct a note in the open. Customers need no account.
 
 ## Running it
     stet build
@@ -37,6 +37,31 @@ The fix isn't in the answer, since 1.1 has its backport:
  "steps":[{"instruction":"Build the index","action":"apply","note":"…","version":"2.0"}]}
 ```
 
+### Correcting a note
+A release manager sends a released note's id, a reason, and whatever should change:
+```sh
+team POST /corrections '{"note":"'$search'","reason":"Wrong step","steps":["Rebuild the index"]}'
+```
+Customers get the corrected note at once, and `GET /corrections` shows anyone what it said before. So a
+correction can't take back a secret.
+
+**Look over the notes in the reply's `related`.** They're the other released notes about the same
+change, in the order that they were published. Words change in the one note alone, so a backport or a
+reversal that copied a wrong step keeps it until it's corrected too. So does a draft, which `related`
+doesn't list.
+
+A mark (`kind` and `of`) can become any other, as long as `of` is a released note. That changes no
+steps. Every note whose marks lead to this one follows it, so two changes can become one, or one two.
+
+| Refusal | Why |
+|-|-|
+| 400 | Bad input, such as a `note` or an `of` that isn't a released note's id |
+| 409 `unchanged` | The note already reads that way |
+| 409 `circular` | Following `of` would lead back to the note |
+| 409 `already_present`, `nothing_to_reverse` | A released note would then add a change that its history has, or reverse one that it lacks. The message names the first such version and note |
+
+A plan never blocks a correction. If it no longer fits, its release is refused.
+
 ### Replacing the admin
 If the admin's password is lost or stolen, restart with an `ADMIN_NAME` that hasn't been used, and a
 new `ADMIN_PASSWORD`. That start adds the new admin and removes every earlier one, together, before
@@ -53,6 +78,7 @@ it serves any request. Their tokens and passwords then get 401. No request can r
 |-|-|-|
 | Anyone | `GET /changes?from=&to=` | The net changes and the steps, in any direction. Send a `+` as `%2B` |
 | | `GET /releases`, `/releases/:version` | The releases, newest first, or one with all its own notes |
+| | `GET /corrections` | The corrections, newest first. Each has `number`, `note`, `version`, `reason`, `corrected_at`, and the note `before` and `after`. Those have `of` only while it names a released note |
 | | `POST /login` | Takes `name` and `password`, and gives a bearer `token` |
 | | `GET /healthz` | Whether the server is ready |
 | Developer | `POST /drafts` | Takes `kind` (`change`, `reversal` or `backport`), `of` (the id of the note that's reversed or copied), `title`, and optionally `details`, `steps` and `undo_steps` |
@@ -60,7 +86,8 @@ it serves any request. Their tokens and passwords then get 401. No request can r
 | | `GET /drafts`, `/drafts/:id`, `/plans`, `/plans/:version`, `/members` | Reads the team's work |
 | | `POST /password`, `/logout` | The first takes `old_password` and `new_password` |
 | Release manager | `PUT`, `DELETE /plans/:version` | A plan is a `parent` and its `notes`, which are drafts' ids in order |
-| | `POST /releases` | Takes `version`, and publishes that plan for good |
+| | `POST /releases` | Takes `version`, and publishes that plan. Its parent and list of notes never change |
+| | `POST /corrections` | Takes `note`, `reason`, and any of `title`, `details`, `steps`, `undo_steps`, `kind` and `of`. Gives the record, and `related` |
 | | `POST /members`, `DELETE /members/:id` | The first takes `name`, `password` and `role` (`developer` or `release_manager`) |
 
 A reversal or a backport that leaves out `steps` or `undo_steps` takes them from the note that it's
@@ -71,15 +98,18 @@ customer who skips a change, its reversal and its return gets the first note's w
 server can't tell whether a change came back different, so **draft work that comes back needing other
 steps as a new change.**
 
-A release manager can do all that a developer can, with anyone's drafts. Lists of releases, drafts
-and plans take `limit` and `cursor`, which is the `next` of the page before. An error has `error`,
-`message` and sometimes `field`.
+A release manager can do all that a developer can, with anyone's drafts. Lists of releases,
+corrections, drafts and plans take `limit` and `cursor`, which is the `next` of the page before. A page
+of large notes can be shorter than its `limit`. An error has `error`, `message` and sometimes `field`.
 
-A title has up to 200 characters, and details 8,000 bytes. Each list of steps has up to 100, of
+A title or a reason has up to 200 characters, and details 8,000 bytes. Each list of steps has up to 100, of
 8,000 bytes in all. A version has up to 1,000 notes. An answer that lists 100,000 notes takes about
 0.3 s. One of much over 100 MB gets 507, which takes about 5,000 of the largest notes. Answers for
 the parts of a journey don't add up to its own: they can show a change that's later reversed, list
 a fix as lost and then as new, or give a return's steps without those of the change that it brings back.
+
+A correction takes about 10 ms among 100,000 released notes. One of a mark also rewrites each note
+that follows, while other writes wait: 0.6 s for 50,000 short ones, and 9 s for 40,000 of the largest.
 
 ## What's proved
 A version *has* a change if the last note about it, from the first release down to that version,
@@ -103,7 +133,8 @@ adds it. A side's *branch* is its releases after the last one that both versions
 
 **The stored data** (src/state.stet and src/validity.stet), whatever requests are made:
 - A backport is the same change as the note that it's of, and a reversal is its opposite. That note
-  stays and keeps its mark, and following marks always ends at a new change.
+  stays, and keeps its mark unless it's released and corrected. Following marks always ends at a new
+  change.
 - A plan lists drafts that exist, once each, and no other plan lists them.
 - A release has its plan's parent and notes, in order. Those notes are published with it and no
   sooner, just as the drafts were, and it records each one's own effect.
@@ -111,14 +142,22 @@ adds it. A side's *branch* is its releases after the last one that both versions
 - No released note adds a change that its history has, or reverses one that it lacks.
 - The plan of a new version can be released unless it would break one of those last two rules
   (src/publishing.stet).
-- Only a release manager plans or publishes, and a developer edits only their own unplanned drafts.
-  The test of a role that this rests on, in src/access.stet, is only tested.
-- No route changes or removes a release or a published note.
+- Only a release manager plans, publishes or corrects, and a developer edits only their own unplanned
+  drafts. The test of a role that this rests on, in src/access.stet, is only tested.
+- No route removes a release, a published note or a correction's record. None changes a record, a
+  note's author, or a release's parent, time or list of notes.
+- A published note's words or mark change only along with a new record, which has the next number,
+  the time, and the note as it was and as it became.
+
+**A correction** (src/correcting.stet and src/correction.stet): if it's accepted, the note has the words
+and the mark that were sent and keeps the rest, no other note's words or mark change, and the record
+has the reason that was sent. The public form of a record has all of it, except an `of` that isn't a
+released note's.
 
 **A draft's words** (src/drafts.stet): the note that's made from a request has the title, details and
 steps that were sent. Steps that were left out are empty, or a released note's, and never a draft's.
 
-**Who gets in** (src/main.stet): every route needs a signed-in member, except the five that are listed
+**Who gets in** (src/main.stet): every route needs a signed-in member, except the six that are listed
 above for anyone. No route makes anyone an admin.
 
 **From the marks to the answer** (src/promises.stet and src/privacy.stet), for such data:
@@ -128,6 +167,8 @@ above for anyone. No route makes anyone an admin.
 - A change that only one of them has is listed once.
 - An answer depends only on the two versions' histories and their notes' words, and later releases
   never change it.
+- Two servers that have the same releases, and whose notes now have the same marks and published
+  words, give the same answers, whichever corrections led there.
 
 **Where the proofs stop:** They start from a draft as it's saved, and end at the answer before it's
 written as JSON. They're about calls that return, so they don't cover a limit on time, memory or
@@ -139,21 +180,26 @@ another program saved.
 `read_published`, which has no draft or plan. No route uses the permission by which a start removes an
 admin. That a route's own permission covers only lower roles is the library's rule.
 
-**Also checked on every write,** for the rows that change: who may make the change, a draft's effect
-and the note that it's of, that a plan's drafts exist, a release's parent, notes and effects, and that
-what's published stays. That notes fit their history is checked by the route that releases them.
+**Also checked on every write,** for the rows that change: who may make the change, a note's effect
+and the note that it's of, that a plan's drafts exist, a release's parent, notes and effects, that
+what's published stays, and that a corrected note has a true record. That notes fit their history is
+checked by the routes that release and correct them.
 
 **Only tested:**
 - The JSON, the rest of accounts, the wording of refusals, which of its released original's steps a
   note inherits, and that a valid draft or plan is accepted and saved as it was made.
-- `GET /releases` and `/releases/:version`.
+- `GET /releases`, `/releases/:version` and `/corrections`.
+- That a good correction is accepted, which refusal a bad one gets and the version that it names, and a
+  reply's `version` and `related`. These are compared with a model's on generated corrections, and the
+  answers afterward with those of a server where the notes were published as they now read.
 - The whole server's answers, whose items and steps are compared in order with a model's on
   generated histories.
 - That an answer has the same notes as if the changes that came back had never been reversed.
 - That a customer is sent the same bytes whether or not a note is drafted, a version is planned or a
   release is refused, and whichever draft a released note is of, or whatever that draft says. How
   long a reply takes isn't compared.
-- That a release is whole or absent after a crash or a disk fault.
+- That a release or a correction is whole or absent after a crash or a disk fault.
 - That a start which adds an admin removes every earlier one, and that no other does, on generated
   sequences of starts and under crashes and disk faults.
-- The largest version, which test/run.stet tries on the built server.
+- The largest version, and corrections on a line of 3,000 versions and a chain of 3,000 of the largest
+  notes, which the scripts in test/ try on the built server.
