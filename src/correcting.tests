@@ -371,10 +371,20 @@ test "whatever fails, a correction and its record are whole or absent, and kept 
   })
 }
 
+// Releases the same fix in 1.1 and in 2.0, marked as new in both. A race is tried in more orders
+// after a short scene.
+fn ship_fix_twice(manager: TestClient) -> (Text, Text) {
+  (old_fix, fix) = (change(manager, "old fix"), change(manager, "fix"))
+  ship(manager, "1.0", none, [])
+  ship(manager, "1.1", "1.0", [old_fix])
+  ship(manager, "2.0", "1.0", [fix])
+  (old_fix, fix)
+}
+
 test "if two managers mark two notes as each other's backports at once, one is refused" {
   with_server(() => {
-    (mia, max) = (hire("mia", "release_manager"), hire("max", "release_manager"))
-    Sample { old_fix, fix, .. } = ship_sample(mia)
+    (mia, max) = (signed_in("root"), hire("max", "release_manager"))
+    (old_fix, fix) = ship_fix_twice(mia)
     replies = simulate(only: [], () => tasks.map_index(2, i => {
       if i == 0 {
         remark(mia, old_fix, "backport", fix)
@@ -390,12 +400,13 @@ test "if two managers mark two notes as each other's backports at once, one is r
 
 test "of a correction and a release that clash, just one happens, and a customer sees all or none" {
   with_server(() => {
-    mia = hire("mia", "release_manager")
-    sample = ship_sample(mia)
+    mia = signed_in("root")
+    (old_fix, fix) = ship_fix_twice(mia)
+    expect plan_version(mia, "2.1", "2.0", [backport(mia, "copy", old_fix)]).status() == 200
     path = "/changes?from=1.1&to=2.0"
     earlier = anonymous().get(path).body
     replies = simulate(only: [], () => tasks.map_index(3, i => match i {
-      0 => remark(mia, sample.old_fix, "backport", sample.fix)
+      0 => remark(mia, old_fix, "backport", fix)
       1 => release(mia, "2.1")
       else => anonymous().get(path)
     }))
