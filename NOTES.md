@@ -1,7 +1,14 @@
 # Notes
 
 ## Open questions
-None.
+- **Should `removals` list a reversal that takes nothing from the customer?** Its ticket asks for every
+  reversal on the way up, but that clashes with the rules below, so it lists only those of a change
+  that's in `lost`. These are left out:
+  - The reversal of a change that was also made on the way (rules 2 and 7).
+  - A reversal that's itself reversed on the way, so that the target has the change (rule 2). In the
+    ticket's sample, 1.0 to 2.3 doesn't list "Remove XML export".
+  - A reversal that the customer already has, as through a backport (rule 1). There, 1.1 to 2.1 doesn't
+    list "Remove LDAP login".
 
 ## Rules that must always hold
 1. A fix that I already have, through a backport or otherwise, is never listed as new.
@@ -17,6 +24,8 @@ None.
 8. Once a start has added an admin, no earlier admin can do anything, and no start removes an admin
    without adding one.
 9. My answer is just what it would have been if every note had been published as it now reads.
+10. When a release on my way takes a change from me, my answer gives the team's own words on that, and
+    the version that did it.
 
 ## Other rules
 - A version has one parent, and branches never merge. A fix reaches another branch, older or newer,
@@ -49,6 +58,9 @@ None.
   listed by the first note on the target's branch that adds it, and a lost one by the first on the
   customer's. If that branch has none, it's listed by the last shared note that adds it.
 - What's gained and what's lost are each listed oldest first, by those notes.
+- A *removal* is a note on the target's branch that reverses a change which the customer loses, whatever
+  its kind, and with or without steps. Removals are listed oldest first, in their own words.
+- If a lost change was reversed, brought back and reversed again on that branch, each reversal is listed.
 - A gained change takes the steps of the note that it's listed by. If that's a shared note, the customer
   is going back past a reversal, and gets the undo steps of the first reversal on their own branch.
 - A lost change takes the steps of its first reversal on the target's branch. If there's none, it
