@@ -74,6 +74,7 @@ fn told(from: Str, to: Str) -> List<Text> {
   reply = changes(from, to)
   rows(reply, "gained", ["version", "title"]).map(row => "gain {row}")
     + rows(reply, "lost", ["version", "title"]).map(row => "lose {row}")
+    + rows(reply, "removals", ["version", "title"]).map(row => "removal {row}")
     + rows(reply, "steps", ["action", "version", "instruction"])
 }
 

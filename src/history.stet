@@ -175,6 +175,18 @@ pub fn only_in(history: [Entry], other: [Entry]) -> List<Size> {
   found
 }
 
+// Returns the notes, oldest first, that reverse one of `changes` after `history` forks from
+// `other`.
+pub fn reversals_of(changes: Set<Text>, history: [Entry], other: [Entry]) -> List<Size> {
+  var found = List<Size>()
+  for at in shared_size(history, other)..history.size {
+    Effect { change, adds } = history[at].effect
+    if not adds and changes.has(change) { found.push(at) }
+  }
+
+  found
+}
+
 // Whether each of `entries`, coming after `history`, adds a change that's absent or reverses one
 // that's there.
 pub spec fn fits(history: [Entry], entries: [Entry]) -> Bool {

@@ -5,8 +5,8 @@ import ./history { Entry, extras, has }
 import ./published { Published }
 import ./upgrade { to_apply, to_undo }
 
-// `note` is the id of the note that speaks for the change, and `version` is where that was
-// published.
+// `note` is the id of the note that speaks for a change or removes it, and `version` is where that
+// was published.
 pub data Item { note: Text, version: Text, title: Text, details: Text }
 
 pub type Action = undo | apply
@@ -14,7 +14,15 @@ pub type Action = undo | apply
 // One thing to do, and the note that it comes from.
 pub data Step { instruction: Text, action: Action, note: Text, version: Text }
 
-pub data Summary { from: Text, to: Text, gained: List<Item>, lost: List<Item>, steps: List<Step> }
+pub data Summary {
+  from: Text,
+  to: Text,
+  gained: List<Item>,
+  lost: List<Item>,
+  removals: List<Item>,
+  steps: List<Step>,
+}
+
 pub Summary is Json
 
 pub fn between(published: Published, from: Str, to: Str) -> Summary {
@@ -43,11 +51,13 @@ pub fn between(published: Published, from: Str, to: Str) -> Summary {
 
   start = published.history(from) else fail not_released("from")
   target = published.history(to) else fail not_released("to")
+  lost = history.only_in(start, target)
   Summary {
     from,
     to,
-    gained: items_only_in(published, target, start),
-    lost: items_only_in(published, start, target),
+    gained: items_at(published, target, history.only_in(target, start)),
+    lost: items_at(published, start, lost),
+    removals: items_at(published, target, removals_of(lost, start, target)),
     steps: steps_between(published, start, target),
   }
 }
@@ -56,11 +66,16 @@ fn not_released(field: Str) -> error.Error {
   error.with_field(error.not_found("isn't a released version"), field)
 }
 
-fn items_only_in(published: Published, entries: [Entry], other: [Entry]) -> List<Item> {
-  claim lists_difference(result, entries, other)
-  claim describes(result, published, entries, extras(entries, other))
+// Only what's lost has removals. Any other reversal on the way is of work that the customer never
+// had, or is cancelled by a return, or is one that they already have.
+fn removals_of(lost: [Size], start: [Entry], target: [Entry]) -> List<Size> {
+  history.reversals_of(Set.of(lost.map(at => start[at].effect.change)), target, start)
+}
 
-  history.only_in(entries, other).map(at => {
+fn items_at(published: Published, entries: [Entry], positions: [Size]) -> List<Item> {
+  claim describes(result, published, entries, positions)
+
+  positions.map(at => {
     Entry { note, version, .. } = entries[at]
     wording = published.note_for(entries[at]).wording
     Item { note, version, title: wording.title, details: wording.details }
