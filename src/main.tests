@@ -115,6 +115,14 @@ fn first_reversal(notes: [ModelNote], feature: Feature) -> Text? {
   notes.first_where(note => note.feature == feature and not note.turns_on)?.id
 }
 
+// The notes on the way up that turn a feature off, if the customer goes from having it to not.
+fn expected_removals(start: ModelVersion, target: ModelVersion) -> List<ModelNote> {
+  taken = start.features.difference(target.features)
+  target.notes.filter(note => {
+    not start.notes.has(note) and not note.turns_on and taken.has(note.feature.name)
+  })
+}
+
 fn expect_right_answer(start: ModelVersion, target: ModelVersion) {
   reply = anonymous().get("/changes?from={start.name}&to={target.name}")
   for (list, owner, other) in [("gained", target, start), ("lost", start, target)] {
@@ -123,6 +131,11 @@ fn expect_right_answer(start: ModelVersion, target: ModelVersion) {
     expect rows(reply, list, ["details", "note", "version"])
       == owner.extras(other).map(note => "{note.details} {note.id} {note.version}")
   }
+
+  expect rows(reply, "removals", ["title", "details", "note", "version"])
+    == expected_removals(start, target).map(note => {
+      "{note.feature.name} {note.details} {note.id} {note.version}"
+    })
 
   expect rows(reply, "steps", ["action", "instruction", "note", "version"])
     == expected_steps(start, target)
