@@ -175,12 +175,19 @@ pub fn only_in(history: [Entry], other: [Entry]) -> List<Size> {
   found
 }
 
-// Returns the notes, oldest first, that reverse one of `changes` after `history` forks from
-// `other`.
-pub fn reversals_of(changes: Set<Text>, history: [Entry], other: [Entry]) -> List<Size> {
+// Returns the notes on the target's branch, oldest first, that reverse a change which the customer
+// loses. `lost` has those changes' positions in `start`. Any other reversal there is of work that
+// they never had, or is cancelled by a return, or is one that they already have.
+pub fn removals_of(lost: [Size], start: [Entry], target: [Entry]) -> List<Size> {
+  fork = shared_size(target, start)
+
+  // Someone who goes back can lose a great deal, and needs no set of it.
+  if target[fork..].all(entry => entry.effect.adds) { return [] }
+
+  changes = Set.of(lost.map(at => start[at].effect.change))
   var found = List<Size>()
-  for at in shared_size(history, other)..history.size {
-    Effect { change, adds } = history[at].effect
+  for at in fork..target.size {
+    Effect { change, adds } = target[at].effect
     if not adds and changes.has(change) { found.push(at) }
   }
 

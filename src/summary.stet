@@ -57,19 +57,13 @@ pub fn between(published: Published, from: Str, to: Str) -> Summary {
     to,
     gained: items_at(published, target, history.only_in(target, start)),
     lost: items_at(published, start, lost),
-    removals: items_at(published, target, removals_of(lost, start, target)),
+    removals: items_at(published, target, history.removals_of(lost, start, target)),
     steps: steps_between(published, start, target),
   }
 }
 
 fn not_released(field: Str) -> error.Error {
   error.with_field(error.not_found("isn't a released version"), field)
-}
-
-// Only what's lost has removals. Any other reversal on the way is of work that the customer never
-// had, or is cancelled by a return, or is one that they already have.
-fn removals_of(lost: [Size], start: [Entry], target: [Entry]) -> List<Size> {
-  history.reversals_of(Set.of(lost.map(at => start[at].effect.change)), target, start)
 }
 
 fn items_at(published: Published, entries: [Entry], positions: [Size]) -> List<Item> {
