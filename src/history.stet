@@ -70,6 +70,18 @@ spec fn is_extra(history: [Entry], other: [Entry], at: Int) -> Bool {
   is_source(history, other, at) and not has(other, history[at].effect.change)
 }
 
+// The positions in the target's history, oldest first, of the notes that take a change from a
+// customer who comes from `start`.
+pub spec fn removals(start: [Entry], target: [Entry]) -> [Int] {
+  range_list(0, target.size).filter(at => is_removal(start, target, at))
+}
+
+// Whether this note is on the target's branch, and reverses a change that the customer loses.
+pub spec fn is_removal(start: [Entry], target: [Entry], at: Int) -> Bool {
+  Effect { change, adds } = target.get(at)?.effect else return false
+  not adds and is_past_fork(target, start, at) and has(start, change) and not has(target, change)
+}
+
 // How many notes two histories share before they fork.
 pub fn shared_size(one: [Entry], other: [Entry]) -> Size {
   claim result <= one.size and result <= other.size and one[..result] == other[..result]
@@ -179,18 +191,34 @@ pub fn only_in(history: [Entry], other: [Entry]) -> List<Size> {
 // loses. `lost` has those changes' positions in `start`. Any other reversal there is of work that
 // they never had, or is cancelled by a return, or is one that they already have.
 pub fn removals_of(lost: [Size], start: [Entry], target: [Entry]) -> List<Size> {
+  proved require every at in lost { at < start.size }
+  proved require every change: Text {
+    (mentions(start, lost, change) > 0) == (has(start, change) and not has(target, change))
+  }
+
+  claim result == removals(start, target)
+  claim every at in result { at < target.size }
+
   fork = shared_size(target, start)
+  prove every at in 0..target.size { is_past_fork(target, start, at) == (at >= fork) }
 
   // Someone who goes back can lose a great deal, and needs no set of it.
   if target[fork..].all(entry => entry.effect.adds) { return [] }
 
   changes = Set.of(lost.map(at => start[at].effect.change))
+  prove every change: Text { changes.has(change) == (mentions(start, lost, change) > 0) }
+
   var found = List<Size>()
   for at in fork..target.size {
+    invariant every earlier in found { earlier < at }
+    invariant every i in 1..found.size { found[i - 1] < found[i] }
+    invariant every i in 0..at { found.has(i) == is_removal(start, target, i) }
+
     Effect { change, adds } = target[at].effect
     if not adds and changes.has(change) { found.push(at) }
   }
 
+  proof is_filtered_range(found, target.size, at => is_removal(start, target, at))
   found
 }
 

@@ -1,11 +1,13 @@
 // What customers are promised, proved from the developers' marks through to the answer. Nothing
 // calls this code. `State.rules` proves that the stored data is always valid, and these start from
 // that.
-import ./history { Entry, extras, extras_name_once, has, has_what_is_in_force, is_in_force }
+import ./history {
+  Entry, extras, extras_name_once, has, has_what_is_in_force, is_in_force, is_past_fork,
+}
 import ./privacy { answer_has_no_other_source }
 import ./published { has_published_notes, have_same_places, histories_line_up }
 import ./state { Hops, State }
-import ./summary { Item, between, describes }
+import ./summary { Item, between, describes, has_removal }
 
 // Whether following this note's marks, through any backports and reversals, leads to `change`.
 spec fn is_about(state: State, id: Text, change: Text) -> Bool {
@@ -46,6 +48,7 @@ pub proof fn what_doesnt_differ_appears_nowhere(state: State, from: Text, to: Te
   claim if between(state.published, from, to) returns answer {
     answer.gained.all(item => not is_about(state, item.note, change))
       and answer.lost.all(item => not is_about(state, item.note, change))
+      and answer.removals.all(item => not is_about(state, item.note, change))
       and answer.steps.all(step => not is_about(state, step.note, change))
   }
 
@@ -96,6 +99,86 @@ pub proof fn only_how_notes_now_read_matters(one: State, other: State, from: Tex
   marks_decide_history(one, other, from)
   marks_decide_history(one, other, to)
   answer_has_no_other_source(one.published, other.published, from, to)
+}
+
+// Rule 10. If I lose a change, each note on my way up that reverses it is in my answer, with its
+// own words and its version.
+pub proof fn what_is_taken_from_me_is_explained(state: State, from: Text, to: Text, at: Int) {
+  require state.is_valid()
+
+  spec (start, target) = (state.published.history_of(from), state.published.history_of(to))
+
+  require 0 <= at < target.size and is_past_fork(target, start, at) and not target[at].effect.adds
+  require has(start, target[at].effect.change) and not has(target, target[at].effect.change)
+
+  claim if between(state.published, from, to) returns answer {
+    any item in answer.removals {
+      item.note == target[at].note
+        and item.version == target[at].version
+        and state.published.notes.row(item.note) is some(note)
+        and item.title == note.wording.title
+        and item.details == note.wording.details
+    }
+  }
+
+  if between(state.published, from, to) returns answer {
+    has_removal(answer.removals, state.published, start, target, at)
+  }
+}
+
+// So if the target grew from my version, nothing that I have goes without a word.
+pub proof fn an_upgrade_loses_nothing_silently(state: State, from: Text, to: Text, change: Text) {
+  require state.is_valid()
+
+  spec (start, target) = (state.published.history_of(from), state.published.history_of(to))
+
+  require start.size <= target.size and target[..start.size] == start
+  require has(start, change) and not has(target, change)
+
+  claim if between(state.published, from, to) returns answer {
+    answer.removals.any(item => is_about(state, item.note, change))
+  }
+
+  entries_follow_marks(state, to)
+  is_reversed_after(target, start.size, change)
+  prove every at in start.size..target.size {
+    if target[at].effect.change == change and not target[at].effect.adds {
+      if between(state.published, from, to) returns answer {
+        answer.removals.any(item => item.note == target[at].note)
+      }
+    }
+  } by {
+    if target[at].effect.change == change and not target[at].effect.adds {
+      prove start.get(at) != target.get(at)
+      what_is_taken_from_me_is_explained(state, from, to, at)
+    }
+  }
+}
+
+// I'm never told that something was removed if I'll still have it, or if I don't have it now.
+pub proof fn no_removal_is_a_false_alarm(state: State, from: Text, to: Text, change: Text) {
+  require state.is_valid()
+  claim if between(state.published, from, to) returns answer {
+    if answer.removals.any(item => is_about(state, item.note, change)) {
+      has(state.published.history_of(from), change)
+        and not has(state.published.history_of(to), change)
+    }
+  }
+
+  entries_follow_marks(state, to)
+}
+
+proof fn is_reversed_after(history: [Entry], size: Int, change: Text) {
+  require 0 <= size <= history.size, has(history[..size], change), not has(history, change)
+  claim any at in size..history.size {
+    history[at].effect.change == change and not history[at].effect.adds
+  }
+
+  decreases history.size
+
+  if size < history.size and history[history.size - 1].effect.change != change {
+    is_reversed_after(history[..history.size - 1], size, change)
+  }
 }
 
 proof fn marks_decide_history(one: State, other: State, version: Text) {

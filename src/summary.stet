@@ -1,7 +1,7 @@
 // What a customer is told about moving from one released version to another.
 import error
 import json { Json }
-import ./history { Entry, extras, has }
+import ./history { Entry, extras, has, is_removal, mentions, removals }
 import ./published { Published }
 import ./upgrade { to_apply, to_undo }
 
@@ -51,15 +51,19 @@ pub fn between(published: Published, from: Str, to: Str) -> Summary {
 
   start = published.history(from) else fail not_released("from")
   target = published.history(to) else fail not_released("to")
-  lost = history.only_in(start, target)
-  Summary {
+  (gained, lost) = (history.only_in(target, start), history.only_in(start, target))
+  summary = Summary {
     from,
     to,
-    gained: items_at(published, target, history.only_in(target, start)),
+    gained: items_at(published, target, gained),
     lost: items_at(published, start, lost),
     removals: items_at(published, target, history.removals_of(lost, start, target)),
     steps: steps_between(published, start, target),
   }
+
+  proof names_each_difference(summary.gained, published, target, start, gained)
+  proof names_each_difference(summary.lost, published, start, target, lost)
+  summary
 }
 
 fn not_released(field: Str) -> error.Error {
@@ -128,6 +132,7 @@ pub spec fn is_summary_of(
 ) -> Bool {
   describes(summary.gained, published, target, extras(target, start))
     and describes(summary.lost, published, start, extras(start, target))
+    and describes(summary.removals, published, target, removals(start, target))
     and summary.steps == upgrade_steps(published, start, target)
 }
 
@@ -146,6 +151,27 @@ pub spec fn describes(
       and item.title == note.wording.title
       and item.details == note.wording.details
   }
+}
+
+// No removal is left out of a list that describes them.
+pub proof fn has_removal(
+  items: [Item],
+  published: Published,
+  start: [Entry],
+  target: [Entry],
+  at: Int,
+) {
+  require describes(items, published, target, removals(start, target))
+  require is_removal(start, target, at)
+  claim any item in items {
+    item.note == target[at].note
+      and item.version == target[at].version
+      and published.notes.row(item.note) is some(note)
+      and item.title == note.wording.title
+      and item.details == note.wording.details
+  }
+
+  prove removals(start, target).has(at)
 }
 
 // The customer backs out of their own branch, and only then goes up the target's.
@@ -198,6 +224,22 @@ spec fn lists_difference(items: [Item], entries: [Entry], other: [Entry]) -> Boo
   }
 }
 
+proof fn names_each_difference(
+  items: [Item],
+  published: Published,
+  entries: [Entry],
+  other: [Entry],
+  positions: [Size],
+) {
+  require describes(items, published, entries, positions)
+  require every change: Text {
+    mentions(entries, positions, change)
+      == if has(entries, change) and not has(other, change) { 1 } else { 0 }
+  }
+
+  claim lists_difference(items, entries, other)
+}
+
 // Whether no step comes from a change that both versions have, or that neither has.
 spec fn has_no_needless_step(steps: [Step], start: [Entry], target: [Entry]) -> Bool {
   every step in steps {
@@ -226,7 +268,10 @@ pub proof fn is_only_summary(
 ) {
   require is_summary_of(a, one, start, target), is_summary_of(b, other, start, target)
   require have_same_words(one, other, start), have_same_words(one, other, target)
-  claim a.gained == b.gained and a.lost == b.lost and a.steps == b.steps
+  claim a.gained == b.gained
+    and a.lost == b.lost
+    and a.removals == b.removals
+    and a.steps == b.steps
 
   has_same_steps(one, other, start, to_undo(start, target), :undo)
   has_same_steps(one, other, target, to_apply(start, target), :apply)

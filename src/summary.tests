@@ -38,7 +38,7 @@ fn ship_sample(mia: TestClient) -> Sample {
 
 fn changes(from: Str, to: Str) -> Reply { anonymous().get("/changes?from={from}&to={to}") }
 
-fn removals(from: Str, to: Str) -> List<Text> {
+fn removed(from: Str, to: Str) -> List<Text> {
   rows(changes(from, to), "removals", ["version", "title"])
 }
 
@@ -62,8 +62,8 @@ test "removals come oldest first, with or without steps" {
   with_server(() => {
     _ = ship_sample(hire("mia", "release_manager"))
     expect listed(changes("1.0", "2.2"), "lost", "title") == ["XML export", "LDAP login"]
-    expect removals("1.0", "2.2") == ["2.1 Remove LDAP login", "2.2 Remove XML export"]
-    expect removals("2.1", "2.2") == ["2.2 Remove XML export"]
+    expect removed("1.0", "2.2") == ["2.1 Remove LDAP login", "2.2 Remove XML export"]
+    expect removed("2.1", "2.2") == ["2.2 Remove XML export"]
   })
 }
 
@@ -72,7 +72,7 @@ test "a backport of a reversal is a removal, in its own words" {
     sample = ship_sample(hire("mia", "release_manager"))
     reply = changes("2.0", "1.1")
     expect listed(reply, "lost", "title") == ["LDAP login", "Search"]
-    expect removals("2.0", "1.1") == ["1.1 Remove LDAP login from 1.x"]
+    expect removed("2.0", "1.1") == ["1.1 Remove LDAP login from 1.x"]
     expect reply.text_at("removals.0.note") == sample.old_no_ldap
     expect reply.text_at("removals.0.details") == ""
   })
@@ -107,9 +107,9 @@ test "a removal is shown as it now reads" {
     drop_search = change(mia, "Drop Search")
     ship(mia, "3.0", "2.3", [drop_search])
     expect remark(mia, drop_search, "reversal", sample.search).status() == 201
-    expect removals("2.3", "3.0") == ["3.0 Drop Search"]
+    expect removed("2.3", "3.0") == ["3.0 Drop Search"]
     expect correct(mia, drop_search, `"kind":"change"`).status() == 201
-    expect removals("2.3", "3.0") == []
+    expect removed("2.3", "3.0") == []
   })
 }
 
@@ -138,17 +138,17 @@ test "a change that was made and reversed on the way has no removal, unless I ha
     ship(mia, "1.0.1", "1.0", [backport(mia, "Search for 1.0", sample.search)])
     expect changes("1.0", "2.0.1").json_at("removals") == "[]"
     expect not changes("1.0", "2.0.1").contains("Search")
-    expect removals("1.0.1", "2.0.1") == ["2.0.1 Drop Search"]
+    expect removed("1.0.1", "2.0.1") == ["2.0.1 Drop Search"]
   })
 }
 
 test "a removal isn't listed if it's reversed on the way, or if I already have it" {
   with_server(() => {
     _ = ship_sample(hire("mia", "release_manager"))
-    expect removals("1.0", "2.3") == ["2.1 Remove LDAP login"]
-    expect removals("2.1", "2.3") == []
-    expect removals("1.1", "2.2") == ["2.2 Remove XML export"]
-    expect removals("2.1", "1.1") == []
+    expect removed("1.0", "2.3") == ["2.1 Remove LDAP login"]
+    expect removed("2.1", "2.3") == []
+    expect removed("1.1", "2.2") == ["2.2 Remove XML export"]
+    expect removed("2.1", "1.1") == []
   })
 }
 
@@ -158,8 +158,8 @@ test "a change that's taken from me twice has both removals, and is lost once" {
     sample = ship_sample(mia)
     ship(mia, "2.4", "2.3", [reversal(mia, "Retire XML export", sample.xml_again)])
     expect listed(changes("2.1", "2.4"), "lost", "title") == ["XML export"]
-    expect removals("2.1", "2.4") == ["2.2 Remove XML export", "2.4 Retire XML export"]
-    expect removals("2.2", "2.4") == []
+    expect removed("2.1", "2.4") == ["2.2 Remove XML export", "2.4 Retire XML export"]
+    expect removed("2.2", "2.4") == []
   })
 }
 
