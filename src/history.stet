@@ -211,7 +211,6 @@ pub fn removals_of(lost: [Size], start: [Entry], target: [Entry]) -> List<Size> 
   var found = List<Size>()
   for at in fork..target.size {
     invariant every earlier in found { earlier < at }
-    invariant every i in 1..found.size { found[i - 1] < found[i] }
     invariant every i in 0..at { found.has(i) == is_removal(start, target, i) }
 
     Effect { change, adds } = target[at].effect

@@ -140,6 +140,8 @@ pub proof fn an_upgrade_loses_nothing_silently(state: State, from: Text, to: Tex
   }
 
   entries_follow_marks(state, to)
+
+  // Some note after my version reverses the change, and every such note is listed.
   is_reversed_after(target, start.size, change)
   prove every at in start.size..target.size {
     if target[at].effect.change == change and not target[at].effect.adds {
@@ -149,7 +151,6 @@ pub proof fn an_upgrade_loses_nothing_silently(state: State, from: Text, to: Tex
     }
   } by {
     if target[at].effect.change == change and not target[at].effect.adds {
-      prove start.get(at) != target.get(at)
       what_is_taken_from_me_is_explained(state, from, to, at)
     }
   }
@@ -200,7 +201,7 @@ proof fn marks_decide_history(one: State, other: State, version: Text) {
   // Both have the same notes in the same places, and each entry has its note's effect.
   histories_line_up(one.published, other.published, version)
   has_published_notes(one.published, version)
-  has_published_notes(other.published, version)
+  has_published_notes(other.published, version)  // as it does on the other server
 }
 
 proof fn marks_decide_effect(one: State, other: State, id: Text, hops: Int) {
