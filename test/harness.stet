@@ -22,7 +22,13 @@ pub data Plan is Json { parent: Text?, notes: List<Text> }
 data Release is Json { version: Text }
 
 pub data Item is Json { note: Text }
-pub data Summary is Json { gained: List<Item>, lost: List<Item>, steps: List<Item> }
+
+pub data Summary is Json {
+  gained: List<Item>,
+  lost: List<Item>,
+  removals: List<Item>,
+  steps: List<Item>,
+}
 
 pub const most_notes = 1_000
 pub const most_steps = 100

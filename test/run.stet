@@ -2,7 +2,8 @@
 import exec
 import unix
 import ./harness {
-  Plan, admin, anonymous, changes, largest_draft, most_notes, most_steps, save_draft, ship, start,
+  Draft, Plan, admin, anonymous, changes, largest_draft, most_notes, most_steps, save_draft, ship,
+  start,
 }
 
 fn main() {
@@ -13,6 +14,12 @@ fn main() {
 
   ship(team, "1.0", Plan { parent: none, notes: [] })
   ship(team, "2.0", Plan { parent: "1.0", notes: ids })
+  var reversals = List<Text>()
+  for id in ids.reversed() {
+    reversals.push(save_draft(team, Draft { ..largest_draft(), kind: "reversal", of: id }))
+  }
+
+  ship(team, "3.0", Plan { parent: "2.0", notes: reversals })
 
   // The release is really on the disk.
   _ = exec.stop(server, :kill, 0s)
@@ -25,6 +32,15 @@ fn main() {
 
   if up.steps.size != most_notes * most_steps or down.steps != up.steps.reversed() {
     panic("the steps are wrong")
+  }
+
+  emptied = changes(customer, "2.0", "3.0")
+  if emptied.lost != up.gained or emptied.removals.map(item => item.note) != reversals {
+    panic("the removals are wrong")
+  }
+
+  if not changes(customer, "1.0", "3.0").removals.is_empty() {
+    panic("work that was made and reversed has removals")
   }
 
   // On Windows, :term is a kill.
