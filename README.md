@@ -34,8 +34,33 @@ The fix isn't in the answer, since 1.1 has its backport:
 {"from":"1.1","to":"2.0",
  "gained":[{"note":"…","version":"2.0","title":"Search","details":""}],
  "lost":[],
+ "removals":[],
  "steps":[{"instruction":"Build the index","action":"apply","note":"…","version":"2.0"}]}
 ```
+
+### Why something was taken away
+`lost` gives a change in the words that announced it. `removals` has the notes that took it away, which
+is where the team says why, and what to use instead:
+```sh
+drop=$(draft '{"kind":"reversal","of":"'$search'","title":"Remove Search","details":"Use filters."}')
+ship 2.1 '{"parent":"2.0","notes":["'$drop'"]}'
+
+curl -s "$url/changes?from=2.0&to=2.1"
+```
+```json
+{"from":"2.0","to":"2.1",
+ "gained":[],
+ "lost":[{"note":"…","version":"2.0","title":"Search","details":""}],
+ "removals":[{"note":"…","version":"2.1","title":"Remove Search","details":"Use filters."}],
+ "steps":[]}
+```
+It has each note that reverses a lost change in the releases that the customer moves up through,
+oldest first. That includes a backport of a reversal, and a note with no steps. A change that's lost
+only by backing out of a release has none.
+
+**A reversal is only listed if its change is in `lost`.** So from 1.0 to 2.1, Search appears nowhere.
+Nor does a reversal whose change is back by the target, or one that the customer already has through a
+backport.
 
 ### Correcting a note
 A release manager sends a released note's id, a reason, and whatever should change:
@@ -76,7 +101,7 @@ it serves any request. Their tokens and passwords then get 401. No request can r
 ## Routes
 | Who | Route | What it does |
 |-|-|-|
-| Anyone | `GET /changes?from=&to=` | The net changes and the steps, in any direction. Send a `+` as `%2B` |
+| Anyone | `GET /changes?from=&to=` | The net changes, the removals and the steps, in any direction. Send a `+` as `%2B` |
 | | `GET /releases`, `/releases/:version` | The releases, newest first, or one with all its own notes |
 | | `GET /corrections` | The corrections, newest first. Each has `number`, `note`, `version`, `reason`, `corrected_at`, and the note `before` and `after`. Those have `of` only while it names a released note |
 | | `POST /login` | Takes `name` and `password`, and gives a bearer `token` |
@@ -104,9 +129,10 @@ of large notes can be shorter than its `limit`. An error has `error`, `message` 
 
 A title or a reason has up to 200 characters, and details 8,000 bytes. Each list of steps has up to 100, of
 8,000 bytes in all. A version has up to 1,000 notes. An answer that lists 100,000 notes takes about
-0.3 s. One of much over 100 MB gets 507, which takes about 5,000 of the largest notes. Answers for
-the parts of a journey don't add up to its own: they can show a change that's later reversed, list
-a fix as lost and then as new, or give a return's steps without those of the change that it brings back.
+0.3 s, or 0.4 s if each has a removal too. One of much over 100 MB gets 507, which takes about 5,000 of
+the largest notes, or 4,000 that each have as large a removal. Answers for the parts of a journey don't
+add up to its own: they can show a change that's later reversed, list a fix as lost and then as new, or
+give a return's steps without those of the change that it brings back.
 
 A correction takes about 10 ms among 100,000 released notes. One of a mark also rewrites each note
 that follows, while other writes wait: 0.6 s for 50,000 short ones, and 9 s for 40,000 of the largest.
@@ -122,6 +148,8 @@ adds it. A side's *branch* is its releases after the last one that both versions
 - It lists as gained each change that the target has and the start lacks, once, and no other. The
   same holds for what's lost. Each is in the published words of the note that speaks for it, and both
   lists are oldest first.
+- Its removals are each note on the target's branch that reverses a lost change, and no other, oldest
+  first. Each has that note's own id, version and published words.
 - Each change that differs is dealt with by one note, toward the target, and no other change has a
   step. A lost change takes its first reversal on the target's branch, or else the undo steps of the
   note that speaks for it. A gained one takes the steps of the note that speaks for it. If that's
@@ -162,9 +190,11 @@ above for anyone. No route makes anyone an admin.
 
 **From the marks to the answer** (src/promises.stet and src/privacy.stet), for such data:
 - A fix that a customer has is never listed as new, through any chain of backports and reversals.
-- A change that both versions have, or that neither has, is in no item and no step. So one that was
-  made and reversed between them appears nowhere, unless the customer has a backport of it to lose.
-- A change that only one of them has is listed once.
+- A change that both versions have, or that neither has, is in no item, removal or step. So one that
+  was made and reversed between them appears nowhere, unless the customer has a backport of it to lose.
+- A change that only one of them has is listed once as gained or lost.
+- If the target's history begins with all of the customer's, as in a plain upgrade, everything that they
+  lose has a removal. No removal is ever about a change that they lack now, or will still have.
 - An answer depends only on the two versions' histories and their notes' words, and later releases
   never change it.
 - Two servers that have the same releases, and whose notes now have the same marks and published
@@ -192,14 +222,15 @@ checked by the routes that release and correct them.
 - That a good correction is accepted, which refusal a bad one gets and the version that it names, and a
   reply's `version` and `related`. These are compared with a model's on generated corrections, and the
   answers afterward with those of a server where the notes were published as they now read.
-- The whole server's answers, whose items and steps are compared in order with a model's on
+- The whole server's answers, whose items, removals and steps are compared in order with a model's on
   generated histories.
-- That an answer has the same notes as if the changes that came back had never been reversed.
+- That what's gained, what's lost and the steps have the same notes as if the changes that came back
+  had never been reversed.
 - That a customer is sent the same bytes whether or not a note is drafted, a version is planned or a
   release is refused, and whichever draft a released note is of, or whatever that draft says. How
   long a reply takes isn't compared.
 - That a release or a correction is whole or absent after a crash or a disk fault.
 - That a start which adds an admin removes every earlier one, and that no other does, on generated
   sequences of starts and under crashes and disk faults.
-- The largest version, and corrections on a line of 3,000 versions and a chain of 3,000 of the largest
-  notes, which the scripts in test/ try on the built server.
+- The largest version and its removal, and corrections on a line of 3,000 versions and a chain of 3,000
+  of the largest notes, which the scripts in test/ try on the built server.
