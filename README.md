@@ -138,22 +138,25 @@ A correction takes about 10 ms among 100,000 released notes. One of a mark also 
 that follows, while other writes wait: 0.6 s for 50,000 short ones, and 9 s for 40,000 of the largest.
 
 ## What's proved
-A version *has* a change if the last note about it, from the first release down to that version,
-adds it. A side's *branch* is its releases after the last one that both versions share. The note that
-*speaks for* a change is the first on that side's branch that adds it, or else the last shared one.
+A note's *mark* is its `kind` and `of`, and says which change the note is about. A version's *history*
+is every note from the first release down to it. It *has* a change if the last note there about that
+change adds it. When two versions are compared, each one's *branch* is its releases after the last one
+that they share. The note that *speaks for* a change is the first on that branch that adds it, or else
+the last shared note that does.
 
 **The answer** (src/summary.stet and src/upgrade.stet), for any stored releases:
-- Any two released versions get an answer, and an unreleased one gets none. Working it out can only
-  panic in the two functions that look up a release's parents and notes.
+- Any two released versions get an answer, and an unreleased one gets none. Working it out can't
+  panic, except in looking up a release's parents and notes.
 - It lists as gained each change that the target has and the start lacks, once, and no other. The
   same holds for what's lost. Each is in the published words of the note that speaks for it, and both
   lists are oldest first.
 - Its removals are each note on the target's branch that reverses a lost change, and no other, oldest
   first. Each has that note's own id, version and published words.
-- Each change that differs is dealt with by one note, toward the target, and no other change has a
-  step. A lost change takes its first reversal on the target's branch, or else the undo steps of the
-  note that speaks for it. A gained one takes the steps of the note that speaks for it. If that's
-  from before the fork, it takes the undo steps of the first reversal on the customer's branch.
+- Each gained or lost change takes its steps from just one note, and no other change has a step.
+  - A lost change takes the steps of its first reversal on the target's branch, even if `removals`
+    lists a later one too. If there's none, it takes the undo steps of the note that speaks for it.
+  - A gained change takes the steps of the note that speaks for it. If both versions share that note,
+    it takes the undo steps of the first reversal on the customer's branch.
 - So if the target's branch introduces a change that the customer gains, they get that first note's
   item and steps, however often it was reversed and brought back.
 - The steps are all of those notes' steps, each note's as they were written: first the customer's
@@ -165,13 +168,14 @@ adds it. A side's *branch* is its releases after the last one that both versions
   change.
 - A plan lists drafts that exist, once each, and no other plan lists them.
 - A release has its plan's parent and notes, in order. Those notes are published with it and no
-  sooner, just as the drafts were, and it records each one's own effect.
+  sooner, just as the drafts were.
 - Only the first release has no parent, and every other comes after its parent.
 - No released note adds a change that its history has, or reverses one that it lacks.
 - The plan of a new version can be released unless it would break one of those last two rules
   (src/publishing.stet).
-- Only a release manager plans, publishes or corrects, and a developer edits only their own unplanned
-  drafts. The test of a role that this rests on, in src/access.stet, is only tested.
+- Nobody plans, publishes, corrects or edits a draft without passing the permission check in
+  src/access.stet. Whom that check lets through is only tested: a release manager for all of those,
+  and a developer just for their own unplanned drafts.
 - No route removes a release, a published note or a correction's record. None changes a record, a
   note's author, or a release's parent, time or list of notes.
 - A published note's words or mark change only along with a new record, which has the next number,
@@ -184,44 +188,47 @@ released note's.
 
 **A draft's words** (src/drafts.stet): the note that's made from a request has the title, details and
 steps that were sent. Steps that were left out are empty, or a released note's, and never a draft's.
+That it has the mark that was sent, and inherits the steps that it should, is only tested.
 
 **Who gets in** (src/main.stet): every route needs a signed-in member, except the six that are listed
 above for anyone. No route makes anyone an admin.
 
-**From the marks to the answer** (src/promises.stet and src/privacy.stet), for such data:
+**From the marks to the answer** (src/promises.stet and src/privacy.stet):
 - A fix that a customer has is never listed as new, through any chain of backports and reversals.
 - A change that both versions have, or that neither has, is in no item, removal or step. So one that
   was made and reversed between them appears nowhere, unless the customer has a backport of it to lose.
 - A change that only one of them has is listed once as gained or lost.
-- If the target's history begins with all of the customer's, as in a plain upgrade, everything that they
-  lose has a removal. No removal is ever about a change that they lack now, or will still have.
-- An answer depends only on the two versions' histories and their notes' words, and later releases
-  never change it.
-- Two servers that have the same releases, and whose notes now have the same marks and published
-  words, give the same answers, whichever corrections led there.
+- If the target descends from the customer's version, everything that they lose has a removal.
+- No removal is ever about a change that the customer lacks now, or will still have.
+- An answer depends only on the notes in the two versions' histories: their words, and which change
+  each adds or reverses. Later releases never change it, and a draft's words never affect it. A draft's
+  mark does count if a released note's marks lead through that draft.
+- Two servers give the same answers if they now have the same releases, published words and marks,
+  including their drafts' marks, whichever corrections led there.
 
 **Where the proofs stop:** They start from a draft as it's saved, and end at the answer before it's
-written as JSON. They're about calls that return, so they don't cover a limit on time, memory or
-disk, or a panic except as said above. They take the library's word for its tables and for who is
-signed in. The proofs about stored data start from an empty server, and nothing checks rows that
-another program saved.
+written as JSON. They trust the team's marks, so a backport that's marked as a new change counts as
+one. They don't cover running out of time, memory or disk, or a panic except as said above. They take
+the library's word for its tables and for who is signed in. The proofs about stored data start from an
+empty server, and nothing checks rows that another program saved.
 
 **Checked by the compiler:** src/customers.stet can't read or change the store itself. It calls
 `read_published`, which has no draft or plan. No route uses the permission by which a start removes an
 admin. That a route's own permission covers only lower roles is the library's rule.
 
-**Also checked on every write,** for the rows that change: who may make the change, a note's effect
-and the note that it's of, that a plan's drafts exist, a release's parent, notes and effects, that
-what's published stays, and that a corrected note has a true record. That notes fit their history is
-checked by the routes that release and correct them.
+**Also checked on every write,** for the rows that change: that the caller has permission, that a note
+does what its mark says, that a plan's drafts exist, that a release matches its plan, that what's
+published stays, and that a corrected note has a true record. That notes fit their history is checked
+by the routes that release and correct them.
 
 **Only tested:**
-- The JSON, the rest of accounts, the wording of refusals, which of its released original's steps a
-  note inherits, and that a valid draft or plan is accepted and saved as it was made.
+- The JSON, the rest of accounts, the wording of refusals, and that a valid draft or plan is accepted
+  and saved as it was sent.
 - `GET /releases`, `/releases/:version` and `/corrections`.
-- That a good correction is accepted, which refusal a bad one gets and the version that it names, and a
-  reply's `version` and `related`. These are compared with a model's on generated corrections, and the
-  answers afterward with those of a server where the notes were published as they now read.
+- That a good correction is accepted, which refusal a bad one gets and the version that it names, a
+  record's `version`, and a reply's `related`. These are compared with a model's on generated
+  corrections, and the answers afterward with those of a server where the notes were published as they
+  now read.
 - The whole server's answers, whose items, removals and steps are compared in order with a model's on
   generated histories.
 - That what's gained, what's lost and the steps have the same notes as if the changes that came back
