@@ -1,7 +1,7 @@
 import server/scenarios { Reply, TestClient, anonymous }
 import ./scenes {
   backport, change, hire, inheriting, listed, plan_version, reversal, rows, ship,
-  ship_search_that_returns, with_server,
+  ship_search_that_returns, with_server, with_steps,
 }
 
 with scenarios
@@ -140,6 +140,58 @@ test "a customer on another branch installs a change that came back, unless they
     ship(mia, "1.1", "1.0", [inheriting(mia, "backport", "Search in 1.x", search)])
     expect told("1.0.1", "2.2") == search_and_export
     expect told("1.1", "2.2") == only_export
+  })
+}
+
+// 1.0 - 2.0 - 2.1 - 2.2 - 2.3    1.0 has the old DB. 2.0 turns it off, and 2.1 back on. 2.2 adds
+// the new DB, and 2.3 drops the old one. Returns the id of the note that adds the old DB.
+fn ship_move_to_new_db(mia: TestClient) -> Text {
+  old_db = with_steps(mia, "change", "Old DB", none, ["Install old DB"], ["Remove old DB"])
+  ship(mia, "1.0", none, [old_db])
+  off = with_steps(mia, "reversal", "Old DB off", old_db, ["Turn off"], ["Turn on"])
+  ship(mia, "2.0", "1.0", [off])
+  ship(mia, "2.1", "2.0", [inheriting(mia, "reversal", "Old DB on", off)])
+  new_db = with_steps(mia, "change", "New DB", none, ["Copy old to new"], ["Copy new to old"])
+  ship(mia, "2.2", "2.1", [new_db])
+  ship(mia, "2.3", "2.2", [inheriting(mia, "reversal", "Drop old DB", old_db)])
+  old_db
+}
+
+test "a customer copies their data before the last reversal removes it" {
+  with_server(() => {
+    mia = hire("mia", "release_manager")
+    _ = ship_move_to_new_db(mia)
+    ship(mia, "1.1", "1.0", [])
+    for older in ["1.0", "1.1"] {
+      expect told(older, "2.3") == [
+        "gain 2.2 New DB",
+        "lose 1.0 Old DB",
+        "removal 2.0 Old DB off",
+        "removal 2.3 Drop old DB",
+        "apply 2.2 Copy old to new",
+        "apply 2.3 Remove old DB",
+      ]
+
+      expect told("2.3", older) == [
+        "gain 1.0 Old DB",
+        "lose 2.2 New DB",
+        "undo 2.3 Install old DB",
+        "undo 2.2 Copy new to old",
+      ]
+    }
+
+    expect listed(changes("1.0", "2.0"), "steps", "instruction") == ["Turn off"]
+    expect listed(changes("2.0", "2.3"), "steps", "instruction") == ["Copy old to new"]
+  })
+}
+
+test "if the last reversal has no steps, an earlier one's aren't used" {
+  with_server(() => {
+    mia = hire("mia", "release_manager")
+    old_db = ship_move_to_new_db(mia)
+    ship(mia, "2.2.1", "2.2", [with_steps(mia, "reversal", "Forget old DB", old_db, [], [])])
+    expect listed(changes("1.0", "2.2.1"), "steps", "instruction") == ["Copy old to new"]
+    expect listed(changes("2.2.1", "1.0"), "steps", "instruction") == ["Copy new to old"]
   })
 }
 

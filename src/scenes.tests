@@ -26,12 +26,23 @@ pub fn hire(name: Str, role: Str) -> TestClient {
   signed_in(name)
 }
 
-// Drafts a note, and returns its id. Its step is "do TITLE", and its undo step is "undo TITLE".
-fn draft(author: TestClient, kind: Str, title: Str, of: Text?) -> Text {
-  (steps, undo_steps): (List<Text>, List<Text>) = (["do {title}"], ["undo {title}"])
+// Drafts a note, and returns its id. A list that's none is left out.
+pub fn with_steps(
+  author: TestClient,
+  kind: Str,
+  title: Str,
+  of: Text?,
+  steps: List<Text>?,
+  undo_steps: List<Text>?,
+) -> Text {
   body = json.object().put("kind", kind).put("of", of).put("title", title)
   author.post("/drafts", body.put("steps", steps).put("undo_steps", undo_steps).finish())
     .text_at("id")
+}
+
+// Drafts a note whose step is "do TITLE", and whose undo step is "undo TITLE".
+fn draft(author: TestClient, kind: Str, title: Str, of: Text?) -> Text {
+  with_steps(author, kind, title, of, ["do {title}"], ["undo {title}"])
 }
 
 pub fn change(author: TestClient, title: Str) -> Text { draft(author, "change", title, none) }
