@@ -43,6 +43,16 @@ pub fn route(start: [Entry], target: [Entry]) -> Route {
     }
   }
 
+  // If I have a change, and skip its reversal and its return, neither of those gives me a step. Nor
+  // do they on the way back to a version that has it.
+  claim every at in result.applied {
+    if has(start, target[at].effect.change) { reverses_for_good(target, at) }
+  }
+
+  claim every at in result.undone {
+    if has(target, start[at].effect.change) { reverses_for_good(start, at) }
+  }
+
   // Exactly the notes that NOTES.md names are chosen.
   claim result.undone == to_undo(start, target)
   claim result.applied == to_apply(start, target)
@@ -122,6 +132,14 @@ pub fn route(start: [Entry], target: [Entry]) -> Route {
   proof is_to_undo(start, target, undone)
   proof is_to_apply(start, target, applied)
   Route { undone, applied }
+}
+
+// Whether this note reverses a change, and no later one brings it back.
+spec fn reverses_for_good(history: [Entry], at: Int) -> Bool {
+  Effect { change, adds } = history.get(at)?.effect else return false
+  not adds and every later in at + 1..history.size {
+    history[later].effect != Effect { change, adds: true }
+  }
 }
 
 // The positions in the customer's history of the notes that they undo, newest first.

@@ -99,3 +99,31 @@ test "a change that came back is dealt with as if it had never been reversed" (
   expect answer(start, target)
     == answer(never_reversed(start, base.size), never_reversed(target, base.size))
 }
+
+// The history without any reversal after `fork` that a return follows, or that return, if it's of
+// one of these changes.
+fn without_returns(all: [Entry], fork: Size, changes: [Text]) -> List<Entry> {
+  var branch = List<Entry>()
+  for entry in all[fork..] {
+    Effect { change, adds } = entry.effect
+    reversed_at = branch.find_where(earlier => earlier.effect == Effect { change, adds: false })
+    if adds and changes.has(change) and reversed_at is some(at) {
+      _ = branch.remove(at)
+    } else {
+      branch.push(entry)
+    }
+  }
+
+  copy all[..fork] + branch
+}
+
+test "skipping the reversal and the return of a change that I have leaves my steps as they were" (
+  common: List<Feature>,
+  leaving: List<Feature>,
+  arriving: List<Feature>,
+) {
+  base = toggled([], "1", common)
+  (start, target) = (toggled(base, "2", leaving), toggled(base, "3", arriving))
+  mine = start.map(entry => entry.effect.change).filter(change => is_on(start, change))
+  expect described(start, target) == described(start, without_returns(target, base.size, mine))
+}
