@@ -26,6 +26,7 @@
 9. My answer is just what it would have been if every note had been published as it now reads.
 10. When a release on my way takes a change from me, my answer gives the team's own words on that, and
     the version that did it.
+11. If I have a change, and skip its reversal and its return, neither of those gives me a step.
 
 ## Other rules
 - A version has one parent, and branches never merge. A fix reaches another branch, older or newer,
@@ -62,9 +63,9 @@
   its kind, and with or without steps. Removals are listed oldest first, in their own words.
 - If a lost change was reversed, brought back and reversed again on that branch, each reversal is listed.
 - A gained change takes the steps of the note that it's listed by. If that's a shared note, the customer
-  is going back past a reversal, and gets the undo steps of the first reversal on their own branch.
-- A lost change takes the steps of its first reversal on the target's branch. If there's none, it
-  takes the undo steps of the note that it's listed by.
+  is going back past a reversal, and gets the undo steps of the last reversal on their own branch.
+- A lost change takes the steps of its last reversal on the target's branch, even if that has none.
+  If there's no such reversal, it takes the undo steps of the note that it's listed by.
 - A customer who stops between a reversal and its return gets only the return's steps when they go on.
   The server can't tell them from someone who once had the change.
 - A note's id, which is public once it's released, shows when it was drafted.

@@ -121,7 +121,9 @@ of. If those are still a draft's, it gets 400 and has to give its own.
 A reversal and the return that follows it cancel out when both lie between the two versions, so a
 customer who skips a change, its reversal and its return gets the first note's words and steps. The
 server can't tell whether a change came back different, so **draft work that comes back needing other
-steps as a new change.**
+steps as a new change.** A customer who loses a change that was reversed more than once gets only the
+last reversal's steps, at that note's place, and going back gets only its undo steps. So **give each
+reversal all the steps that it needs.**
 
 A release manager can do all that a developer can, with anyone's drafts. Lists of releases,
 corrections, drafts and plans take `limit` and `cursor`, which is the `next` of the page before. A page
@@ -153,12 +155,14 @@ the last shared note that does.
 - Its removals are each note on the target's branch that reverses a lost change, and no other, oldest
   first. Each has that note's own id, version and published words.
 - Each gained or lost change takes its steps from just one note, and no other change has a step.
-  - A lost change takes the steps of its first reversal on the target's branch, even if `removals`
-    lists a later one too. If there's none, it takes the undo steps of the note that speaks for it.
+  - A lost change takes the steps of its last reversal on the target's branch, even if that has none.
+    If there's no such reversal, it takes the undo steps of the note that speaks for it.
   - A gained change takes the steps of the note that speaks for it. If both versions share that note,
-    it takes the undo steps of the first reversal on the customer's branch.
+    it takes the undo steps of the last reversal on the customer's branch.
 - So if the target's branch introduces a change that the customer gains, they get that first note's
   item and steps, however often it was reversed and brought back.
+- If the customer has a change, neither a return of it on the target's branch nor a reversal before
+  that return gives them a step. The same holds on the way back to a version that has the change.
 - The steps are all of those notes' steps, each note's as they were written: first the customer's
   own branch, newest first, and then the target's, oldest first.
 

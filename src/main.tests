@@ -92,7 +92,7 @@ fn expected_steps(start: ModelVersion, target: ModelVersion) -> List<Text> {
   arriving = target.notes.filter(note => not start.notes.has(note))
   var chosen = Set<Text>()
   for lost in start.extras(target) {
-    chosen.add(first_reversal(arriving, lost.feature) else lost.id)
+    chosen.add(last_reversal(arriving, lost.feature) else lost.id)
   }
 
   for gained in target.extras(start) {
@@ -100,7 +100,7 @@ fn expected_steps(start: ModelVersion, target: ModelVersion) -> List<Text> {
       if arriving.has(gained) {
         gained.id
       } else {
-        first_reversal(leaving, gained.feature) else panic("the customer's branch reversed it")
+        last_reversal(leaving, gained.feature) else panic("the customer's branch reversed it")
       }
     )
   }
@@ -111,8 +111,8 @@ fn expected_steps(start: ModelVersion, target: ModelVersion) -> List<Text> {
     + applied.flat_map(note => note.steps.map(step => "apply {step} {note.id} {note.version}"))
 }
 
-fn first_reversal(notes: [ModelNote], feature: Feature) -> Text? {
-  notes.first_where(note => note.feature == feature and not note.turns_on)?.id
+fn last_reversal(notes: [ModelNote], feature: Feature) -> Text? {
+  notes.last_where(note => note.feature == feature and not note.turns_on)?.id
 }
 
 // The notes on the way up that turn a feature off, if the customer goes from having it to not.

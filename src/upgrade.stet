@@ -129,6 +129,7 @@ pub fn route(start: [Entry], target: [Entry]) -> Route {
     }
   }
 
+  proof takes_only_final_reversals(start, target)
   proof is_to_undo(start, target, undone)
   proof is_to_apply(start, target, applied)
   Route { undone, applied }
@@ -136,6 +137,7 @@ pub fn route(start: [Entry], target: [Entry]) -> Route {
 
 // Whether this note reverses a change, and no later one brings it back.
 spec fn reverses_for_good(history: [Entry], at: Int) -> Bool {
+  opaque
   Effect { change, adds } = history.get(at)?.effect else return false
   not adds and every later in at + 1..history.size {
     history[later].effect != Effect { change, adds: true }
@@ -162,7 +164,7 @@ spec fn is_undone(start: [Entry], target: [Entry], at: Int) -> Bool {
       and every other in 0..target.size { not is_reversal_on_branch(target, start, other, change) }
   } else {
     // They go back past this reversal, to a change that the target has had since before the fork.
-    is_first_reversal(start, target, at, change)
+    is_last_reversal(start, target, at, change)
       and not has(start, change)
       and any given in 0..target.size {
         is_in_force(target, given)
@@ -179,14 +181,15 @@ spec fn is_applied(start: [Entry], target: [Entry], at: Int) -> Bool {
     // They gain the change that the target's branch first added here.
     is_source(target, start, at) and is_past_fork(start, target, at) and not has(start, change)
   } else {
-    // They lose a change that the target's branch first reversed here.
-    is_first_reversal(target, start, at, change) and has(start, change) and not has(target, change)
+    // They lose a change that the target's branch last reversed here.
+    is_last_reversal(target, start, at, change) and has(start, change) and not has(target, change)
   }
 }
 
-spec fn is_first_reversal(history: [Entry], other: [Entry], at: Int, change: Text) -> Bool {
-  is_reversal_on_branch(history, other, at, change)
-    and every earlier in 0..at { not is_reversal_on_branch(history, other, earlier, change) }
+spec fn is_last_reversal(history: [Entry], other: [Entry], at: Int, change: Text) -> Bool {
+  is_reversal_on_branch(history, other, at, change) and every later in at + 1..history.size {
+    not is_reversal_on_branch(history, other, later, change)
+  }
 }
 
 // Whether this note reverses `change`, and comes after `history` has forked from `other`.
@@ -195,8 +198,7 @@ spec fn is_reversal_on_branch(history: [Entry], other: [Entry], at: Int, change:
 }
 
 // Both maps go from a change to a position. `held` has the note that speaks for it. `reversals` has
-// its first reversal after the fork, since a later one only cancels a note that came after the fork
-// too.
+// its last reversal after the fork, since an earlier one and the return that follows it cancel out.
 data Branch { held: Map<Text, Size>, reversals: Map<Text, Size> }
 
 fn branch_of(history: [Entry], other: [Entry], fork: Size) -> Branch {
@@ -212,11 +214,11 @@ fn branch_of(history: [Entry], other: [Entry], fork: Size) -> Branch {
 
   claim every at in fork..history.size {
     history[at].effect.adds
-      or (result.reversals.get(history[at].effect.change) is some(first) and first <= at)
+      or (result.reversals.get(history[at].effect.change) is some(last) and last >= at)
   }
 
   var reversals = Map<Text, Size>()
-  for at in reverse fork..history.size {
+  for at in fork..history.size {
     if not history[at].effect.adds { reversals[history[at].effect.change] = at }
   }
 
@@ -254,6 +256,37 @@ proof fn stays_until_reversed(history: [Entry], other: [Entry], fork: Int, at: I
   claim at >= fork or has(other, history[at].effect.change) or any later in fork..other.size {
     other[later].effect == Effect { change: history[at].effect.change, adds: false }
   }
+}
+
+proof fn takes_only_final_reversals(start: [Entry], target: [Entry]) {
+  claim every at in 0..target.size {
+    if is_applied(start, target, at) and has(start, target[at].effect.change) {
+      reverses_for_good(target, at)
+    }
+  } by {
+    is_reversed_again(target, target[at].effect.change)
+  }
+
+  claim every at in 0..start.size {
+    if is_undone(start, target, at) and has(target, start[at].effect.change) {
+      reverses_for_good(start, at)
+    }
+  } by {
+    is_reversed_again(start, start[at].effect.change)
+  }
+}
+
+// If a history lacks a change, each note that adds it has a reversal after it.
+proof fn is_reversed_again(history: [Entry], change: Text) {
+  claim has(history, change) or every at in 0..history.size {
+    if history[at].effect == Effect { change, adds: true } {
+      any later in at + 1..history.size { history[later].effect == Effect { change, adds: false } }
+    }
+  }
+
+  decreases history.size
+
+  if history.size > 0 { is_reversed_again(history[..history.size - 1], change) }
 }
 
 proof fn is_to_undo(start: [Entry], target: [Entry], positions: [Int]) {

@@ -25,9 +25,9 @@ test "only a customer who has its backport hears of a fix that was made and reve
   expect described(entries("1.1", "+fix"), trunk) == "do 3-fix"
 }
 
-test "of two reversals, the first is followed" {
+test "of two reversals, the last is followed" {
   start = entries("1", "+a")
-  expect described(start, start + entries("2", "-a +b") + entries("3", "+a -a")) == "do 2-a, do 2+b"
+  expect described(start, start + entries("2", "-a +b") + entries("3", "+a -a")) == "do 2+b, do 3-a"
 }
 
 test "a reversal from before the fork isn't followed again" {
@@ -43,10 +43,10 @@ test "a lost change with no reversal is undone by the first note on the branch t
   ) == "undo 2+c, undo 2+b"
 }
 
-test "going back past two reversals undoes the first, unless the target made the change again" {
+test "going back past two reversals undoes the last, unless the target made the change again" {
   older = entries("1", "+a")
   newer = older + entries("2", "-a +a") + entries("3", "-a")
-  expect described(newer, older) == "undo 2-a"
+  expect described(newer, older) == "undo 3-a"
   expect described(newer, older + entries("1.1", "-a +a")) == "do 1.1+a"
 }
 
