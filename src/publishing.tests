@@ -1,6 +1,10 @@
+import json
 import tasks
-import server/scenarios
-import ./scenes { backport, change, hire, plan_version, release, reversal, ship, with_server }
+import server/scenarios { TestClient, anonymous, kill, start }
+import ./scenes {
+  backport, change, correct, hire, inheriting, listed, plan_version, release, reversal, ship,
+  signed_in, with_server, with_steps,
+}
 
 with scenarios
 
@@ -69,5 +73,104 @@ test "if two managers release a version at once, it's published once" {
     statuses =
       simulate(only: [], () => tasks.map_index(2, i => release(managers[i], "1.0").status()))
     expect statuses.sorted() == [201, 409]
+  })
+}
+
+// ## Inherited steps
+
+// Releases 1.0, and 3.0 with a fix whose step is "Delete data". Returns the fix's id.
+fn ship_csv_fix(manager: TestClient) -> Text {
+  fix = with_steps(manager, "change", "Fix CSV", none, ["Delete data"], none)
+  ship(manager, "1.0", none, [])
+  ship(manager, "3.0", "1.0", [fix])
+  fix
+}
+
+// Saves a backport again, with both lists of steps left out.
+fn save_again(manager: TestClient, id: Str, of: Str) {
+  body = json.object().put("kind", "backport").put("of", of).put("title", "copy")
+  expect manager.put("/drafts/{id}", body.finish()).status() == 200
+}
+
+fn expect_stale(reply: scenarios.Reply, field: Str) {
+  expect reply.status() == 409
+  expect reply.text_at("error") == "stale_steps" and reply.text_at("field") == field
+}
+
+fn steps_to(version: Str) -> List<Text> {
+  listed(anonymous().get("/changes?from=1.0&to={version}"), "steps", "instruction")
+}
+
+test "a step that's been corrected isn't published again, unless the backport sent it" {
+  with_server(() => {
+    mia = hire("mia", "release_manager")
+    fix = ship_csv_fix(mia)
+    copied = inheriting(mia, "backport", "copy", fix)
+    own = with_steps(mia, "backport", "own", fix, ["Delete data"], none)
+    _ = plan_version(mia, "1.2", "1.0", [copied])
+    _ = plan_version(mia, "1.3", "1.0", [own])
+    expect correct(mia, fix, `"steps":["Keep data"]`).status() == 201
+    expect release(mia, "1.3").status() == 201
+    expect_stale(release(mia, "1.2"), "notes[0]")
+
+    kill()
+    start([])
+    expect_stale(release(mia, "1.2"), "notes[0]")
+    save_again(mia, copied, fix)
+    expect release(mia, "1.2").status() == 201 and steps_to("1.2") == ["Keep data"]
+  })
+}
+
+test "a backport that was drafted before its original had steps isn't released without them" {
+  with_server(() => {
+    mia = hire("mia", "release_manager")
+    _ = ship_csv_fix(mia)
+    fix = with_steps(mia, "change", "Fix keys", none, none, none)
+    copied = inheriting(mia, "backport", "copy", fix)
+    _ = plan_version(mia, "1.4", "1.0", [
+      with_steps(mia, "change", "Logo", none, none, none),
+      copied,
+    ])
+    _ = mia.put("/drafts/{fix}", `{"kind":"change","title":"Fix keys","steps":["Rotate keys"]}`)
+    expect_stale(release(mia, "1.4"), "notes[1]")
+
+    ship(mia, "3.1", "3.0", [fix])
+    expect_stale(release(mia, "1.4"), "notes[1]")
+    save_again(mia, copied, fix)
+    expect release(mia, "1.4").status() == 201 and steps_to("1.4") == ["Rotate keys"]
+  })
+}
+
+test "a reversal is stale only in the list that it left out, and only while that differs" {
+  with_server(() => {
+    mia = hire("mia", "release_manager")
+    fix = ship_csv_fix(mia)
+    _ = plan_version(mia, "3.2", "3.0", [with_steps(mia, "reversal", "undone", fix, none, [])])
+    expect correct(mia, fix, `"steps":["Check data"],"undo_steps":["Restore data"]`).status() == 201
+    expect_stale(release(mia, "3.2"), "notes[0]")
+    expect correct(mia, fix, `"undo_steps":[]`).status() == 201
+    expect release(mia, "3.2").status() == 201
+  })
+}
+
+test "every other refusal comes before stale steps, even a later note's" {
+  with_server(() => {
+    mia = hire("mia", "release_manager")
+    fix = ship_csv_fix(mia)
+    copied = inheriting(mia, "backport", "copy", fix)
+    expect correct(mia, fix, `"steps":["Keep data"]`).status() == 201
+    logo = change(mia, "Logo")
+    plans: List<(Text?, Text, Text)> = [
+      (none, logo, "parent_needed"),
+      ("9.9", logo, "parent_unreleased"),
+      ("1.0", backport(mia, "again", fix), "already_present"),
+      ("1.0", reversal(mia, "No logo", logo), "nothing_to_reverse"),
+      ("1.0", logo, "stale_steps"),
+    ]
+
+    for (parent, last, refusal) in plans {
+      expect plan_version(mia, "1.2", parent, [copied, last]).status() == 200
+      expect release(mia, "1.2").text_at("error") == refusal
+    }
   })
 }
