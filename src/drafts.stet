@@ -7,7 +7,8 @@ import server/saved_state { Tx }
 import server/verbs { Verbs }
 import ./access
 import ./note {
-  Details, Kind, Mark, Note, Step, Steps, Title, Wording, checked_mark, effect_of, inherited_steps,
+  Details, Kind, LeftOut, Mark, Note, Step, Steps, Title, Wording, checked_mark, effect_of,
+  inherited_steps,
 }
 import ./paging { PageQuery }
 import ./published { Published }
@@ -74,6 +75,12 @@ fn DraftRequest.to_note(self, state: State, id: Str, author: Str) -> Note {
       and are_sent_or_released(result.wording.undo_steps, @undo_steps, state.published, @of)
   }
 
+  // A release checks each list that wasn't sent, and no other.
+  claim if succeeds {
+    result.left_out.steps == (@steps is none)
+      and result.left_out.undo_steps == (@undo_steps is none)
+  }
+
   mark = checked_mark(@kind, @of)
   original = if @of == id { none } else { state.original_of(mark) }
   effect = error.check_field("of", effect_of(id, @kind, original), "must be another note's id")
@@ -86,7 +93,8 @@ fn DraftRequest.to_note(self, state: State, id: Str, author: Str) -> Note {
     undo_steps: @undo_steps else inherit("undo_steps", undo_steps, is_of_draft),
   }
 
-  Note { author, mark, effect, wording }
+  left_out = LeftOut { steps: @steps is none, undo_steps: @undo_steps is none }
+  Note { author, mark, effect, wording, left_out }
 }
 
 // A draft's steps can't be copied, and mustn't be dropped unnoticed, so the author has to give

@@ -55,9 +55,11 @@ pub spec fn has_only_remarked(earlier: State, later: State, id: Text, mark: Mark
       (note, was) = (later.published.notes.row(key), earlier.published.notes.row(key))
       draft?.author == was_draft?.author
         and draft?.wording == was_draft?.wording
+        and draft?.left_out == was_draft?.left_out
         and draft?.mark == was_draft?.mark
         and note?.author == was?.author
         and note?.wording == was?.wording
+        and note?.left_out == was?.left_out
         and note?.mark == if key == id { some(mark) } else { was?.mark }
     }
 }

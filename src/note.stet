@@ -40,7 +40,16 @@ pub fn checked_mark(kind: Kind, of: Text?) -> Mark {
 // the note that first described it, however many backports and reversals lie between.
 pub data Effect { change: Text, adds: Bool }
 
-pub data Note { author: Text, mark: Mark, effect: Effect, wording: Wording }
+// Which lists of steps were left out when a note was last saved as a draft.
+pub data LeftOut { steps: Bool = false, undo_steps: Bool = false }
+
+pub data Note {
+  author: Text,
+  mark: Mark,
+  effect: Effect,
+  wording: Wording,
+  left_out: LeftOut = LeftOut {},  // A row that lacks this counts as having sent both.
+}
 
 // The parts of a note that a correction can change.
 pub data Reading { mark: Mark, wording: Wording }

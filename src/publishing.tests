@@ -174,3 +174,60 @@ test "every other refusal comes before stale steps, even a later note's" {
     }
   })
 }
+
+// Where a note's original is when its words change.
+type Stage = released | drafted | in_same_plan
+
+// Whether a draft that's saved with this body now gets the steps that `saved` did.
+fn saves_alike(author: TestClient, body: Str, saved: scenarios.Reply) -> Bool {
+  again = author.post("/drafts", body)
+  again.status() == 201
+    and ["steps", "undo_steps"].all(list => again.json_at(list) == saved.json_at(list))
+}
+
+test "a note is stale just if saving it again would give other steps, or be refused" {
+  (kind, stage) = (each("backport", "reversal"), each(Stage.all))
+  with_server(() => {
+    root = signed_in("root")
+    ship(root, "1.0", none, [])
+    for sent in ["neither", "steps", "undo_steps"] {
+      for gained in ["neither", "steps", "undo_steps"] {
+        (parent, version) = ("before-{sent}-{gained}", "{sent}-{gained}")
+        fix = with_steps(root, "change", "fix", none, none, none)
+        ship(root, parent, "1.0", if stage is :released { [fix] } else { [] })
+        body = with_list(json.object().put("kind", kind).put("of", fix), sent, "mine")
+        saved = root.post("/drafts", body)
+
+        // The notes ahead of it make it fit.
+        var notes: List<Text> = match stage {
+          :released => []
+          :drafted => [backport(root, "early", fix)]
+          :in_same_plan => [fix]
+        }
+
+        if kind == "backport" { notes.push(reversal(root, "undone", fix)) }
+        expect plan_version(root, version, parent, notes + [saved.text_at("id")]).status() == 200
+        if stage is :released {
+          fields = json.object().put("note", fix).put("reason", "A slip")
+          expect root.post("/corrections", with_list(fields, gained, "new")).status() == 201
+        } else {
+          fields = json.object().put("kind", "change")
+          expect root.put("/drafts/{fix}", with_list(fields, gained, "new")).status() == 200
+        }
+
+        if saves_alike(root, body, saved) {
+          expect release(root, version).status() == 201
+        } else {
+          expect_stale(release(root, version), "notes[{notes.size}]")
+        }
+      }
+    }
+  })
+}
+
+// Finishes a body with a new title, and with one step in this list, unless that's "neither".
+fn with_list(take fields: json.Writer, list: Str, step: Str) -> Text {
+  steps: List<Text> = [step]
+  titled = fields.put("title", "Reworded")
+  if list == "neither" { titled.finish() } else { titled.put(list, steps).finish() }
+}

@@ -212,6 +212,7 @@ pub State is saved_state.Stored {
     // Only a test that breaks a rule on purpose skips the proofs. See validity.stet.
     if not tx.skips_proof {
       proved require is_correction or after.published.extends(before.published)
+      proved require releases_only_current_steps(before, after)
       proof makes_no_circle(before, after)
       proved require if before.is_valid() { is_correction or keeps_originals(before, after) }
       proved require if before.is_valid() { after.is_valid() }
