@@ -27,6 +27,8 @@
 10. When a release on my way takes a change from me, my answer gives the team's own words on that, and
     the version that did it.
 11. If I have a change, and skip its reversal and its return, neither of those gives me a step.
+12. The steps that a note inherits are current when it's released. A draft whose last save didn't
+    record which lists it left out counts as having sent both.
 
 ## Other rules
 - A version has one parent, and branches never merge. A fix reaches another branch, older or newer,
@@ -52,6 +54,8 @@
 - A backport that leaves out `steps` or `undo_steps` gets a copy of its released original's each time
   it's saved, and a reversal gets them swapped. `[]` means none. A draft's steps are never copied: if
   the original is a draft that has some, the note is refused until it gives its own.
+- In a draft, a list of steps that's null counts as left out.
+- A note is stale only against the note that it's of, and not against that one's original.
 - If both versions have a change, it has no steps, even where the backport's differ from the original's.
 - A customer who has a backport of a fix that the target's branch made and reversed does lose it,
   and is told so.

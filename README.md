@@ -72,8 +72,8 @@ correction can't take back a secret.
 
 **Look over the notes in the reply's `related`.** They're the other released notes about the same
 change, in the order that they were published. Words change in the one note alone, so a backport or a
-reversal that copied a wrong step keeps it until it's corrected too. So does a draft, which `related`
-doesn't list.
+reversal that copied a wrong step keeps it until it's corrected too. `related` doesn't list drafts,
+but one that inherited the wrong step can't be released until it's saved again.
 
 A mark (`kind` and `of`) can become any other, as long as `of` is a released note. That changes no
 steps. Every note whose marks lead to this one follows it, so two changes can become one, or one two.
@@ -117,6 +117,12 @@ it serves any request. Their tokens and passwords then get 401. No request can r
 
 A reversal or a backport that leaves out `steps` or `undo_steps` takes them from the note that it's
 of. If those are still a draft's, it gets 400 and has to give its own.
+
+A release gets 409 `stale_steps` if a note left a list out, and saving it that way again would now give
+another list or be refused. `field` names the first such note, as `notes[0]`, and every other refusal
+comes first. Save the note again, or give it its own list. Lists that were sent are never stale, nor
+are those of a draft that was last saved by a build without this check. **A released backport never
+gets its original's later steps,** so it needs a correction of its own.
 
 A reversal and the return that follows it cancel out when both lie between the two versions, so a
 customer who skips a change, its reversal and its return gets the first note's words and steps. The

@@ -96,3 +96,11 @@ pub fn inherited_steps(kind: Kind, original: Note?) -> (Steps, Steps) {
     :reversal => (wording.undo_steps, wording.steps)
   }
 }
+
+// Whether a list that this note left out differs from the one that it would inherit now. A note
+// inherits only empty lists from a draft, so this includes one that would now be refused.
+pub fn Note.has_stale_steps(self, original: Note) -> Bool {
+  (steps, undo_steps) = inherited_steps(@mark.kind, original)
+  (@left_out.steps and @wording.steps != steps)
+    or (@left_out.undo_steps and @wording.undo_steps != undo_steps)
+}

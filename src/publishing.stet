@@ -37,6 +37,7 @@ fn publish(edit state: State, version: Str, now: Moment) {
   inherited = inherited_history(state.published, plan.parent)
   entries = publish_notes(edit state.drafts, edit state.published.notes, version, plan.notes)
   check_fit(inherited, entries)
+  check_steps(state, plan.notes)
   number = state.published.releases.size()
   state.published.releases.insert(version, Release {
     parent: plan.parent,
@@ -57,7 +58,7 @@ fn publish(edit state: State, version: Str, now: Moment) {
 }
 
 // Whether this version is planned and unreleased, has its parent released or is the first, and has
-// only notes that fit.
+// only notes that fit and whose inherited steps are current.
 spec fn is_ready(state: State, version: Text) -> Bool {
   plan = state.plans.row(version) else return false
   releases = state.published.releases
@@ -68,6 +69,7 @@ spec fn is_ready(state: State, version: Text) -> Bool {
 
   releases.row(version) is none
     and has_parent
+    and plan.notes.all(id => state.has_current_steps(id))
     and fits(
       state.published.history_of(plan.parent),
       planned_entries(state.drafts, version, plan.notes),
@@ -147,4 +149,19 @@ fn check_fit(inherited: [Entry], entries: [Entry]) {
   }
 
   fail error.with_field(refusal, "notes[{at}]")
+}
+
+// The copy isn't refreshed here, since that would publish steps that nobody has read in this note.
+fn check_steps(state: State, ids: [Text]) {
+  claim succeeds == ids.all(id => state.has_current_steps(id))
+
+  for at, id in ids {
+    note = state.find_note(id) else panic("a planned draft can't be deleted")
+    if state.original_of(note.mark) is some(original) and note.has_stale_steps(original) {
+      fail error.with_field(
+        error.conflict("inherits steps that have changed, so save it again", code: "stale_steps"),
+        "notes[{at}]",
+      )
+    }
+  }
 }

@@ -175,6 +175,36 @@ test "every other refusal comes before stale steps, even a later note's" {
   })
 }
 
+test "a refusal names the first stale note, and leaves the plan and its drafts as they were" {
+  with_server(() => {
+    mia = hire("mia", "release_manager")
+    fix = ship_csv_fix(mia)
+    stale = ["backport", "reversal"].map(kind => inheriting(mia, kind, "a", fix))
+    _ = plan_version(mia, "1.2", "1.0", [change(mia, "Logo")] + stale)
+    expect correct(mia, fix, `"steps":["Keep data"]`).status() == 201
+    paths = ["/drafts", "/plans", "/releases"]
+    seen = paths.map(path => mia.get(path).body)
+    expect_stale(release(mia, "1.2"), "notes[1]")
+    expect paths.map(path => mia.get(path).body) == seen
+  })
+}
+
+test "it's the last save of a note that says which lists it inherits" {
+  with_server(() => {
+    mia = hire("mia", "release_manager")
+    fix = ship_csv_fix(mia)
+    copied = backport(mia, "copy", fix)
+    _ = plan_version(mia, "1.2", "1.0", [copied])
+    save_again(mia, copied, fix)
+    expect correct(mia, fix, `"steps":["Keep data"]`).status() == 201
+    expect_stale(release(mia, "1.2"), "notes[0]")
+
+    fields = json.object().put("kind", "backport").put("of", fix)
+    _ = mia.put("/drafts/{copied}", with_list(fields, "steps", "Delete data"))
+    expect release(mia, "1.2").status() == 201 and steps_to("1.2") == ["Delete data"]
+  })
+}
+
 // Where a note's original is when its words change.
 type Stage = released | drafted | in_same_plan
 
