@@ -1,5 +1,5 @@
 import server/scenarios { anonymous }
-import ./scenes { add_member, hire, signed_in, try_login, with_server }
+import ./scenes { add_member, hire, rows, signed_in, try_login, with_server }
 
 with scenarios
 
@@ -18,6 +18,22 @@ test "only a release manager adds members, and nobody adds an admin" {
     expect add_member(mia, "max", "release_manager").text_at("role") == "release_manager"
     expect add_member(mia, "max", "developer").status() == 409
     expect dev.get("/members").int_at("members.size") == 4
+  })
+}
+
+test "only the admin adds a release manager" {
+  with_server(() => {
+    mia = hire("mia", "release_manager")
+    for name in ["max", "ｍｉａ", "mia"] {
+      expect add_member(mia, name, "release_manager").status() == 403
+    }
+
+    expect mia.post("/members", `{"name":"max","password":"x","role":"release_manager"}`).status()
+      == 403
+    expect add_member(mia, "dev", "developer").status() == 201
+    expect rows(mia.get("/members"), "members", ["name", "role"])
+      == ["root admin", "mia release_manager", "dev developer"]
+    expect add_member(signed_in("root"), "max", "release_manager").status() == 201
   })
 }
 
