@@ -32,6 +32,11 @@ fn add_routes(edit router: http.Router<Text>) {
   // A member is only removed by a higher role, so the admin has to outrank whoever a route adds.
   claim before members.set_role(_, _, rank, _, _) { rank < Role.admin.rank }
 
+  // Nobody hands on their own role, or it would outlast the removal of a stolen account.
+  claim before members.set_role(_, _, rank, permission, _) {
+    any members.as_staff(giver) returned given { given == permission and rank < giver.role }
+  }
+
   // Only a start may remove a member without outranking them.
   claim never uses members.allowed_by_app
 
