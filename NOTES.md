@@ -29,6 +29,7 @@
 11. If I have a change, and skip its reversal and its return, neither of those gives me a step.
 12. The steps that a note inherits are current when it's released. A draft whose last save didn't
     record which lists it left out counts as having sent both.
+13. Only the admin adds a release manager, so a stolen manager's role ends with their account.
 
 ## Other rules
 - A version has one parent, and branches never merge. A fix reaches another branch, older or newer,
@@ -79,6 +80,7 @@
 - A draft is in at most one plan. While it is, only a release manager can rewrite it, and nobody can
   delete it.
 - A draft that another note reverses or backports can be reworded, but not deleted or marked anew.
+- A release manager who tries to add another gets 403 even if the name is taken or the password is weak.
 - If a start finds that `ADMIN_NAME` is a member's, that name never adds an admin, even once the
   member is gone. A new name whose password wasn't accepted can be tried again.
 - An admin comes only from the server's settings. A member can remove only a lower role, so it takes

@@ -98,6 +98,9 @@ it serves any request. Their tokens and passwords then get 401. No request can r
 2. **Look over `GET /members`, and remove anyone whom you don't know.** Those whom the old admin added
    stay, and a release manager can publish. The old admin's drafts, plans and releases stay too.
 
+If a release manager's account is stolen, the admin removes it. Look over `GET /members` then too, since
+the developers whom it added stay, as do any release managers whom it added under an earlier build.
+
 ## Routes
 | Who | Route | What it does |
 |-|-|-|
@@ -113,7 +116,7 @@ it serves any request. Their tokens and passwords then get 401. No request can r
 | Release manager | `PUT`, `DELETE /plans/:version` | A plan is a `parent` and its `notes`, which are drafts' ids in order |
 | | `POST /releases` | Takes `version`, and publishes that plan. Its parent and list of notes never change |
 | | `POST /corrections` | Takes `note`, `reason`, and any of `title`, `details`, `steps`, `undo_steps`, `kind` and `of`. Gives the record, and `related` |
-| | `POST /members`, `DELETE /members/:id` | The first takes `name`, `password` and `role` (`developer` or `release_manager`) |
+| | `POST /members`, `DELETE /members/:id` | The first takes `name`, `password` and `role` (`developer` or `release_manager`). Only the admin adds or removes a release manager, and others get 403 |
 
 A reversal or a backport that leaves out `steps` or `undo_steps` takes them from the note that it's
 of. If those are still a draft's, it gets 400 and has to give its own.
@@ -201,7 +204,8 @@ steps that were sent. Steps that were left out are empty, or a released note's, 
 That it has the mark that was sent, and inherits the steps that it should, is only tested.
 
 **Who gets in** (src/main.stet): every route needs a signed-in member, except the six that are listed
-above for anyone. No route makes anyone an admin.
+above for anyone. No route makes anyone an admin, or gives a role that isn't below its caller's. So
+only the admin adds a release manager.
 
 **From the marks to the answer** (src/promises.stet and src/privacy.stet):
 - A fix that a customer has is never listed as new, through any chain of backports and reversals.

@@ -1,4 +1,5 @@
 // The team's accounts. Nobody joins by themselves, and customers need no account.
+import error
 import json { Json }
 import server/account { Password }
 import server/http { Anyone, Created, NoLimit, Reply, Request, Response, SignedIn, Staff }
@@ -68,6 +69,11 @@ GivenRole is Json
 data NewMember is Json { name: Text, password: Text, role: GivenRole }
 
 fn add(caller: Staff<Text>, request: Request, new: NewMember) -> Response {
+  // The library would let the caller give their own role.
+  if new.role.team_role.rank >= caller.role {
+    fail error.forbidden("only the admin adds a release manager")
+  }
+
   password = members.hash_password(new.password, database)
   database.write(request, caller, (_, tx) => {
     role = new.role.team_role

@@ -15,7 +15,8 @@ test "only a release manager adds members, and nobody adds an admin" {
 
     expect try_login("eve", "eve password").status() == 401
 
-    expect add_member(mia, "max", "release_manager").text_at("role") == "release_manager"
+    expect add_member(signed_in("root"), "max", "release_manager").text_at("role")
+      == "release_manager"
     expect add_member(mia, "max", "developer").status() == 409
     expect dev.get("/members").int_at("members.size") == 4
   })
@@ -40,7 +41,7 @@ test "only the admin adds a release manager" {
 test "a member is removed only by a higher role, and is then shut out" {
   with_server(() => {
     mia = hire("mia", "release_manager")
-    id = add_member(mia, "max", "release_manager").text_at("id")
+    id = add_member(signed_in("root"), "max", "release_manager").text_at("id")
     max = signed_in("max")
     expect mia.delete("/members/{id}").status() == 403
     expect signed_in("root").delete("/members/{id}").status() == 204
