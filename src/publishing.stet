@@ -7,22 +7,25 @@ import ./history { Entry, fits }
 import ./note { Effect, Notes }
 import ./published { Published, Release, history_is_kept }
 import ./state { database, State }
+import ./version { Version }
 
 pub fn add_routes(edit router: http.Router<Text>) {
+  // allow(mass-assignment): the plan that's sent is only compared.
   router.with(http.Options { cpu: 1s }, group => group.write("POST /releases", create))
 }
 
-data NewRelease is Json { version: Text }
+// `plan` is the one that the manager reviewed.
+data NewRelease is Json { version: Text, plan: Version? }
 data ReleaseCreated is Json { version: Text, released_at: Moment }
 
 fn create(caller: Staff<Text>, request: Request, new: NewRelease) -> Response {
   database.write(request, caller, (state, tx) => {
-    publish(edit state, new.version, tx.now)
+    publish(edit state, new.version, new.plan, tx.now)
     Created(ReleaseCreated { version: new.version, released_at: tx.now }).respond()
   })
 }
 
-fn publish(edit state: State, version: Str, now: Moment) {
+fn publish(edit state: State, version: Str, reviewed: Version?, now: Moment) {
   // A plan that's ready is never refused, and no other is released.
   claim if (old state).is_valid() { succeeds == is_ready(old state, version) }
   claim if succeeds {
@@ -30,6 +33,13 @@ fn publish(edit state: State, version: Str, now: Moment) {
   }
 
   claim if succeeds and (old state).published.is_valid() { state.published.has_fitting_notes() }
+
+  // If I send the plan that I reviewed, no other is released.
+  claim if succeeds and reviewed is some(sent) {
+    state.published.releases.row(version) is some(release)
+      and release.parent == sent.parent
+      and release.entries.map(entry => entry.note) == sent.notes
+  }
 
   spec earlier = state.published
   state.check_unreleased(version)
