@@ -30,6 +30,7 @@
 12. The steps that a note inherits are current when it's released. A draft whose last save didn't
     record which lists it left out counts as having sent both.
 13. Only the admin adds a release manager, so a stolen manager's role ends with their account.
+14. If I send the plan that I reviewed, no other is released.
 
 ## Other rules
 - A version has one parent, and branches never merge. A fix reaches another branch, older or newer,
@@ -77,6 +78,8 @@
 - A note's own steps always run in the order they were written, and so do its undo steps.
 - A version is released after its parent, and only the first has none. Names say nothing of order.
 - A release is refused if a note adds a change that its history has, or reverses one that it lacks.
+- The ids in a release's `plan` are only compared. One that's repeated or isn't a draft's gets 409
+  `plan_changed`, and not 400.
 - A draft is in at most one plan. While it is, only a release manager can rewrite it, and nobody can
   delete it.
 - A draft that another note reverses or backports can be reworded, but not deleted or marked anew.

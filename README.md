@@ -18,7 +18,7 @@ field() { sed "s/.*\"$1\":\"\([^\"]*\)\".*/\1/"; }
 token=$(curl -s $url/login --json '{"name":"root","password":"a long password"}' | field token)
 team() { curl -s -X "$1" "$url$2" -H "Authorization: Bearer $token" --json "$3"; echo; }
 draft() { team POST /drafts "$1" | field id; }
-ship() { team PUT "/plans/$1" "$2"; team POST /releases '{"version":"'$1'"}'; }
+ship() { team PUT "/plans/$1" "$2"; team POST /releases '{"version":"'$1'","plan":'"$2"'}'; }
 
 fix=$(draft '{"kind":"change","title":"Fix the login leak"}')
 copy=$(draft '{"kind":"backport","of":"'$fix'","title":"Fix the login leak in 1.x"}')
@@ -114,9 +114,15 @@ the developers whom it added stay, as do any release managers whom it added unde
 | | `GET /drafts`, `/drafts/:id`, `/plans`, `/plans/:version`, `/members` | Reads the team's work |
 | | `POST /password`, `/logout` | The first takes `old_password` and `new_password` |
 | Release manager | `PUT`, `DELETE /plans/:version` | A plan is a `parent` and its `notes`, which are drafts' ids in order |
-| | `POST /releases` | Takes `version`, and publishes that plan. Its parent and list of notes never change |
+| | `POST /releases` | Takes `version` and optionally `plan`, and publishes the saved plan. Its parent and list of notes never change |
 | | `POST /corrections` | Takes `note`, `reason`, and any of `title`, `details`, `steps`, `undo_steps`, `kind` and `of`. Gives the record, and `related` |
 | | `POST /members`, `DELETE /members/:id` | The first takes `name`, `password` and `role` (`developer` or `release_manager`). Only the admin adds or removes a release manager, and others get 403 |
+
+**Send the `plan` that you reviewed with a release,** in the form that `PUT /plans/:version` takes. If
+the saved plan's parent, notes or order differ, the release gets 409 `plan_changed`. Only bad input,
+access, `released` and a missing plan are refused ahead of that. Left out or null, it checks nothing.
+It doesn't cover a draft's words, which its author can rewrite until it's planned, and a release
+manager until it's released.
 
 A reversal or a backport that leaves out `steps` or `undo_steps` takes them from the note that it's
 of. If those are still a draft's, it gets 400 and has to give its own.

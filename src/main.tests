@@ -5,8 +5,8 @@ import server/access_test { Customer }
 import server/request_search
 import server/scenarios { Reply, TestClient, anonymous }
 import ./scenes {
-  backport, change, correct, hire, listed, plan_version, release, remark, reversal, rows, ship,
-  signed_in, with_server,
+  backport, change, correct, hire, listed, plan_version, release, release_reviewed, remark,
+  reversal, rows, ship, signed_in, with_server,
 }
 
 with scenarios
@@ -243,7 +243,9 @@ fn set_up_team(name: Str) -> Customer {
   parent = listed(anonymous().get("/releases"), "releases", "version").first()
   copied = backport(developer, "released copy", fix)
   (on, off, back) = (change(developer, "on"), change(developer, "off"), change(developer, "back"))
-  ship(manager, "{name}1", parent, [copied, on, off, back])
+  notes: List<Text> = [copied, on, off, back]
+  _ = plan_version(manager, "{name}1", parent, notes)
+  expect release_reviewed(manager, "{name}1", parent, notes).status() == 201
   _ = correct(manager, copied, `"details":"Corrected"`)
   _ = remark(manager, off, "reversal", on)
   _ = remark(manager, back, "backport", on)

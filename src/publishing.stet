@@ -27,7 +27,7 @@ fn create(caller: Staff<Text>, request: Request, new: NewRelease) -> Response {
 
 fn publish(edit state: State, version: Str, reviewed: Version?, now: Moment) {
   // A plan that's ready is never refused, and no other is released.
-  claim if (old state).is_valid() { succeeds == is_ready(old state, version) }
+  claim if (old state).is_valid() { succeeds == is_ready(old state, version, reviewed) }
   claim if succeeds {
     state.published.releases.row(version)?.released_at == now and state.plans.row(version) is none
   }
@@ -44,6 +44,10 @@ fn publish(edit state: State, version: Str, reviewed: Version?, now: Moment) {
   spec earlier = state.published
   state.check_unreleased(version)
   plan = error.found(state.plans.get(version))
+  if reviewed is some(sent) and sent != plan {
+    fail error.conflict("the saved plan differs from the one that was sent", code: "plan_changed")
+  }
+
   inherited = inherited_history(state.published, plan.parent)
   entries = publish_notes(edit state.drafts, edit state.published.notes, version, plan.notes)
   check_fit(inherited, entries)
@@ -67,9 +71,9 @@ fn publish(edit state: State, version: Str, reviewed: Version?, now: Moment) {
   state.plans.remove(version)
 }
 
-// Whether this version is planned and unreleased, has its parent released or is the first, and has
-// only notes that fit and whose inherited steps are current.
-spec fn is_ready(state: State, version: Text) -> Bool {
+// Whether this version is unreleased, is planned as it was reviewed, has its parent released or is
+// the first, and has only notes that fit and whose inherited steps are current.
+spec fn is_ready(state: State, version: Text, reviewed: Version?) -> Bool {
   plan = state.plans.row(version) else return false
   releases = state.published.releases
   has_parent = match plan.parent {
@@ -78,6 +82,7 @@ spec fn is_ready(state: State, version: Text) -> Bool {
   }
 
   releases.row(version) is none
+    and (reviewed is none or reviewed == plan)
     and has_parent
     and plan.notes.all(id => state.has_current_steps(id))
     and fits(

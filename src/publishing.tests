@@ -2,8 +2,8 @@ import json
 import tasks
 import server/scenarios { TestClient, anonymous, kill, start }
 import ./scenes {
-  backport, change, correct, hire, inheriting, listed, plan_version, release, reversal, ship,
-  signed_in, with_server, with_steps,
+  backport, change, correct, hire, inheriting, listed, plan_version, release, release_reviewed,
+  reversal, ship, signed_in, with_server, with_steps,
 }
 
 with scenarios
@@ -264,11 +264,6 @@ fn with_list(take fields: json.Writer, list: Str, step: Str) -> Text {
 
 // ## The plan that was reviewed
 
-fn release_reviewed(manager: TestClient, parent: Text?, notes: List<Text>) -> scenarios.Reply {
-  plan = json.object().put("parent", parent).put("notes", notes)
-  manager.post("/releases", json.object().put("version", "6.0").object("plan", plan).finish())
-}
-
 test "a manager who sends the plan that they reviewed releases no other" {
   with_server(() => {
     (mia, max) = (hire("mia", "release_manager"), hire("max", "release_manager"))
@@ -286,15 +281,15 @@ test "a manager who sends the plan that they reviewed releases no other" {
 
     for (parent, notes) in others {
       replaced = plan_version(max, "6.0", parent, notes)
-      refused = release_reviewed(mia, "1.0", [a, b])
+      refused = release_reviewed(mia, "6.0", "1.0", [a, b])
       expect refused.status() == 409 and refused.text_at("error") == "plan_changed"
       expect anonymous().get("/releases/6.0").status() == 404
       expect mia.get("/plans/6.0").body == replaced.body
     }
 
     expect plan_version(max, "6.0", "1.0", [a, b]).status() == 200
-    expect release_reviewed(mia, "1.0", [a, b]).status() == 201
-    again = release_reviewed(mia, "1.0", [a, b])
+    expect release_reviewed(mia, "6.0", "1.0", [a, b]).status() == 201
+    again = release_reviewed(mia, "6.0", "1.0", [a, b])
     expect again.status() == 409 and again.text_at("error") == "released"
   })
 }
@@ -303,15 +298,15 @@ test "bad input, access and a missing plan are refused first, and a null plan ch
   with_server(() => {
     (mia, ann) = (hire("mia", "release_manager"), hire("ann", "developer"))
     ship(mia, "1.0", none, [])
-    expect release_reviewed(mia, "1.0", []).status() == 404
+    expect release_reviewed(mia, "6.0", "1.0", []).status() == 404
     _ = plan_version(mia, "6.0", "1.0", [])
-    expect release_reviewed(ann, "2.0", []).status() == 403
-    expect release_reviewed(mia, "1 0", []).text_at("field") == "plan.parent"
+    expect release_reviewed(ann, "6.0", "2.0", []).status() == 403
+    expect release_reviewed(mia, "6.0", "1 0", []).text_at("field") == "plan.parent"
     expect mia.post("/releases", `{"version":"6.0","plan":{"parent":"1.0"}}`).status() == 400
 
     // A draft that was reviewed may have been deleted since.
-    expect release_reviewed(mia, "1.0", ["gone"]).text_at("error") == "plan_changed"
-    expect release_reviewed(mia, none, []).text_at("error") == "plan_changed"
+    expect release_reviewed(mia, "6.0", "1.0", ["gone"]).text_at("error") == "plan_changed"
+    expect release_reviewed(mia, "6.0", none, []).text_at("error") == "plan_changed"
     expect mia.post("/releases", `{"version":"6.0","plan":null}`).status() == 201
   })
 }
@@ -322,7 +317,7 @@ test "if a plan is replaced as it's released, just one of those happens" {
     embargoed = change(max, "Embargoed")
     _ = plan_version(mia, "6.0", none, [])
     statuses = simulate(only: [], () => tasks.map_index(2, i => match i {
-      0 => release_reviewed(mia, none, []).status()
+      0 => release_reviewed(mia, "6.0", none, []).status()
       else => plan_version(max, "6.0", none, [embargoed]).status()
     }))
 

@@ -63,6 +63,17 @@ pub fn release(manager: TestClient, version: Str) -> Reply {
   manager.post("/releases", json.object().put("version", version).finish())
 }
 
+// Releases a version only if this is its plan.
+pub fn release_reviewed(
+  manager: TestClient,
+  version: Str,
+  parent: Text?,
+  notes: List<Text>,
+) -> Reply {
+  plan = json.object().put("parent", parent).put("notes", notes)
+  manager.post("/releases", json.object().put("version", version).object("plan", plan).finish())
+}
+
 // Plans a version and releases it.
 pub fn ship(manager: TestClient, version: Str, parent: Text?, notes: List<Text>) {
   expect plan_version(manager, version, parent, notes).status() == 200

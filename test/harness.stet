@@ -19,6 +19,7 @@ pub data Draft is Json {
 
 data Drafted is Json { id: Text }
 pub data Plan is Json { parent: Text?, notes: List<Text> }
+data NewRelease is Json { version: Text, plan: Plan }
 data Release is Json { version: Text }
 
 pub data Item is Json { note: Text }
@@ -84,7 +85,7 @@ pub fn ship(team: web.Client, version: Str, plan: Plan) {
     body: :json(json.encode(plan)),
   })
 
-  _ = team.post_json<Release>("/releases", json.encode(Release { version }))
+  _ = team.post_json<Release>("/releases", json.encode(NewRelease { version, plan }))
 }
 
 pub fn changes(customer: web.Client, from: Str, to: Str) -> Summary {
