@@ -147,3 +147,17 @@ test "if a draft is deleted and backported at once, just one of those happens" {
     expect statuses == [204, 400] or statuses == [409, 201]
   })
 }
+
+test "of two drafts that a developer saves at once, just one can be their 1,000th" {
+  set_time_limit(120s)
+  with_server(() => {
+    ann = hire("ann", "developer")
+    body = `{"kind":"change","title":"a"}`
+    for _ in 0..999 { expect ann.post("/drafts", body).status() == 201 }
+
+    replies = simulate(only: [], () => tasks.map_index(2, _ => ann.post("/drafts", body)))
+    expect replies.map(reply => reply.status()).sorted() == [201, 409]
+    expect ann.post("/drafts", body).text_at("error") == "too_many_drafts"
+    expect ann.post("/drafts", `{"kind":"backport","of":"nothing","title":"a"}`).status() == 400
+  })
+}

@@ -6,6 +6,7 @@ import settings
 import web
 
 data Login is Json { name: Text, password: Text }
+data NewMember is Json { name: Text, password: Text, role: Text }
 data Session is Json { token: Text }
 
 pub data Draft is Json {
@@ -17,7 +18,7 @@ pub data Draft is Json {
   undo_steps: List<Text> = [],
 }
 
-data Drafted is Json { id: Text }
+data Added is Json { id: Text }
 pub data Plan is Json { parent: Text?, notes: List<Text> }
 data NewRelease is Json { version: Text, plan: Plan }
 data Release is Json { version: Text }
@@ -34,17 +35,17 @@ pub data Summary is Json {
 pub const most_notes = 1_000
 pub const most_steps = 100
 const admin_name: Literal = "root"
-const admin_password: Literal = "a long password"
+const password: Literal = "a long password"
 
 // Starts the server, and waits until it says that it's ready.
-pub fn start() -> exec.Child {
+pub fn start(more_settings: [exec.EnvVar] = []) -> exec.Child {
   program = settings.program("PROGRAM") else panic("PROGRAM isn't set")
   options = exec.Start {
     output: :pipe,
     settings: [
       exec.EnvVar { name: "ADMIN_NAME", value: "{admin_name}" },
-      exec.EnvVar { name: "ADMIN_PASSWORD", value: "{admin_password}" },
-    ],
+      exec.EnvVar { name: "ADMIN_PASSWORD", value: "{password}" },
+    ] + more_settings,
     overrides: exec.any_environment(),
   }
 
@@ -55,8 +56,16 @@ pub fn start() -> exec.Child {
 
 pub fn anonymous() -> web.Client { web.Client { site: web.site(url()) } }
 
-pub fn admin() -> web.Client {
-  login = Login { name: admin_name, password: admin_password }
+pub fn admin() -> web.Client { signed_in(admin_name) }
+
+// Adds a member with this role, and logs them in.
+pub fn hire(name: Str, role: Str) -> web.Client {
+  _ = admin().post_json<Added>("/members", json.encode(NewMember { name, password, role }))
+  signed_in(name)
+}
+
+fn signed_in(name: Str) -> web.Client {
+  login = Login { name, password }
   token = anonymous().post_json<Session>("/login", json.encode(login)).token
   web.Client { site: web.site(url()), auth: web.bearer_from_secret(copy token, url()) }
 }
@@ -65,7 +74,7 @@ fn url() -> Url { settings.url("URL") else panic("URL isn't set") }
 
 // Returns the draft's id.
 pub fn save_draft(team: web.Client, draft: Draft) -> Text {
-  team.post_json<Drafted>("/drafts", json.encode(draft)).id
+  team.post_json<Added>("/drafts", json.encode(draft)).id
 }
 
 pub fn largest_draft() -> Draft {
@@ -79,12 +88,15 @@ pub fn largest_draft() -> Draft {
   }
 }
 
-pub fn ship(team: web.Client, version: Str, plan: Plan) {
+pub fn save_plan(team: web.Client, version: Str, plan: Plan) {
   _ = team.request("/plans/{version}", web.Request {
     method: "PUT",
     body: :json(json.encode(plan)),
   })
+}
 
+pub fn ship(team: web.Client, version: Str, plan: Plan) {
+  save_plan(team, version, plan)
   _ = team.post_json<Release>("/releases", json.encode(NewRelease { version, plan }))
 }
 
