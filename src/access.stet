@@ -22,3 +22,6 @@ pub fn is_release_manager(tx: Tx) -> Bool { tx.role >= Role.release_manager.rank
 pub fn may_edit(tx: Tx, draft: Note, is_planned: Bool) -> Bool {
   is_release_manager(tx) or (draft.author == tx.user_id and not is_planned)
 }
+
+// How many drafts a developer may have. They're kept in memory, which customers' answers need too.
+pub const draft_quota = 1_000

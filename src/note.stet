@@ -56,11 +56,12 @@ pub data Reading { mark: Mark, wording: Wording }
 
 pub fn Note.reading(self) -> Reading { Reading { mark: @mark, wording: @wording } }
 
-pub data NoteIndexes { of: store.Index<Text> }
+pub data NoteIndexes { of: store.Index<Text>, author: store.Index<Text> }
 
 pub NoteIndexes is store.Indexes<Text, Note> {
   fn add_keys(edit self, _id: Text, note: Note) {
     if note.mark.of is some(id) { @of.add(id) }
+    @author.add(note.author)
   }
 }
 

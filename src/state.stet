@@ -65,6 +65,19 @@ pub State is saved_state.Stored {
     kept_true_author = tx.keeps_rule("a note's author is whoever drafted it", true_author)
     proved require kept_true_author
 
+    // Someone who was over it before there was a quota can still rewrite and delete.
+    within_quota = drafts.all_new_values(
+      before.drafts,
+      note => note.author,
+      author => {
+        access.is_release_manager(tx)
+          or drafts.count_by(it => it.author, author) <= access.draft_quota
+      },
+    )
+
+    kept_within_quota = tx.keeps_rule("a developer adds no draft beyond their quota", within_quota)
+    proved require kept_within_quota
+
     edited_by_right = drafts.all_changes(before.drafts, (id, was, _) => {
       access.may_edit(tx, was else return true, before.planned_version(id) is not none)
     })

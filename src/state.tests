@@ -67,6 +67,31 @@ test "nobody drafts a note in another's name" {
     == "a note's author is whoever drafted it"
 }
 
+// Returns the rule that's broken by this edit of Bo's, once Bo has drafts "0", "1" and so on.
+fn broken_with_drafts(count: Int, role: Role, make_edit: fn(edit State)) -> Text? {
+  var before = sample_state()
+  for i in 0..count { before.drafts.insert("{i}", change_by("bo", "{i}")) }
+  broken_rule_from(before, "bo", role, make_edit)
+}
+
+test "only a developer has a quota, and it counts just their own drafts" {
+  (count, role) = (each(999, 1_000, 1_005), each(Role.all))
+  broken =
+    broken_with_drafts(count, role, state => state.drafts.insert("new", change_by("bo", "new")))
+  if role is :developer and count >= 1_000 {
+    expect broken == "a developer adds no draft beyond their quota"
+  } else {
+    expect broken is none
+  }
+}
+
+test "a developer who's already over the quota can rewrite and delete" {
+  expect broken_with_drafts(1_005, :developer, state => state.drafts.remove("0")) is none
+  expect broken_with_drafts(1_005, :developer, state => {
+    _ = state.drafts.update("0", draft => draft.wording.title = "Reworded")
+  }) is none
+}
+
 test "only its author or a release manager edits a draft" {
   expect broken_rule("ann", :developer, state => state.drafts.remove("copy")) is none
   expect broken_rule("mia", :release_manager, state => state.drafts.remove("copy")) is none
