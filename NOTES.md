@@ -47,8 +47,7 @@
 - In a correction, a field that's null counts as left out, and an `of` with no `kind` gets 400 on `kind`.
 - The record of a correction shows `of` only while that names a released note, so an old record gains
   it when that draft is released. It doesn't say who made the correction.
-- Drafts have no quota, so one developer can draft until others' drafts get 507. Customers still get
-  answers, and a release manager can remove that developer and their drafts.
+- A draft that's bad input gets 400, even from a developer who's at their quota.
 - An answer of much over 100 MB gets 507.
 - A reversal or a backport can be of any note, including a draft, a backport or a reversal. Reversing
   a reversal brings the change back.

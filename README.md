@@ -151,6 +151,10 @@ the largest notes, or 4,000 that each have as large a removal. Answers for the p
 add up to its own: they can show a change that's later reversed, list a fix as lost and then as new, or
 give a return's steps without those of the change that it brings back.
 
+A developer who has 1,000 or more drafts of their own, planned or not, gets 409 `too_many_drafts` from
+`POST /drafts`. They can still rewrite and delete. Release managers and the admin have no quota, and
+nothing limits the team's total, so **full memory can still stop large answers,** with 503.
+
 A correction takes about 10 ms among 100,000 released notes. One of a mark also rewrites each note
 that follows, while other writes wait: 0.6 s for 50,000 short ones, and 9 s for 40,000 of the largest.
 

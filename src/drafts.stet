@@ -123,6 +123,7 @@ fn create(caller: SignedIn<Text>, request: Request, sent: DraftRequest) -> Respo
     id = tx.new_id()
     if state.published.notes.has(id) { panic("a new id isn't in use") }
     draft = sent.to_note(state, id, tx.user_id)
+    check_quota(state, tx)
     state.drafts.insert(id, draft)
     Created(response_for(state, id, draft)).respond()
   })
@@ -149,6 +150,13 @@ fn delete(caller: SignedIn<Text>, request: Request, id: Str) -> Response {
     state.drafts.remove(id)
     http.empty(204)
   })
+}
+
+fn check_quota(state: State, tx: Tx) {
+  own = state.drafts.count_by(it => it.author, tx.user_id)
+  if own >= access.draft_quota and not access.is_release_manager(tx) {
+    fail error.conflict("a developer can have at most 1,000 drafts", code: "too_many_drafts")
+  }
 }
 
 fn editable_draft(state: State, tx: Tx, id: Str) -> Note {

@@ -230,6 +230,7 @@ pub State is saved_state.Stored {
       proved require if before.is_valid() { is_correction or keeps_originals(before, after) }
       proved require if before.is_valid() { after.is_valid() }
       proved require if before.is_valid() { effects_follow_marks }
+      proof keeps_what_is_referred_to(before, after)
       proved require if before.is_valid() { originals_stay }
       proof plans_list_only_drafts(after)
       proved require if before.is_valid() { plans_have_drafts }

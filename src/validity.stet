@@ -150,3 +150,14 @@ proof fn plans_list_only_drafts(state: State) {
     }
   }
 }
+
+// The index finds only ids that some note is of, so `keeps_originals` covers them.
+proof fn keeps_what_is_referred_to(before: State, after: State) {
+  claim if after.has_valid_notes() and keeps_originals(before, after) {
+    every id: Text {
+      if after.is_referred_to(id) {
+        before.note_row(id) is some(was) and after.note_row(id)?.mark == was.mark
+      }
+    }
+  }
+}
