@@ -1,6 +1,7 @@
 import json
 import tasks
 import server/scenarios { TestClient, anonymous, kill, start }
+import ./note { Mark, Note, Wording }
 import ./scenes {
   backport, change, correct, hire, inheriting, listed, plan_version, release, release_reviewed,
   reversal, ship, signed_in, with_server, with_steps,
@@ -203,6 +204,27 @@ test "it's the last save of a note that says which lists it inherits" {
     _ = mia.put("/drafts/{copied}", with_list(fields, "steps", "Delete data"))
     expect release(mia, "1.2").status() == 201 and steps_to("1.2") == ["Delete data"]
   })
+}
+
+test "a draft whose row doesn't say what it left out is never stale" {
+  fix = Note {
+    author: "ann",
+    mark: Mark { kind: :change, of: none },
+    effect: Effect { change: "fix", adds: true },
+    wording: Wording { title: "Fix", details: "", steps: ["do"], undo_steps: ["undo"] },
+  }
+
+  var state = State {}
+  state.drafts.insert("fix", fix)
+  state.drafts.insert("copy", Note {
+    ..fix,
+    mark: Mark { kind: :backport, of: "fix" },
+    wording: Wording { ..fix.wording, steps: [], undo_steps: [] },
+  })
+
+  state.plans.insert("1.0", Version { parent: none, notes: ["copy"] })
+  publish(edit state, "1.0", none, Moment.epoch())
+  expect state.published.notes.has("copy")
 }
 
 // Where a note's original is when its words change.

@@ -14,8 +14,8 @@ pub data Draft is Json {
   of: Text? = none,
   title: Text,
   details: Text = "",
-  steps: List<Text> = [],
-  undo_steps: List<Text> = [],
+  steps: List<Text>? = [],
+  undo_steps: List<Text>? = [],
 }
 
 data Added is Json { id: Text }

@@ -16,7 +16,15 @@ fn main() {
   ship(team, "2.0", Plan { parent: "1.0", notes: ids })
   var reversals = List<Text>()
   for id in ids.reversed() {
-    reversals.push(save_draft(team, Draft { ..largest_draft(), kind: "reversal", of: id }))
+    inheriting = Draft {
+      ..largest_draft(),
+      kind: "reversal",
+      of: id,
+      steps: none,
+      undo_steps: none,
+    }
+
+    reversals.push(save_draft(team, inheriting))
   }
 
   ship(team, "3.0", Plan { parent: "2.0", notes: reversals })
