@@ -1,22 +1,13 @@
 # Notes
 
-## Open questions
-- **Should `removals` list a reversal that takes nothing from the customer?** Its ticket asks for every
-  reversal on the way up, but that clashes with the rules below, so it lists only those of a change
-  that's in `lost`. These are left out:
-  - The reversal of a change that was also made on the way (rules 2 and 7).
-  - A reversal that's itself reversed on the way, so that the target has the change (rule 2). In the
-    ticket's sample, 1.0 to 2.3 doesn't list "Remove XML export".
-  - A reversal that the customer already has, as through a backport (rule 1). There, 1.1 to 2.1 doesn't
-    list "Remove LDAP login".
-
 ## Rules that must always hold
 1. A fix that I already have, through a backport or otherwise, is never listed as new.
 2. A change that was made and reversed between my two versions appears nowhere, not even as a step.
 3. I'm told of everything that I would gain or lose, once each.
 4. The steps are in an order that I can follow: back out of my branch, newest first, and then up
    the target's, oldest first.
-5. Unreleased work never affects my answer, and I can't see it.
+5. Unreleased work never affects my answer, and I can't see it. The one exception is that a released
+   note's mark is followed through any draft that it names. That draft's words and id stay hidden.
 6. Only a release manager publishes, and nothing that's published is lost. A note changes only by a
    release manager's correction, and I can always read what it said before, and why it changed.
 7. If I skip a change, its reversal and its return, I'm told of it once, with the steps that I'd have
@@ -65,7 +56,8 @@
   customer's. If that branch has none, it's listed by the last shared note that adds it.
 - What's gained and what's lost are each listed oldest first, by those notes.
 - A *removal* is a note on the target's branch that reverses a change which the customer loses, whatever
-  its kind, and with or without steps. Removals are listed oldest first, in their own words.
+  its kind, and with or without steps. `removals` lists all of those and no other, oldest first, in
+  their own words.
 - If a lost change was reversed, brought back and reversed again on that branch, each reversal is listed.
 - A gained change takes the steps of the note that it's listed by. If that's a shared note, the customer
   is going back past a reversal, and gets the undo steps of the last reversal on their own branch.

@@ -194,8 +194,13 @@ the last shared note that does.
   sooner, just as the drafts were.
 - Only the first release has no parent, and every other comes after its parent.
 - No released note adds a change that its history has, or reverses one that it lacks.
-- The plan of a new version can be released unless it would break one of those last two rules
-  (src/publishing.stet).
+- When a backport or a reversal is released, each list of steps that it's recorded as leaving out is
+  what its original then has.
+- The plan of a new version can be released unless it would break one of those last three rules, or
+  differs from a `plan` that's sent. If one is sent, the release has just that parent and those notes,
+  in order (src/publishing.stet).
+- No request adds a draft that takes a developer over their quota. That it's 1,000, and that just
+  developers have one, is only tested.
 - Nobody plans, publishes, corrects or edits a draft without passing the permission check in
   src/access.stet. Whom that check lets through is only tested: a release manager for all of those,
   and a developer just for their own unplanned drafts.
@@ -211,6 +216,7 @@ released note's.
 
 **A draft's words** (src/drafts.stet): the note that's made from a request has the title, details and
 steps that were sent. Steps that were left out are empty, or a released note's, and never a draft's.
+A list is recorded as left out just if it wasn't sent.
 That it has the mark that was sent, and inherits the steps that it should, is only tested.
 
 **Who gets in** (src/main.stet): every route needs a signed-in member, except the six that are listed
@@ -249,6 +255,8 @@ by the routes that release and correct them.
 - The JSON, the rest of accounts, the wording of refusals, and that a valid draft or plan is accepted
   and saved as it was sent.
 - `GET /releases`, `/releases/:version` and `/corrections`.
+- Which refusal a release gets, the note that it names, and that a note is stale just when saving it
+  again would change its steps or be refused.
 - That a good correction is accepted, which refusal a bad one gets and the version that it names, a
   record's `version`, and a reply's `related`. These are compared with a model's on generated
   corrections, and the answers afterward with those of a server where the notes were published as they
@@ -263,5 +271,6 @@ by the routes that release and correct them.
 - That a release or a correction is whole or absent after a crash or a disk fault.
 - That a start which adds an admin removes every earlier one, and that no other does, on generated
   sequences of starts and under crashes and disk faults.
-- The largest version and its removal, and corrections on a line of 3,000 versions and a chain of 3,000
-  of the largest notes, which the scripts in test/ try on the built server.
+- The largest version and its removal, corrections on a line of 3,000 versions and a chain of 3,000 of
+  the largest notes, and an answer of 300 of those beside a full quota of them in 1 GB,
+  which the scripts in test/ try on the built server.
