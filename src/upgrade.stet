@@ -272,6 +272,7 @@ proof fn takes_only_final_reversals(start: [Entry], target: [Entry]) {
       reverses_for_good(start, at)
     }
   } by {
+    // As above, a return after the last reversal would need yet another reversal.
     is_reversed_again(start, start[at].effect.change)
   }
 }
