@@ -1,27 +1,28 @@
 # Notes
 
 ## Rules that must always hold
-1. A fix that I already have, through a backport or otherwise, is never listed as new.
+"I" is a customer. Comments in src/ cite these by number.
+
+1. I'm told of everything that I would gain or lose, once each, and of nothing else. So a fix that I
+   already have, through a backport or otherwise, is never listed as new.
 2. A change that was made and reversed between my two versions appears nowhere, not even as a step.
-3. I'm told of everything that I would gain or lose, once each.
+3. A reversal and its return cancel out if I skip both. If I skip the change too, I'm told of it once,
+   with the steps that I'd have had if it had never been reversed. If I have it, neither gives me a step.
 4. The steps are in an order that I can follow: back out of my branch, newest first, and then up
    the target's, oldest first.
 5. Unreleased work never affects my answer, and I can't see it. The one exception is that a released
    note's mark is followed through any draft that it names. That draft's words and id stay hidden.
-6. Only a release manager publishes, and nothing that's published is lost. A note changes only by a
+6. When a release on my way takes a change from me, my answer gives the team's own words on that, and
+   the version that did it.
+7. My answer is just what it would have been if every note had been published as it now reads.
+8. Only a release manager publishes, and nothing that's published is lost. A note changes only by a
    release manager's correction, and I can always read what it said before, and why it changed.
-7. If I skip a change, its reversal and its return, I'm told of it once, with the steps that I'd have
-   had if it had never been reversed.
-8. Once a start has added an admin, no earlier admin can do anything, and no start removes an admin
-   without adding one.
-9. My answer is just what it would have been if every note had been published as it now reads.
-10. When a release on my way takes a change from me, my answer gives the team's own words on that, and
-    the version that did it.
-11. If I have a change, and skip its reversal and its return, neither of those gives me a step.
-12. The steps that a note inherits are current when it's released. A draft whose last save didn't
-    record which lists it left out counts as having sent both.
-13. Only the admin adds a release manager, so a stolen manager's role ends with their account.
-14. If I send the plan that I reviewed, no other is released.
+9. The steps that a note inherits are current when it's released. A draft whose last save didn't
+   record which lists it left out counts as having sent both.
+10. If a release manager sends the plan that they reviewed, no other is released.
+11. Only the admin adds a release manager, so a stolen manager's role ends with their account.
+12. Once a start has added an admin, no earlier admin can do anything, and no start removes an admin
+    without adding one.
 
 ## Other rules
 - A version has one parent, and branches never merge. A fix reaches another branch, older or newer,

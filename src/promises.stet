@@ -57,7 +57,7 @@ pub proof fn what_doesnt_differ_appears_nowhere(state: State, from: Text, to: Te
   entries_follow_marks(state, to)
 }
 
-// Rule 3. A change that only the target has is gained once, and one that only the start has is lost
+// Rule 1. A change that only the target has is gained once, and one that only the start has is lost
 // once.
 pub proof fn what_differs_is_listed_once(state: State, from: Text, to: Text, change: Text) {
   require state.is_valid()
@@ -81,7 +81,7 @@ pub proof fn what_differs_is_listed_once(state: State, from: Text, to: Text, cha
   }
 }
 
-// Rule 9. An answer depends on how the notes now read, and not on how they came to. So a server
+// Rule 7. An answer depends on how the notes now read, and not on how they came to. So a server
 // that was corrected answers like one where each note was published that way.
 pub proof fn only_how_notes_now_read_matters(one: State, other: State, from: Text, to: Text) {
   require one.is_valid(), other.is_valid()
@@ -101,7 +101,7 @@ pub proof fn only_how_notes_now_read_matters(one: State, other: State, from: Tex
   answer_has_no_other_source(one.published, other.published, from, to)
 }
 
-// Rule 10. If I lose a change, each note on my way up that reverses it is in my answer, with its
+// Rule 6. If I lose a change, each note on my way up that reverses it is in my answer, with its
 // own words and its version.
 pub proof fn what_is_taken_from_me_is_explained(state: State, from: Text, to: Text, at: Int) {
   require state.is_valid()
