@@ -1,0 +1,146 @@
+// One team's story on one server. Each part starts from what the parts before it left.
+import json
+import server/scenarios { Reply, TestClient, anonymous }
+import ./scenes {
+  add_member, correct, inheriting, listed, plan_version, release, release_reviewed, remark, ship,
+  signed_in, with_server, with_steps,
+}
+
+with scenarios
+
+test "a team drafts, plans, releases and corrects, and customers follow along" {
+  with_server(() => {
+    root = signed_in("root")
+    mia_id = add_member(root, "mia", "release_manager").text_at("id")
+    mia = signed_in("mia")
+    expect add_member(mia, "dev", "developer").status() == 201
+    dev = signed_in("dev")
+    ship(mia, "1.0", none, [])
+
+    fix = a_copy_of_a_copy_keeps_its_step(mia)
+    a_reviewed_plan_leaves_out_words(root, mia, dev)
+    a_deleted_plan_frees_its_draft(mia, dev)
+    a_removed_members_work_stays(root, mia, mia_id)
+    old_cache = a_correction_makes_a_plan_fit(root)
+    expect listed(anonymous().get("/corrections"), "corrections", "note") == [old_cache, fix]
+    a_plus_has_to_be_escaped(root)
+    a_draft_has_limits(dev)
+    a_page_has_limits(dev)
+  })
+}
+
+fn new_change(author: TestClient, title: Str) -> Text {
+  with_steps(author, "change", title, none, none, none)
+}
+
+fn retitle(editor: TestClient, id: Str, title: Str) -> Reply {
+  editor.put("/drafts/{id}", json.object().put("kind", "change").put("title", title).finish())
+}
+
+// Returns the id of the fix.
+fn a_copy_of_a_copy_keeps_its_step(mia: TestClient) -> Text {
+  fix = with_steps(mia, "change", "Fix", none, ["Old step"], none)
+  ship(mia, "2.0", "1.0", [fix])
+  copied = inheriting(mia, "backport", "Copy", fix)
+  ship(mia, "1.1", "1.0", [copied])
+  second = inheriting(mia, "backport", "Second copy", copied)
+  expect plan_version(mia, "1.0.1", "1.0", [second]).status() == 200
+  expect correct(mia, fix, `"steps":["New step"]`).status() == 201
+  expect release(mia, "1.0.1").status() == 201
+
+  answer = anonymous().get("/changes?from=1.0&to=1.0.1")
+  expect listed(answer, "gained", "title") == ["Second copy"]
+  expect listed(answer, "steps", "instruction") == ["Old step"]
+  expect anonymous().get("/changes?from=1.0.1&to=2.0").body
+    == `{"from":"1.0.1","to":"2.0","gained":[],"lost":[],"removals":[],"steps":[]}`
+  fix
+}
+
+fn a_reviewed_plan_leaves_out_words(root: TestClient, mia: TestClient, dev: TestClient) {
+  logo = new_change(dev, "Logo")
+  expect plan_version(mia, "2.1", "2.0", [logo]).status() == 200
+  expect retitle(root, logo, "New logo").status() == 200
+  expect release_reviewed(mia, "2.1", "2.0", [logo]).status() == 201
+  expect listed(anonymous().get("/changes?from=2.0&to=2.1"), "gained", "title") == ["New logo"]
+}
+
+fn a_deleted_plan_frees_its_draft(mia: TestClient, dev: TestClient) {
+  export = new_change(dev, "Export")
+  expect plan_version(mia, "3.0", "2.1", [export]).status() == 200
+  refused = plan_version(mia, "3.1", "2.1", [export])
+  expect refused.status() == 409
+  expect refused.text_at("error") == "planned" and refused.text_at("field") == "notes[0]"
+
+  expect mia.delete("/plans/3.0").status() == 204
+  freed = dev.get("/drafts/{export}")
+  expect freed.status() == 200 and not freed.contains("planned_for")
+  expect retitle(dev, export, "CSV export").status() == 200
+  expect plan_version(mia, "3.1", "2.1", [export]).status() == 200
+}
+
+fn a_removed_members_work_stays(root: TestClient, mia: TestClient, mia_id: Str) {
+  left_behind = new_change(mia, "Import")
+  expect root.delete("/members/{mia_id}").status() == 204
+  expect mia.get("/drafts").status() == 401
+
+  shown = signed_in("dev").get("/drafts/{left_behind}")
+  expect shown.text_at("title") == "Import" and shown.text_at("author") == mia_id
+  expect release(root, "3.1").status() == 201
+  expect listed(anonymous().get("/changes?from=2.0&to=3.1"), "gained", "title")
+    == ["New logo", "CSV export"]
+}
+
+// Returns the id of the note that's corrected.
+fn a_correction_makes_a_plan_fit(root: TestClient) -> Text {
+  (cache, old_cache) = (new_change(root, "Cache"), new_change(root, "Cache for 1.x"))
+  ship(root, "4.0", "1.0", [cache])
+  ship(root, "1.2", "1.0", [old_cache])
+  no_cache = inheriting(root, "reversal", "No cache", old_cache)
+  expect plan_version(root, "4.1", "4.0", [no_cache]).status() == 200
+  refused = release(root, "4.1")
+  expect refused.status() == 409
+  expect refused.text_at("error") == "nothing_to_reverse" and refused.text_at("field") == "notes[0]"
+
+  expect remark(root, old_cache, "backport", cache).status() == 201
+  expect release(root, "4.1").status() == 201
+  answer = anonymous().get("/changes?from=4.0&to=4.1")
+  expect listed(answer, "lost", "title") == ["Cache"]
+  expect listed(answer, "removals", "title") == ["No cache"]
+  old_cache
+}
+
+fn a_plus_has_to_be_escaped(root: TestClient) {
+  ship(root, "4.1+b", "4.1", [])
+  expect anonymous().get("/changes?from=4.0&to=4.1%2Bb").status() == 200
+  bare = anonymous().get("/changes?from=4.0&to=4.1+b")
+  expect bare.status() == 404 and bare.text_at("field") == "to"
+}
+
+// A title's limit counts characters, that of details bytes, and that of a list steps.
+fn a_draft_has_limits(dev: TestClient) {
+  for extra in [0, 1] {
+    steps: List<Text> = List.filled_by(100 + extra, _ => "a")
+    for (field, body) in [
+      ("title", json.object().put("title", "é".repeat(200 + extra))),
+      ("details", json.object().put("title", "a").put("details", "é".repeat(4_000 + extra))),
+      ("steps", json.object().put("title", "a").put("steps", steps)),
+    ] {
+      reply = dev.post("/drafts", body.put("kind", "change").finish())
+      if extra == 0 {
+        expect reply.status() == 201
+      } else {
+        expect reply.status() == 400 and reply.text_at("field") == field
+      }
+    }
+  }
+}
+
+fn a_page_has_limits(dev: TestClient) {
+  for path in ["/releases", "/corrections", "/drafts", "/plans"] {
+    for limit in [1, 200] { expect dev.get("{path}?limit={limit}").status() == 200 }
+    for limit in [0, 201] {
+      refused = dev.get("{path}?limit={limit}")
+      expect refused.status() == 400 and refused.text_at("field") == "limit"
+    }
+  }
+}
