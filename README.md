@@ -185,7 +185,7 @@ the last shared note that does.
 - The steps are all of those notes' steps, each note's as they were written: first the customer's
   own branch, newest first, and then the target's, oldest first.
 
-**The stored data** (src/state.stet and src/validity.stet), whatever requests are made:
+**The stored data** (src/rules.stet and src/validity.stet), whatever requests are made:
 - A backport is the same change as the note that it's of, and a reversal is its opposite. That note
   stays, and keeps its mark unless it's released and corrected. Following marks always ends at a new
   change.

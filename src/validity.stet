@@ -49,30 +49,6 @@ pub spec fn State.note_row(self, id: Text) -> Note? {
   @drafts.row(id) else @published.notes.row(id)
 }
 
-// Whether each list that this note left out is what its original has now: the same list for a
-// backport, and the opposite one for a reversal.
-pub spec fn State.has_current_steps(self, id: Text) -> Bool {
-  note = @note_row(id) else return true
-  of = note.mark.of else return true
-  original = @note_row(of) else return true
-  (own, source) = (note.wording, original.wording)
-  if note.mark.kind is :backport {
-    (not note.left_out.steps or own.steps == source.steps)
-      and (not note.left_out.undo_steps or own.undo_steps == source.undo_steps)
-  } else {
-    (not note.left_out.steps or own.steps == source.undo_steps)
-      and (not note.left_out.undo_steps or own.undo_steps == source.steps)
-  }
-}
-
-spec fn releases_only_current_steps(before: State, after: State) -> Bool {
-  every id: Text {
-    if before.published.notes.row(id) is none and after.published.notes.row(id) is not none {
-      after.has_current_steps(id)
-    }
-  }
-}
-
 // A plan lists drafts that exist, once each, and no other plan lists them.
 spec fn State.has_valid_plans(self) -> Bool {
   every name: Text {
@@ -89,6 +65,8 @@ spec fn State.has_valid_plans(self) -> Bool {
 pub spec fn State.is_planned_for(self, version: Text, id: Text) -> Bool {
   @plans.row(version) is some(plan) and plan.notes.has(id)
 }
+
+// ## Proof steps
 
 // Whether each note is of one that was there before the change, and still has the same mark.
 spec fn keeps_originals(before: State, after: State) -> Bool {
