@@ -1,8 +1,8 @@
 import tasks
 import server/scenarios { TestClient, anonymous, becomes_true, kill, power_loss, start }
 import ./scenes {
-  add_member, change, hire, plan_version, release, rows, ship_search_that_returns, signed_in,
-  try_login, with_server,
+  add_member, change, changes, hire, plan_version, release, rows, ship_search_that_returns,
+  signed_in, try_login, with_server,
 }
 
 with scenarios
@@ -20,7 +20,7 @@ test "a start that adds an admin shuts out whoever stole the last one, and keeps
   with_server(() => {
     root = signed_in("root")
     _ = ship_search_that_returns(root)
-    answer = anonymous().get("/changes?from=1.0&to=2.2").body
+    answer = changes("1.0", "2.2").body
     mia = hire("mia", "release_manager")
     draft = change(root, "sync")
     expect plan_version(root, "3.0", "2.2", [draft]).status() == 200
@@ -35,7 +35,7 @@ test "a start that adds an admin shuts out whoever stole the last one, and keeps
     expect try_login("root", "only mine now").status() == 401
     expect team_seen_by(mia) == ["mia release_manager", "root2 admin"]
     expect mia.get("/drafts/{draft}").text_at("title") == "sync"
-    expect anonymous().get("/changes?from=1.0&to=2.2").body == answer
+    expect changes("1.0", "2.2").body == answer
   })
 }
 

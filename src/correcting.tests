@@ -2,19 +2,19 @@ import json
 import tasks
 import server/scenarios { Reply, TestClient, anonymous, kill, start }
 import ./scenes {
-  backport, change, correct, hire, inheriting, listed, plan_version, release, remark, reversal,
-  rows, ship, signed_in, with_server,
+  backport, change, correct, expect_bad_field, expect_conflict, hire, inheriting, listed,
+  plan_version, release, remark, reversal, ship, signed_in, told, with_server,
 }
 
 with scenarios
 
-// The ids of the sample's released notes.
-data Sample { old_fix: Text, dropped_fix: Text, fix: Text, search: Text, old_search: Text }
+// The ids of the released notes below.
+data Mistakes { old_fix: Text, dropped_fix: Text, fix: Text, search: Text, old_search: Text }
 
 // 1.0 - 1.1 - 1.2    1.1 fixes CSV, and 1.2 drops that fix.
 //   |\- 2.0 - (2.1)  2.0 has the same fix, marked as new, and search. 2.1 is only planned.
 //   \-- 1.0.1        1.0.1 has a backport of search.
-fn ship_sample(mia: TestClient) -> Sample {
+fn ship_mistakes(mia: TestClient) -> Mistakes {
   old_fix = mia.post(
     "/drafts",
     """
@@ -38,46 +38,43 @@ fn ship_sample(mia: TestClient) -> Sample {
   ship(mia, "1.0.1", "1.0", [old_search])
   planned = inheriting(mia, "backport", "Fix CSV again", old_fix)
   expect plan_version(mia, "2.1", "2.0", [planned]).status() == 200
-  Sample { old_fix, dropped_fix, fix, search, old_search }
-}
-
-// The whole answer, with a line for each item and each step.
-fn told(from: Str, to: Str) -> List<Text> {
-  reply = anonymous().get("/changes?from={from}&to={to}")
-  listed(reply, "gained", "title").map(title => "gain {title}")
-    + listed(reply, "lost", "title").map(title => "lose {title}")
-    + rows(reply, "steps", ["action", "instruction"])
+  Mistakes { old_fix, dropped_fix, fix, search, old_search }
 }
 
 fn related(reply: Reply) -> List<Text> { json.decode<List<Text>>(reply.json_at("related")) }
 
-fn correct_search(mia: TestClient, sample: Sample) -> Reply {
+fn correct_search(mia: TestClient, ids: Mistakes) -> Reply {
   body = `{"note":"ID","reason":"Wrong step","title":"Search","steps":["Build the index"]}`
-  mia.post("/corrections", body.replace("ID", sample.search))
+  mia.post("/corrections", body.replace("ID", ids.search))
 }
 
 test "corrected words reach customers and later drafts, and copies of the old ones stay" {
   with_server(() => {
     mia = hire("mia", "release_manager")
-    sample = ship_sample(mia)
-    reply = correct_search(mia, sample)
+    ids = ship_mistakes(mia)
+    reply = correct_search(mia, ids)
     expect reply.status() == 201 and reply.int_at("number") == 1
-    expect reply.text_at("note") == sample.search and reply.text_at("version") == "2.0"
+    expect reply.text_at("note") == ids.search and reply.text_at("version") == "2.0"
     expect reply.text_at("reason") == "Wrong step" and reply.is_time_near("corrected_at", 0s)
     expect reply.json_at("before")
       == `{"kind":"change","title":"Serch","details":"","steps":["Delete the data folder"],"undo_steps":[]}`
     expect reply.json_at("after")
       == `{"kind":"change","title":"Search","details":"","steps":["Build the index"],"undo_steps":[]}`
-    expect related(reply) == [sample.old_search]
+    expect related(reply) == [ids.old_search]
 
-    expect told("1.0", "2.0")
-      == ["gain Fix CSV", "gain Search", "apply Run migrate 13", "apply Build the index"]
+    expect told("1.0", "2.0") == [
+      "gain 2.0 Fix CSV",
+      "gain 2.0 Search",
+      "apply 2.0 Run migrate 13",
+      "apply 2.0 Build the index",
+    ]
     shown = anonymous().get("/releases/2.0")
-    expect listed(shown, "notes", "id") == [sample.fix, sample.search]
+    expect listed(shown, "notes", "id") == [ids.fix, ids.search]
     expect shown.text_at("notes.1.title") == "Search"
       and shown.json_at("notes.1.steps") == `["Build the index"]`
-    expect told("1.0", "1.0.1") == ["gain Search for 1.0", "apply Delete the data folder"]
-    later = inheriting(mia, "backport", "Search for 1.1", sample.search)
+    expect told("1.0", "1.0.1")
+      == ["gain 1.0.1 Search for 1.0", "apply 1.0.1 Delete the data folder"]
+    later = inheriting(mia, "backport", "Search for 1.1", ids.search)
     expect mia.get("/drafts/{later}").json_at("steps") == `["Build the index"]`
   })
 }
@@ -103,8 +100,8 @@ test "a note is corrected again and again, and keeps what's left out" {
         == `{"kind":"change",WORDS}`.replace("WORDS", wording)
     }
 
-    expect correct(mia, fix, `"title":"fix"`).text_at("error") == "unchanged"
-    expect correct(mia, fix, `"title":null`).text_at("error") == "unchanged"
+    expect_conflict(correct(mia, fix, `"title":"fix"`), "unchanged")
+    expect_conflict(correct(mia, fix, `"title":null`), "unchanged")
   })
 }
 
@@ -122,10 +119,6 @@ test "only a release manager corrects a note, and has to say why" {
 
     expect correct(mia, fix, `"title":"Fix"`).int_at("number") == 1
   })
-}
-
-fn expect_bad_field(reply: Reply, field: Str) {
-  expect reply.status() == 400 and reply.text_at("field") == field
 }
 
 test "a correction is of a released note, and has a draft's limits" {
@@ -210,53 +203,54 @@ test "the record names what a note is of only once that's released" {
 test "two changes become one, and a plan that no longer fits is refused only at its release" {
   with_server(() => {
     mia = hire("mia", "release_manager")
-    sample = ship_sample(mia)
-    _ = correct_search(mia, sample)
-    expect told("1.1", "2.0")[..3] == ["gain Fix CSV", "gain Search", "lose Fix CSV (1.x)"]
-    expect told("2.0", "1.2") == ["lose Fix CSV", "lose Search"]
+    ids = ship_mistakes(mia)
+    _ = correct_search(mia, ids)
+    expect told("1.1", "2.0")[..3]
+      == ["gain 2.0 Fix CSV", "gain 2.0 Search", "lose 1.1 Fix CSV (1.x)"]
+    expect told("2.0", "1.2") == ["lose 2.0 Fix CSV", "lose 2.0 Search"]
 
-    expect related(remark(mia, sample.old_fix, "backport", sample.fix))
-      == [sample.dropped_fix, sample.fix]
-    expect told("1.1", "2.0") == ["gain Search", "apply Build the index"]
-    expect told("2.0", "1.2") == ["lose Fix CSV", "lose Search", "apply Refill the cache"]
+    expect related(remark(mia, ids.old_fix, "backport", ids.fix)) == [ids.dropped_fix, ids.fix]
+    expect told("1.1", "2.0") == ["gain 2.0 Search", "apply 2.0 Build the index"]
+    expect told("2.0", "1.2") == [
+      "lose 2.0 Fix CSV",
+      "lose 2.0 Search",
+      "removal 1.2 Drop the CSV fix",
+      "apply 1.2 Refill the cache",
+    ]
     expect anonymous().get("/releases/1.1").text_at("notes.0.kind") == "backport"
     expect_conflict(release(mia, "2.1"), "already_present")
   })
 }
 
-fn expect_conflict(reply: Reply, code: Str) {
-  expect reply.status() == 409 and reply.text_at("error") == code
-}
-
 test "one change becomes two and then one again, and no step changes" {
   with_server(() => {
     mia = hire("mia", "release_manager")
-    sample = ship_sample(mia)
-    _ = correct_search(mia, sample)
+    ids = ship_mistakes(mia)
+    _ = correct_search(mia, ids)
     as_backport = told("1.0.1", "2.0")
-    expect as_backport == ["gain Fix CSV", "apply Run migrate 13"]
+    expect as_backport == ["gain 2.0 Fix CSV", "apply 2.0 Run migrate 13"]
 
-    expect related(correct(mia, sample.old_search, `"kind":"change"`)).is_empty()
+    expect related(correct(mia, ids.old_search, `"kind":"change"`)).is_empty()
     expect told("1.0.1", "2.0") == [
-      "gain Fix CSV",
-      "gain Search",
-      "lose Search for 1.0",
-      "apply Run migrate 13",
-      "apply Build the index",
+      "gain 2.0 Fix CSV",
+      "gain 2.0 Search",
+      "lose 1.0.1 Search for 1.0",
+      "apply 2.0 Run migrate 13",
+      "apply 2.0 Build the index",
     ]
 
-    restored = remark(mia, sample.old_search, "backport", sample.search)
+    restored = remark(mia, ids.old_search, "backport", ids.search)
     expect restored.json_at("after.steps") == `["Delete the data folder"]`
     expect told("1.0.1", "2.0") == as_backport
   })
 }
 
 // Makes the four corrections of the tests above.
-fn correct_sample(mia: TestClient, sample: Sample) {
-  expect correct_search(mia, sample).status() == 201
-  expect remark(mia, sample.old_fix, "backport", sample.fix).status() == 201
-  expect correct(mia, sample.old_search, `"kind":"change"`).status() == 201
-  expect remark(mia, sample.old_search, "backport", sample.search).status() == 201
+fn correct_mistakes(mia: TestClient, ids: Mistakes) {
+  expect correct_search(mia, ids).status() == 201
+  expect remark(mia, ids.old_fix, "backport", ids.fix).status() == 201
+  expect correct(mia, ids.old_search, `"kind":"change"`).status() == 201
+  expect remark(mia, ids.old_search, "backport", ids.search).status() == 201
 }
 
 // The record, and every release and answer.
@@ -274,25 +268,25 @@ fn all_that_customers_see() -> List<Text> {
 test "a correction that's refused changes nothing" {
   with_server(() => {
     mia = hire("mia", "release_manager")
-    sample = ship_sample(mia)
-    correct_sample(mia, sample)
+    ids = ship_mistakes(mia)
+    correct_mistakes(mia, ids)
     seen = all_that_customers_see()
 
-    expect_conflict(correct_search(mia, sample), "unchanged")
-    for of in [sample.old_fix, sample.dropped_fix, sample.fix] {
-      expect_conflict(remark(mia, sample.fix, "backport", of), "circular")
+    expect_conflict(correct_search(mia, ids), "unchanged")
+    for of in [ids.old_fix, ids.dropped_fix, ids.fix] {
+      expect_conflict(remark(mia, ids.fix, "backport", of), "circular")
     }
 
-    fields = `"title":"Find","kind":"backport","of":"ID"`.replace("ID", sample.fix)
-    twice = correct(mia, sample.search, fields)
+    fields = `"title":"Find","kind":"backport","of":"ID"`.replace("ID", ids.fix)
+    twice = correct(mia, ids.search, fields)
     expect_conflict(twice, "already_present")
     expect twice.text_at("message")
-      == "version 2.0 would add a change that its history has, in note {sample.search}"
+      == "version 2.0 would add a change that its history has, in note {ids.search}"
 
-    absent = remark(mia, sample.dropped_fix, "reversal", sample.search)
+    absent = remark(mia, ids.dropped_fix, "reversal", ids.search)
     expect_conflict(absent, "nothing_to_reverse")
     expect absent.text_at("message")
-      == "version 1.2 would reverse a change that its history lacks, in note {sample.dropped_fix}"
+      == "version 1.2 would reverse a change that its history lacks, in note {ids.dropped_fix}"
     expect all_that_customers_see() == seen
   })
 }
@@ -300,8 +294,8 @@ test "a correction that's refused changes nothing" {
 test "the record has each mark before and after, and outlasts a restart along with the answers" {
   with_server(() => {
     mia = hire("mia", "release_manager")
-    sample = ship_sample(mia)
-    correct_sample(mia, sample)
+    ids = ship_mistakes(mia)
+    correct_mistakes(mia, ids)
     _ = correct_early_backport(mia)
 
     first = anonymous().get("/corrections?limit=3")
@@ -309,7 +303,7 @@ test "the record has each mark before and after, and outlasts a restart along wi
     expect numbers(first) == [5, 4, 3] and numbers(rest) == [2, 1]
     expect rest.text_at("corrections.0.before.kind") == "change"
     expect rest.text_at("corrections.0.after.kind") == "backport"
-      and rest.text_at("corrections.0.after.of") == sample.fix
+      and rest.text_at("corrections.0.after.of") == ids.fix
 
     seen = all_that_customers_see()
     kill()
@@ -353,20 +347,20 @@ test "a note that didn't follow can be the one that no longer fits, whatever its
 test "whatever fails, a correction and its record are whole or absent, and kept once acknowledged" {
   with_server(() => {
     mia = signed_in("root")
-    sample = ship_sample(mia)
+    ids = ship_mistakes(mia)
     as_published = told("2.0", "1.2")
     corrector = mia.with_header("idempotency-key", "one-fix")
-    reply = simulate(() => remark(corrector, sample.old_fix, "backport", sample.fix))
+    reply = simulate(() => remark(corrector, ids.old_fix, "backport", ids.fix))
 
     is_recorded = numbers(anonymous().get("/corrections")) == [1]
     if reply.end is :status(201) { expect is_recorded }
     expect anonymous().get("/releases/1.1").text_at("notes.0.kind")
       == if is_recorded { "backport" } else { "change" }
-    expect told("2.0", "1.2")
-      == if is_recorded { as_published + ["apply Refill the cache"] } else { as_published }
+    removal: List<Text> = ["removal 1.2 Drop the CSV fix", "apply 1.2 Refill the cache"]
+    expect told("2.0", "1.2") == if is_recorded { as_published + removal } else { as_published }
 
     // A manager who got no reply tries again.
-    expect remark(corrector, sample.old_fix, "backport", sample.fix).int_at("number") == 1
+    expect remark(corrector, ids.old_fix, "backport", ids.fix).int_at("number") == 1
     expect_conflict(release(mia, "2.1"), "already_present")
   })
 }

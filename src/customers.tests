@@ -1,14 +1,14 @@
 import server/scenarios { Reply, TestClient, anonymous }
 import ./scenes {
-  backport, change, hire, inheriting, listed, plan_version, reversal, rows, ship,
-  ship_search_that_returns, with_server, with_steps,
+  backport, change, changes, hire, inheriting, listed, plan_version, reversal, ship,
+  ship_search_that_returns, told, with_server, with_steps,
 }
 
 with scenarios
 
 // 1.0 - 2.0 - 3.0    2.0 adds search, the fix and sync. 3.0 reverses sync and 1.0's export.
 //    \- 1.1          1.1 has a backport of the fix, and a patch of its own.
-fn ship_sample() -> TestClient {
+fn ship_two_branches() -> TestClient {
   mia = hire("mia", "release_manager")
   (export, fix, sync) = (change(mia, "export"), change(mia, "fix"), change(mia, "sync"))
   ship(mia, "1.0", none, [export])
@@ -18,11 +18,9 @@ fn ship_sample() -> TestClient {
   mia
 }
 
-fn changes(from: Str, to: Str) -> Reply { anonymous().get("/changes?from={from}&to={to}") }
-
 test "a customer is told what they would gain and lose" {
   with_server(() => {
-    _ = ship_sample()
+    _ = ship_two_branches()
     for (from, to, gained, lost) in [
       ("1.0", "2.0", "search, fix, sync", ""),
       ("1.1", "2.0", "search, sync", "patch"),
@@ -42,7 +40,7 @@ test "a customer is told what they would gain and lose" {
 
 test "a customer is given the steps in order" {
   with_server(() => {
-    _ = ship_sample()
+    _ = ship_two_branches()
     for (from, to, steps) in [
       ("1.0", "2.0", "do search, do fix, do sync"),
       ("1.1", "3.0", "undo patch, do search, do no export"),
@@ -67,15 +65,6 @@ test "a note's own steps keep their order, even when it's undone" {
     expect listed(changes("1.0", "2.0"), "steps", "instruction") == ["stop", "migrate"]
     expect listed(changes("2.0", "1.0"), "steps", "instruction") == ["stop", "restore"]
   })
-}
-
-// The whole answer, with a line for each item and each step.
-fn told(from: Str, to: Str) -> List<Text> {
-  reply = changes(from, to)
-  rows(reply, "gained", ["version", "title"]).map(row => "gain {row}")
-    + rows(reply, "lost", ["version", "title"]).map(row => "lose {row}")
-    + rows(reply, "removals", ["version", "title"]).map(row => "removal {row}")
-    + rows(reply, "steps", ["action", "version", "instruction"])
 }
 
 const search_and_export: List<Text> = [
@@ -143,8 +132,10 @@ test "a customer on another branch installs a change that came back, unless they
   })
 }
 
-// 1.0 - 2.0 - 2.1 - 2.2 - 2.3    1.0 has the old DB. 2.0 turns it off, and 2.1 back on. 2.2 adds
-// the new DB, and 2.3 drops the old one. Returns the id of the note that adds the old DB.
+// 1.0 - 2.0 - 2.1 - 2.2 - 2.3
+//
+// 1.0 has the old DB. 2.0 turns it off, and 2.1 back on. 2.2 adds the new DB, and 2.3 drops the old
+// one. Returns the id of the note that adds the old DB.
 fn ship_move_to_new_db(mia: TestClient) -> Text {
   old_db = with_steps(mia, "change", "Old DB", none, ["Install old DB"], ["Remove old DB"])
   ship(mia, "1.0", none, [old_db])
@@ -197,7 +188,7 @@ test "if the last reversal has no steps, an earlier one's aren't used" {
 
 test "releases are listed newest first, and each shows its own notes" {
   with_server(() => {
-    _ = ship_sample()
+    _ = ship_two_branches()
     first = anonymous().get("/releases?limit=3")
     expect listed(first, "releases", "version") == ["3.0", "2.0", "1.1"]
     expect listed(
@@ -214,7 +205,7 @@ test "releases are listed newest first, and each shows its own notes" {
 
 test "a planned version changes no answer, and looks like one that doesn't exist" {
   with_server(() => {
-    mia = ship_sample()
+    mia = ship_two_branches()
     paths = ["/changes?from=1.1&to=3.0", "/changes?from=3.0&to=4.0", "/releases", "/releases/4.0"]
     before = paths.map(path => anonymous().get(path).body)
     search = changes("1.0", "3.0").text_at("gained.0.note")

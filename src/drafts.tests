@@ -1,7 +1,9 @@
 import json
 import tasks
 import server/scenarios { anonymous }
-import ./scenes { backport, change, hire, reversal, ship, with_server }
+import ./scenes {
+  backport, change, expect_bad_field, expect_conflict, hire, reversal, ship, with_server,
+}
 
 with scenarios
 
@@ -79,8 +81,7 @@ test "a reversal or a backport names another note, and a change names none" {
 
     other = change(ann, "other")
     of_itself = `{"kind":"backport","of":"ID","title":"a"}`.replace("ID", other)
-    refused = ann.put("/drafts/{other}", of_itself)
-    expect refused.status() == 400 and refused.text_at("field") == "of"
+    expect_bad_field(ann.put("/drafts/{other}", of_itself), "of")
   })
 }
 
@@ -109,8 +110,7 @@ test "a note that's of a draft has to give the steps that it would have inherite
     fix = ann.post("/drafts", `{"kind":"change","title":"fix","steps":["do fix"]}`).text_at("id")
     for (kind, needed) in [("backport", "steps"), ("reversal", "undo_steps")] {
       bare = json.object().put("kind", kind).put("of", fix).put("title", "a")
-      refused = ann.post("/drafts", bare.finish())
-      expect refused.status() == 400 and refused.text_at("field") == needed
+      expect_bad_field(ann.post("/drafts", bare.finish()), needed)
 
       drafted = ann.post("/drafts", bare.put(needed, List<Text>()).finish())
       expect drafted.json_at("steps") == "[]" and drafted.json_at("undo_steps") == "[]"
@@ -125,8 +125,8 @@ test "a draft can be marked anew or deleted only while no other refers to it" {
     undone = reversal(ann, "undone", fix)
     as_backport =
       `{"kind":"backport","of":"ID","title":"a","steps":[],"undo_steps":[]}`.replace("ID", other)
-    expect ann.put("/drafts/{fix}", as_backport).text_at("error") == "referred_to"
-    expect ann.delete("/drafts/{fix}").text_at("error") == "referred_to"
+    expect_conflict(ann.put("/drafts/{fix}", as_backport), "referred_to")
+    expect_conflict(ann.delete("/drafts/{fix}"), "referred_to")
     expect ann.put("/drafts/{fix}", `{"kind":"change","title":"Reworded"}`).status() == 200
 
     expect ann.delete("/drafts/{undone}").status() == 204
@@ -157,7 +157,7 @@ test "of two drafts that a developer saves at once, just one can be their 1,000t
 
     replies = simulate(only: [], () => tasks.map_index(2, _ => ann.post("/drafts", body)))
     expect replies.map(reply => reply.status()).sorted() == [201, 409]
-    expect ann.post("/drafts", body).text_at("error") == "too_many_drafts"
+    expect_conflict(ann.post("/drafts", body), "too_many_drafts")
     expect ann.post("/drafts", `{"kind":"backport","of":"nothing","title":"a"}`).status() == 400
   })
 }

@@ -5,7 +5,7 @@ import server/access_test { Customer }
 import server/request_search
 import server/scenarios { Reply, TestClient, anonymous }
 import ./scenes {
-  backport, change, correct, hire, listed, plan_version, release, release_reviewed, remark,
+  backport, change, changes, correct, hire, listed, plan_version, release, release_reviewed, remark,
   reversal, rows, ship, signed_in, with_server,
 }
 
@@ -124,7 +124,7 @@ fn expected_removals(start: ModelVersion, target: ModelVersion) -> List<ModelNot
 }
 
 fn expect_right_answer(start: ModelVersion, target: ModelVersion) {
-  reply = anonymous().get("/changes?from={start.name}&to={target.name}")
+  reply = changes(start.name, target.name)
   for (list, owner, other) in [("gained", target, start), ("lost", start, target)] {
     expect listed(reply, list, "title").sorted()
       == owner.features.difference(other.features).keys().sorted()
@@ -214,7 +214,7 @@ test "whatever fails, a release is whole or absent, and is kept once it's acknow
 
     // A manager who got no reply tries again.
     expect release(publisher, "2.0").status() == 201
-    answer = anonymous().get("/changes?from=1.0&to=2.0")
+    answer = changes("1.0", "2.0")
     expect listed(answer, "gained", "title") == ["search", "sync"]
   })
 }
@@ -225,7 +225,7 @@ test "a customer who asks during a release gets all of it or none" {
     ship(root, "1.0", none, [])
     _ = plan_version(root, "2.0", "1.0", [change(root, "search"), change(root, "sync")])
     replies = simulate(only: [], () => tasks.map_index(2, i => {
-      if i == 0 { release(root, "2.0") } else { anonymous().get("/changes?from=1.0&to=2.0") }
+      if i == 0 { release(root, "2.0") } else { changes("1.0", "2.0") }
     }))
 
     expect replies[0].status() == 201
@@ -250,7 +250,7 @@ fn set_up_team(name: Str) -> Customer {
   _ = remark(manager, off, "reversal", on)
   _ = remark(manager, back, "backport", on)
   _ = plan_version(manager, "{name}2", "{name}1", [reversal(developer, "{name} reversal", fix)])
-  _ = anonymous().get("/changes?from={name}1&to={name}1")
+  _ = changes("{name}1", "{name}1")
   Customer {
     people: [manager, developer],
     refused: [

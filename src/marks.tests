@@ -3,7 +3,7 @@
 import json
 import random
 import server/scenarios { TestClient, anonymous }
-import ./scenes { ship, signed_in, with_server }
+import ./scenes { changes, expect_conflict, ship, signed_in, with_server }
 
 with scenarios
 
@@ -87,7 +87,7 @@ fn Server.answers(self, model: Model) -> List<Text> {
   var answers = List<Text>()
   for from in 0..model.versions.size {
     for to in 0..model.versions.size {
-      reply = anonymous().get("/changes?from=v{from}&to=v{to}")
+      reply = changes("v{from}", "v{to}")
       expect reply.status() == 200
       var answer = copy reply.body
       for note, id in @ids { answer = answer.replace(id, "note {note}") }
@@ -139,12 +139,12 @@ fn try_correction(edit rng: random.Rng, edit model: Model, server: Server) {
   var corrected = copy model
   corrected.notes[note] = reading
   if reading == model.notes[note] {
-    expect reply.text_at("error") == "unchanged"
+    expect_conflict(reply, "unchanged")
   } else if reading.of is some(of) and model.chain(of).has(note) {
-    expect reply.text_at("error") == "circular"
+    expect_conflict(reply, "circular")
   } else if corrected.first_misfit() is some((version, misfit)) {
-    expect reply.text_at("error")
-      == if corrected.adds(misfit) { "already_present" } else { "nothing_to_reverse" }
+    code = if corrected.adds(misfit) { "already_present" } else { "nothing_to_reverse" }
+    expect_conflict(reply, code)
     expect reply.text_at("message").starts_with("version v{version} ")
       and reply.text_at("message").ends_with(server.ids[misfit])
   } else {

@@ -1,6 +1,6 @@
 import tasks
 import server/scenarios
-import ./scenes { change, hire, plan_version, with_server }
+import ./scenes { change, expect_bad_field, expect_conflict, hire, plan_version, with_server }
 
 with scenarios
 
@@ -23,9 +23,9 @@ test "a plan has a plain name, and lists drafts that no other plan has, once eac
     fix = change(mia, "fix")
     expect plan_version(mia, "1%200", none, []).status() == 400
     expect plan_version(mia, "1.0", none, ["nothing"]).status() == 400
-    expect plan_version(mia, "1.0", none, [fix, fix]).text_at("field") == "notes[1]"
+    expect_bad_field(plan_version(mia, "1.0", none, [fix, fix]), "notes[1]")
     for _ in 0..2 { expect plan_version(mia, "1.0", none, [fix]).status() == 200 }
-    expect plan_version(mia, "2.0", none, [fix]).text_at("error") == "planned"
+    expect_conflict(plan_version(mia, "2.0", none, [fix]), "planned")
   })
 }
 
@@ -37,7 +37,7 @@ test "only a release manager rewrites a planned draft, and nobody deletes it" {
     reworded = `{"kind":"change","title":"Reworded"}`
     expect ann.put("/drafts/{fix}", reworded).status() == 403
     expect mia.put("/drafts/{fix}", reworded).text_at("planned_for") == "1.0"
-    expect mia.delete("/drafts/{fix}").text_at("error") == "planned"
+    expect_conflict(mia.delete("/drafts/{fix}"), "planned")
 
     _ = plan_version(mia, "1.0", none, [])
     expect ann.delete("/drafts/{fix}").status() == 204

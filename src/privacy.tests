@@ -4,7 +4,8 @@ import json
 import server/scenarios { Reply, TestClient, anonymous }
 import server/two_worlds
 import ./scenes {
-  backport, change, correct, plan_version, release, reversal, ship, signed_in, with_server,
+  backport, change, correct, expect_conflict, plan_version, release, reversal, ship, signed_in,
+  with_server,
 }
 
 with scenarios
@@ -153,7 +154,7 @@ test "a customer can't tell that a release was refused" {
     _ = worlds.secretly(owner: root, outsiders: [anonymous()], () => {
       expect plan_version(root, "2.0", parent, [search, last]).status() == 200
       refused = release(root, "2.0")
-      expect refused.text_at("error") == refusal
+      expect_conflict(refused, refusal)
       refused
     })
 

@@ -3,8 +3,8 @@ import tasks
 import server/scenarios { TestClient, anonymous, kill, start }
 import ./note { Mark, Note, Wording }
 import ./scenes {
-  backport, change, correct, hire, inheriting, listed, plan_version, release, release_reviewed,
-  reversal, ship, signed_in, with_server, with_steps,
+  backport, change, changes, correct, expect_bad_field, expect_conflict, hire, inheriting, listed,
+  plan_version, release, release_reviewed, reversal, ship, signed_in, with_server, with_steps,
 }
 
 with scenarios
@@ -18,8 +18,8 @@ test "only a release manager publishes, and then the version and its notes are f
     expect release(ann, "1.0").status() == 403
     expect release(mia, "1.0").status() == 201
 
-    expect release(mia, "1.0").text_at("error") == "released"
-    expect plan_version(mia, "1.0", none, []).text_at("error") == "released"
+    expect_conflict(release(mia, "1.0"), "released")
+    expect_conflict(plan_version(mia, "1.0", none, []), "released")
     expect plan_version(mia, "1.1", "1.0", [fix]).status() == 400
     expect mia.put("/drafts/{fix}", `{"kind":"change","title":"Reworded"}`).status() == 404
     expect mia.delete("/drafts/{fix}").status() == 404 and mia.delete("/plans/1.0").status() == 404
@@ -30,14 +30,14 @@ test "every version but the first is released after its parent" {
   with_server(() => {
     mia = hire("mia", "release_manager")
     _ = plan_version(mia, "1.1", "1.0", [])
-    expect release(mia, "1.1").text_at("error") == "parent_unreleased"
+    expect_conflict(release(mia, "1.1"), "parent_unreleased")
     ship(mia, "1.0", none, [])
     expect release(mia, "1.1").status() == 201
 
     _ = plan_version(mia, "2.0", none, [])
-    expect release(mia, "2.0").text_at("error") == "parent_needed"
+    expect_conflict(release(mia, "2.0"), "parent_needed")
     _ = plan_version(mia, "2.0", "2.0", [])
-    expect release(mia, "2.0").text_at("error") == "parent_unreleased"
+    expect_conflict(release(mia, "2.0"), "parent_unreleased")
   })
 }
 
@@ -49,12 +49,11 @@ test "a note that doesn't fit its branch stops the release, and nothing is publi
     ship(mia, "2.0", "1.0", [fix])
 
     _ = plan_version(mia, "2.1", "2.0", [other, backport(mia, "copy", fix)])
-    refused = release(mia, "2.1")
-    expect refused.text_at("error") == "already_present" and refused.text_at("field") == "notes[1]"
+    expect_conflict(release(mia, "2.1"), "already_present", "notes[1]")
     expect mia.get("/drafts/{other}").text_at("planned_for") == "2.1"
 
     _ = plan_version(mia, "1.1", "1.0", [reversal(mia, "undone", fix)])
-    expect release(mia, "1.1").text_at("error") == "nothing_to_reverse"
+    expect_conflict(release(mia, "1.1"), "nothing_to_reverse")
   })
 }
 
@@ -63,7 +62,7 @@ test "a fix whose backport has been released can't be deleted" {
     mia = hire("mia", "release_manager")
     fix = change(mia, "fix")
     ship(mia, "1.0", none, [backport(mia, "copy", fix)])
-    expect mia.delete("/drafts/{fix}").text_at("error") == "referred_to"
+    expect_conflict(mia.delete("/drafts/{fix}"), "referred_to")
   })
 }
 
@@ -93,14 +92,7 @@ fn save_again(manager: TestClient, id: Str, of: Str) {
   expect manager.put("/drafts/{id}", body.finish()).status() == 200
 }
 
-fn expect_stale(reply: scenarios.Reply, field: Str) {
-  expect reply.status() == 409
-  expect reply.text_at("error") == "stale_steps" and reply.text_at("field") == field
-}
-
-fn steps_to(version: Str) -> List<Text> {
-  listed(anonymous().get("/changes?from=1.0&to={version}"), "steps", "instruction")
-}
+fn steps_to(version: Str) -> List<Text> { listed(changes("1.0", version), "steps", "instruction") }
 
 test "a step that's been corrected isn't published again, unless the backport sent it" {
   with_server(() => {
@@ -112,11 +104,11 @@ test "a step that's been corrected isn't published again, unless the backport se
     _ = plan_version(mia, "1.3", "1.0", [own])
     expect correct(mia, fix, `"steps":["Keep data"]`).status() == 201
     expect release(mia, "1.3").status() == 201
-    expect_stale(release(mia, "1.2"), "notes[0]")
+    expect_conflict(release(mia, "1.2"), "stale_steps", "notes[0]")
 
     kill()
     start([])
-    expect_stale(release(mia, "1.2"), "notes[0]")
+    expect_conflict(release(mia, "1.2"), "stale_steps", "notes[0]")
     save_again(mia, copied, fix)
     expect release(mia, "1.2").status() == 201 and steps_to("1.2") == ["Keep data"]
   })
@@ -133,10 +125,10 @@ test "a backport that was drafted before its original had steps isn't released w
       copied,
     ])
     _ = mia.put("/drafts/{fix}", `{"kind":"change","title":"Fix keys","steps":["Rotate keys"]}`)
-    expect_stale(release(mia, "1.4"), "notes[1]")
+    expect_conflict(release(mia, "1.4"), "stale_steps", "notes[1]")
 
     ship(mia, "3.1", "3.0", [fix])
-    expect_stale(release(mia, "1.4"), "notes[1]")
+    expect_conflict(release(mia, "1.4"), "stale_steps", "notes[1]")
     save_again(mia, copied, fix)
     expect release(mia, "1.4").status() == 201 and steps_to("1.4") == ["Rotate keys"]
   })
@@ -148,7 +140,7 @@ test "a reversal is stale only in the list that it left out, and only while that
     fix = ship_csv_fix(mia)
     _ = plan_version(mia, "3.2", "3.0", [with_steps(mia, "reversal", "undone", fix, none, [])])
     expect correct(mia, fix, `"steps":["Check data"],"undo_steps":["Restore data"]`).status() == 201
-    expect_stale(release(mia, "3.2"), "notes[0]")
+    expect_conflict(release(mia, "3.2"), "stale_steps", "notes[0]")
     expect correct(mia, fix, `"undo_steps":[]`).status() == 201
     expect release(mia, "3.2").status() == 201
   })
@@ -171,7 +163,7 @@ test "every other refusal comes before stale steps, even a later note's" {
 
     for (parent, last, refusal) in plans {
       expect plan_version(mia, "1.2", parent, [copied, last]).status() == 200
-      expect release(mia, "1.2").text_at("error") == refusal
+      expect_conflict(release(mia, "1.2"), refusal)
     }
   })
 }
@@ -185,7 +177,7 @@ test "a refusal names the first stale note, and leaves the plan and its drafts a
     expect correct(mia, fix, `"steps":["Keep data"]`).status() == 201
     paths = ["/drafts", "/plans", "/releases"]
     seen = paths.map(path => mia.get(path).body)
-    expect_stale(release(mia, "1.2"), "notes[1]")
+    expect_conflict(release(mia, "1.2"), "stale_steps", "notes[1]")
     expect paths.map(path => mia.get(path).body) == seen
   })
 }
@@ -198,7 +190,7 @@ test "it's the last save of a note that says which lists it inherits" {
     _ = plan_version(mia, "1.2", "1.0", [copied])
     save_again(mia, copied, fix)
     expect correct(mia, fix, `"steps":["Keep data"]`).status() == 201
-    expect_stale(release(mia, "1.2"), "notes[0]")
+    expect_conflict(release(mia, "1.2"), "stale_steps", "notes[0]")
 
     fields = json.object().put("kind", "backport").put("of", fix)
     _ = mia.put("/drafts/{copied}", with_list(fields, "steps", "Delete data"))
@@ -270,7 +262,7 @@ test "a note is stale just if saving it again would give other steps, or be refu
         if saves_alike(root, body, saved) {
           expect release(root, version).status() == 201
         } else {
-          expect_stale(release(root, version), "notes[{notes.size}]")
+          expect_conflict(release(root, version), "stale_steps", "notes[{notes.size}]")
         }
       }
     }
@@ -303,16 +295,14 @@ test "a manager who sends the plan that they reviewed releases no other" {
 
     for (parent, notes) in others {
       replaced = plan_version(max, "6.0", parent, notes)
-      refused = release_reviewed(mia, "6.0", "1.0", [a, b])
-      expect refused.status() == 409 and refused.text_at("error") == "plan_changed"
+      expect_conflict(release_reviewed(mia, "6.0", "1.0", [a, b]), "plan_changed")
       expect anonymous().get("/releases/6.0").status() == 404
       expect mia.get("/plans/6.0").body == replaced.body
     }
 
     expect plan_version(max, "6.0", "1.0", [a, b]).status() == 200
     expect release_reviewed(mia, "6.0", "1.0", [a, b]).status() == 201
-    again = release_reviewed(mia, "6.0", "1.0", [a, b])
-    expect again.status() == 409 and again.text_at("error") == "released"
+    expect_conflict(release_reviewed(mia, "6.0", "1.0", [a, b]), "released")
   })
 }
 
@@ -323,12 +313,12 @@ test "bad input, access and a missing plan are refused first, and a null plan ch
     expect release_reviewed(mia, "6.0", "1.0", []).status() == 404
     _ = plan_version(mia, "6.0", "1.0", [])
     expect release_reviewed(ann, "6.0", "2.0", []).status() == 403
-    expect release_reviewed(mia, "6.0", "1 0", []).text_at("field") == "plan.parent"
+    expect_bad_field(release_reviewed(mia, "6.0", "1 0", []), "plan.parent")
     expect mia.post("/releases", `{"version":"6.0","plan":{"parent":"1.0"}}`).status() == 400
 
     // A draft that was reviewed may have been deleted since.
-    expect release_reviewed(mia, "6.0", "1.0", ["gone"]).text_at("error") == "plan_changed"
-    expect release_reviewed(mia, "6.0", none, []).text_at("error") == "plan_changed"
+    expect_conflict(release_reviewed(mia, "6.0", "1.0", ["gone"]), "plan_changed")
+    expect_conflict(release_reviewed(mia, "6.0", none, []), "plan_changed")
     expect mia.post("/releases", `{"version":"6.0","plan":null}`).status() == 201
   })
 }

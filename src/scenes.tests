@@ -80,14 +80,10 @@ pub fn ship(manager: TestClient, version: Str, parent: Text?, notes: List<Text>)
   expect release(manager, version).status() == 201
 }
 
-// One field of each item in a list of the reply.
-pub fn listed(reply: Reply, list: Str, field: Str) -> List<Text> {
-  List.filled_by(reply.int_at("{list}.size"), i => reply.text_at("{list}.{i}.{field}"))
-}
-
-// 1.0 - 2.0 - 2.1 - 2.2    2.0 adds search. 2.1 turns it off and adds export, and 2.2 turns it back
-// on with the steps that it inherits. Returns the ids of the notes that add search and bring it
-// back.
+// 1.0 - 2.0 - 2.1 - 2.2
+//
+// 2.0 adds search. 2.1 turns it off and adds export, and 2.2 turns it back on with the steps that
+// it inherits. Returns the ids of the notes that add search and bring it back.
 pub fn ship_search_that_returns(manager: TestClient) -> (Text, Text) {
   search = manager.post(
     "/drafts",
@@ -125,13 +121,6 @@ pub fn inheriting(author: TestClient, kind: Str, title: Str, of: Str) -> Text {
   author.post("/drafts", body.finish()).text_at("id")
 }
 
-// Each item in a list of the reply, as these fields with spaces between them.
-pub fn rows(reply: Reply, list: Str, fields: [Str]) -> List<Text> {
-  List.filled_by(reply.int_at("{list}.size"), i => {
-    fields.map(field => reply.text_at("{list}.{i}.{field}")).join(" ")
-  })
-}
-
 // Sends a correction with these fields, which are JSON without its braces.
 pub fn correct(manager: TestClient, note: Str, fields: Str) -> Reply {
   manager.post("/corrections", "\{\"note\":\"{note}\",\"reason\":\"A slip\",{fields}}")
@@ -140,4 +129,37 @@ pub fn correct(manager: TestClient, note: Str, fields: Str) -> Reply {
 // Corrects a note's mark to a backport or a reversal of another.
 pub fn remark(manager: TestClient, note: Str, kind: Str, of: Str) -> Reply {
   correct(manager, note, `"kind":"KIND","of":"OF"`.replace("KIND", kind).replace("OF", of))
+}
+
+// ## Replies
+
+pub fn changes(from: Str, to: Str) -> Reply { anonymous().get("/changes?from={from}&to={to}") }
+
+// An answer's four lists, with a line for each item and each step.
+pub fn told(from: Str, to: Str) -> List<Text> {
+  reply = changes(from, to)
+  rows(reply, "gained", ["version", "title"]).map(row => "gain {row}")
+    + rows(reply, "lost", ["version", "title"]).map(row => "lose {row}")
+    + rows(reply, "removals", ["version", "title"]).map(row => "removal {row}")
+    + rows(reply, "steps", ["action", "version", "instruction"])
+}
+
+// Each item in a list of the reply, as these fields with spaces between them.
+pub fn rows(reply: Reply, list: Str, fields: [Str]) -> List<Text> {
+  List.filled_by(reply.int_at("{list}.size"), i => {
+    fields.map(field => reply.text_at("{list}.{i}.{field}")).join(" ")
+  })
+}
+
+// One field of each item in a list of the reply.
+pub fn listed(reply: Reply, list: Str, field: Str) -> List<Text> { rows(reply, list, [field]) }
+
+pub fn expect_bad_field(reply: Reply, field: Str) {
+  expect reply.status() == 400 and reply.text_at("field") == field
+}
+
+// The reply's `field` is only compared if one is given.
+pub fn expect_conflict(reply: Reply, code: Str, field: Text? = none) {
+  expect reply.status() == 409 and reply.text_at("error") == code
+  if field is some(name) { expect reply.text_at("field") == name }
 }

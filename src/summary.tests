@@ -1,18 +1,21 @@
 // What a customer is told about why things were taken away.
 import server/scenarios { Reply, TestClient, anonymous, kill, start }
 import ./scenes {
-  backport, change, correct, hire, inheriting, listed, remark, reversal, rows, ship, with_server,
+  backport, change, changes, correct, hire, inheriting, listed, remark, reversal, rows, ship,
+  with_server,
 }
 
 with scenarios
 
-// The ids of some of the sample's notes.
-data Sample { xml: Text, search: Text, no_ldap: Text, old_no_ldap: Text, xml_again: Text }
+// The ids of some of the notes below.
+data RetiredFeatures { xml: Text, search: Text, no_ldap: Text, old_no_ldap: Text, xml_again: Text }
 
-// 1.0 - 2.0 - 2.1 - 2.2 - 2.3    1.0 has XML export and LDAP login, and 2.0 adds search. 2.1
-// removes
-//    \- 1.1                      LDAP, as does 1.1. 2.2 removes XML, and 2.3 brings it back.
-fn ship_sample(mia: TestClient) -> Sample {
+// 1.0 - 2.0 - 2.1 - 2.2 - 2.3
+//    \- 1.1
+//
+// 1.0 has XML export and LDAP login, and 2.0 adds search. 2.1 removes LDAP, as does 1.1. 2.2
+// removes XML, and 2.3 brings it back.
+fn ship_retired_features(mia: TestClient) -> RetiredFeatures {
   [xml, ldap, search] = ["XML export", "LDAP login", "Search"].map(title => {
     mia.post("/drafts", `{"kind":"change","title":"TITLE"}`.replace("TITLE", title)).text_at("id")
   }) else panic("there are three titles")
@@ -33,10 +36,8 @@ fn ship_sample(mia: TestClient) -> Sample {
   ship(mia, "2.3", "2.2", [xml_again])
   old_no_ldap = inheriting(mia, "backport", "Remove LDAP login from 1.x", no_ldap)
   ship(mia, "1.1", "1.0", [old_no_ldap])
-  Sample { xml, search, no_ldap, old_no_ldap, xml_again }
+  RetiredFeatures { xml, search, no_ldap, old_no_ldap, xml_again }
 }
-
-fn changes(from: Str, to: Str) -> Reply { anonymous().get("/changes?from={from}&to={to}") }
 
 fn removed(from: Str, to: Str) -> List<Text> {
   rows(changes(from, to), "removals", ["version", "title"])
@@ -44,7 +45,7 @@ fn removed(from: Str, to: Str) -> List<Text> {
 
 test "a customer who loses a change is given the note that removed it, after what's lost" {
   with_server(() => {
-    sample = ship_sample(hire("mia", "release_manager"))
+    ids = ship_retired_features(hire("mia", "release_manager"))
     reply = changes("1.0", "2.1")
     expect listed(reply, "gained", "title") == ["Search"]
     expect listed(reply, "lost", "title") == ["LDAP login"]
@@ -52,7 +53,7 @@ test "a customer who loses a change is given the note that removed it, after wha
 
     item = `{"note":"ID","version":"2.1","title":"Remove LDAP login","details":"Use SAML instead."}`.replace(
       "ID",
-      sample.no_ldap,
+      ids.no_ldap,
     )
     expect reply.contains("\"lost\":{reply.json_at("lost")},\"removals\":[{item}],\"steps\":")
   })
@@ -60,7 +61,7 @@ test "a customer who loses a change is given the note that removed it, after wha
 
 test "removals come oldest first, with or without steps" {
   with_server(() => {
-    _ = ship_sample(hire("mia", "release_manager"))
+    _ = ship_retired_features(hire("mia", "release_manager"))
     expect listed(changes("1.0", "2.2"), "lost", "title") == ["XML export", "LDAP login"]
     expect removed("1.0", "2.2") == ["2.1 Remove LDAP login", "2.2 Remove XML export"]
     expect removed("2.1", "2.2") == ["2.2 Remove XML export"]
@@ -69,18 +70,18 @@ test "removals come oldest first, with or without steps" {
 
 test "a backport of a reversal is a removal, in its own words" {
   with_server(() => {
-    sample = ship_sample(hire("mia", "release_manager"))
+    ids = ship_retired_features(hire("mia", "release_manager"))
     reply = changes("2.0", "1.1")
     expect listed(reply, "lost", "title") == ["LDAP login", "Search"]
     expect removed("2.0", "1.1") == ["1.1 Remove LDAP login from 1.x"]
-    expect reply.text_at("removals.0.note") == sample.old_no_ldap
+    expect reply.text_at("removals.0.note") == ids.old_no_ldap
     expect reply.text_at("removals.0.details") == ""
   })
 }
 
 test "a return isn't a removal, and the releases that a customer backs out of give none" {
   with_server(() => {
-    _ = ship_sample(hire("mia", "release_manager"))
+    _ = ship_retired_features(hire("mia", "release_manager"))
     expect listed(changes("2.2", "2.3"), "gained", "title") == ["Bring back XML export"]
     for (from, to) in [
       ("2.2", "2.3"),
@@ -98,15 +99,15 @@ test "a return isn't a removal, and the releases that a customer backs out of gi
 test "a removal is shown as it now reads" {
   with_server(() => {
     mia = hire("mia", "release_manager")
-    sample = ship_sample(mia)
-    expect correct(mia, sample.no_ldap, `"details":"Use SAML or OIDC instead."`).status() == 201
+    ids = ship_retired_features(mia)
+    expect correct(mia, ids.no_ldap, `"details":"Use SAML or OIDC instead."`).status() == 201
     expect listed(changes("1.0", "2.1"), "removals", "details") == ["Use SAML or OIDC instead."]
     expect listed(changes("1.0", "1.1"), "removals", "details") == [""]
 
     // A corrected mark can make a removal, or unmake one.
     drop_search = change(mia, "Drop Search")
     ship(mia, "3.0", "2.3", [drop_search])
-    expect remark(mia, drop_search, "reversal", sample.search).status() == 201
+    expect remark(mia, drop_search, "reversal", ids.search).status() == 201
     expect removed("2.3", "3.0") == ["3.0 Drop Search"]
     expect correct(mia, drop_search, `"kind":"change"`).status() == 201
     expect removed("2.3", "3.0") == []
@@ -116,9 +117,9 @@ test "a removal is shown as it now reads" {
 test "a release's removals are in its own order, and outlast a restart" {
   with_server(() => {
     mia = hire("mia", "release_manager")
-    sample = ship_sample(mia)
-    drop_search = inheriting(mia, "reversal", "Drop Search", sample.search)
-    drop_xml = inheriting(mia, "reversal", "Drop XML export", sample.xml)
+    ids = ship_retired_features(mia)
+    drop_search = inheriting(mia, "reversal", "Drop Search", ids.search)
+    drop_xml = inheriting(mia, "reversal", "Drop XML export", ids.xml)
     ship(mia, "2.0.1", "2.0", [drop_search, drop_xml])
     reply = changes("2.0", "2.0.1")
     expect listed(reply, "lost", "title") == ["XML export", "Search"]
@@ -133,9 +134,9 @@ test "a release's removals are in its own order, and outlast a restart" {
 test "a change that was made and reversed on the way has no removal, unless I have its backport" {
   with_server(() => {
     mia = hire("mia", "release_manager")
-    sample = ship_sample(mia)
-    ship(mia, "2.0.1", "2.0", [reversal(mia, "Drop Search", sample.search)])
-    ship(mia, "1.0.1", "1.0", [backport(mia, "Search for 1.0", sample.search)])
+    ids = ship_retired_features(mia)
+    ship(mia, "2.0.1", "2.0", [reversal(mia, "Drop Search", ids.search)])
+    ship(mia, "1.0.1", "1.0", [backport(mia, "Search for 1.0", ids.search)])
     expect changes("1.0", "2.0.1").json_at("removals") == "[]"
     expect not changes("1.0", "2.0.1").contains("Search")
     expect removed("1.0.1", "2.0.1") == ["2.0.1 Drop Search"]
@@ -144,7 +145,7 @@ test "a change that was made and reversed on the way has no removal, unless I ha
 
 test "a removal isn't listed if it's reversed on the way, or if I already have it" {
   with_server(() => {
-    _ = ship_sample(hire("mia", "release_manager"))
+    _ = ship_retired_features(hire("mia", "release_manager"))
     expect removed("1.0", "2.3") == ["2.1 Remove LDAP login"]
     expect removed("2.1", "2.3") == []
     expect removed("1.1", "2.2") == ["2.2 Remove XML export"]
@@ -155,8 +156,8 @@ test "a removal isn't listed if it's reversed on the way, or if I already have i
 test "a change that's taken from me twice has both removals, and is lost once" {
   with_server(() => {
     mia = hire("mia", "release_manager")
-    sample = ship_sample(mia)
-    ship(mia, "2.4", "2.3", [reversal(mia, "Retire XML export", sample.xml_again)])
+    ids = ship_retired_features(mia)
+    ship(mia, "2.4", "2.3", [reversal(mia, "Retire XML export", ids.xml_again)])
     expect listed(changes("2.1", "2.4"), "lost", "title") == ["XML export"]
     expect removed("2.1", "2.4") == ["2.2 Remove XML export", "2.4 Retire XML export"]
     expect removed("2.2", "2.4") == []
@@ -166,8 +167,8 @@ test "a change that's taken from me twice has both removals, and is lost once" {
 test "a removal that's a backport of a draft shows nothing of that draft" {
   with_server(() => {
     mia = hire("mia", "release_manager")
-    sample = ship_sample(mia)
-    secret = reversal(mia, "secret", sample.search)
+    ids = ship_retired_features(mia)
+    secret = reversal(mia, "secret", ids.search)
     ship(mia, "2.0.1", "2.0", [backport(mia, "Drop Search", secret)])
     reply = changes("2.0", "2.0.1")
     expect listed(reply, "removals", "title") == ["Drop Search"]

@@ -1,5 +1,5 @@
 import server/scenarios { anonymous }
-import ./scenes { add_member, hire, rows, signed_in, try_login, with_server }
+import ./scenes { add_member, expect_bad_field, hire, rows, signed_in, try_login, with_server }
 
 with scenarios
 
@@ -9,8 +9,7 @@ test "only a release manager adds members, and nobody adds an admin" {
     expect add_member(anonymous(), "eve", "developer").status() == 401
     expect add_member(dev, "eve", "developer").status() == 403
     for adder in [mia, signed_in("root")] {
-      refused = add_member(adder, "eve", "admin")
-      expect refused.status() == 400 and refused.text_at("field") == "role"
+      expect_bad_field(add_member(adder, "eve", "admin"), "role")
     }
 
     expect try_login("eve", "eve password").status() == 401

@@ -2,8 +2,8 @@
 import json
 import server/scenarios { Reply, TestClient, anonymous }
 import ./scenes {
-  add_member, correct, inheriting, listed, plan_version, release, release_reviewed, remark, ship,
-  signed_in, with_server, with_steps,
+  add_member, changes, correct, expect_bad_field, expect_conflict, inheriting, listed, plan_version,
+  release, release_reviewed, remark, ship, signed_in, told, with_server, with_steps,
 }
 
 with scenarios
@@ -48,11 +48,8 @@ fn a_copy_of_a_copy_keeps_its_step(mia: TestClient) -> Text {
   expect correct(mia, fix, `"steps":["New step"]`).status() == 201
   expect release(mia, "1.0.1").status() == 201
 
-  answer = anonymous().get("/changes?from=1.0&to=1.0.1")
-  expect listed(answer, "gained", "title") == ["Second copy"]
-  expect listed(answer, "steps", "instruction") == ["Old step"]
-  expect anonymous().get("/changes?from=1.0.1&to=2.0").body
-    == `{"from":"1.0.1","to":"2.0","gained":[],"lost":[],"removals":[],"steps":[]}`
+  expect told("1.0", "1.0.1") == ["gain 1.0.1 Second copy", "apply 1.0.1 Old step"]
+  expect told("1.0.1", "2.0").is_empty()
   fix
 }
 
@@ -61,15 +58,13 @@ fn a_reviewed_plan_leaves_out_words(root: TestClient, mia: TestClient, dev: Test
   expect plan_version(mia, "2.1", "2.0", [logo]).status() == 200
   expect retitle(root, logo, "New logo").status() == 200
   expect release_reviewed(mia, "2.1", "2.0", [logo]).status() == 201
-  expect listed(anonymous().get("/changes?from=2.0&to=2.1"), "gained", "title") == ["New logo"]
+  expect listed(changes("2.0", "2.1"), "gained", "title") == ["New logo"]
 }
 
 fn a_deleted_plan_frees_its_draft(mia: TestClient, dev: TestClient) {
   export = new_change(dev, "Export")
   expect plan_version(mia, "3.0", "2.1", [export]).status() == 200
-  refused = plan_version(mia, "3.1", "2.1", [export])
-  expect refused.status() == 409
-  expect refused.text_at("error") == "planned" and refused.text_at("field") == "notes[0]"
+  expect_conflict(plan_version(mia, "3.1", "2.1", [export]), "planned", "notes[0]")
 
   expect mia.delete("/plans/3.0").status() == 204
   freed = dev.get("/drafts/{export}")
@@ -86,8 +81,7 @@ fn a_removed_members_work_stays(root: TestClient, mia: TestClient, mia_id: Str) 
   shown = signed_in("dev").get("/drafts/{left_behind}")
   expect shown.text_at("title") == "Import" and shown.text_at("author") == mia_id
   expect release(root, "3.1").status() == 201
-  expect listed(anonymous().get("/changes?from=2.0&to=3.1"), "gained", "title")
-    == ["New logo", "CSV export"]
+  expect listed(changes("2.0", "3.1"), "gained", "title") == ["New logo", "CSV export"]
 }
 
 // Returns the id of the note that's corrected.
@@ -97,22 +91,18 @@ fn a_correction_makes_a_plan_fit(root: TestClient) -> Text {
   ship(root, "1.2", "1.0", [old_cache])
   no_cache = inheriting(root, "reversal", "No cache", old_cache)
   expect plan_version(root, "4.1", "4.0", [no_cache]).status() == 200
-  refused = release(root, "4.1")
-  expect refused.status() == 409
-  expect refused.text_at("error") == "nothing_to_reverse" and refused.text_at("field") == "notes[0]"
+  expect_conflict(release(root, "4.1"), "nothing_to_reverse", "notes[0]")
 
   expect remark(root, old_cache, "backport", cache).status() == 201
   expect release(root, "4.1").status() == 201
-  answer = anonymous().get("/changes?from=4.0&to=4.1")
-  expect listed(answer, "lost", "title") == ["Cache"]
-  expect listed(answer, "removals", "title") == ["No cache"]
+  expect told("4.0", "4.1") == ["lose 4.0 Cache", "removal 4.1 No cache"]
   old_cache
 }
 
 fn a_plus_has_to_be_escaped(root: TestClient) {
   ship(root, "4.1+b", "4.1", [])
-  expect anonymous().get("/changes?from=4.0&to=4.1%2Bb").status() == 200
-  bare = anonymous().get("/changes?from=4.0&to=4.1+b")
+  expect changes("4.0", "4.1%2Bb").status() == 200
+  bare = changes("4.0", "4.1+b")
   expect bare.status() == 404 and bare.text_at("field") == "to"
 }
 
@@ -126,11 +116,7 @@ fn a_draft_has_limits(dev: TestClient) {
       ("steps", json.object().put("title", "a").put("steps", steps)),
     ] {
       reply = dev.post("/drafts", body.put("kind", "change").finish())
-      if extra == 0 {
-        expect reply.status() == 201
-      } else {
-        expect reply.status() == 400 and reply.text_at("field") == field
-      }
+      if extra == 0 { expect reply.status() == 201 } else { expect_bad_field(reply, field) }
     }
   }
 }
@@ -138,9 +124,6 @@ fn a_draft_has_limits(dev: TestClient) {
 fn a_page_has_limits(dev: TestClient) {
   for path in ["/releases", "/corrections", "/drafts", "/plans"] {
     for limit in [1, 200] { expect dev.get("{path}?limit={limit}").status() == 200 }
-    for limit in [0, 201] {
-      refused = dev.get("{path}?limit={limit}")
-      expect refused.status() == 400 and refused.text_at("field") == "limit"
-    }
+    for limit in [0, 201] { expect_bad_field(dev.get("{path}?limit={limit}"), "limit") }
   }
 }
