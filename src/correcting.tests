@@ -2,8 +2,8 @@ import json
 import tasks
 import server/scenarios { Reply, TestClient, anonymous, kill, start }
 import ./scenes {
-  backport, change, correct, expect_bad_field, expect_conflict, hire, inheriting, listed,
-  plan_version, release, remark, reversal, ship, signed_in, told, with_server,
+  CorrectionBody, DraftBody, backport, change, correct, expect_bad_field, expect_conflict, hire,
+  listed, plan_version, release, remark, reversal, save_draft, ship, signed_in, told, with_server,
 }
 
 with scenarios
@@ -15,28 +15,24 @@ data Mistakes { old_fix: Text, dropped_fix: Text, fix: Text, search: Text, old_s
 //   |\- 2.0 - (2.1)  2.0 has the same fix, marked as new, and search. 2.1 is only planned.
 //   \-- 1.0.1        1.0.1 has a backport of search.
 fn ship_mistakes(mia: TestClient) -> Mistakes {
-  old_fix = mia.post(
-    "/drafts",
-    """
-      \{"kind":"change","title":"Fix CSV (1.x)",
-       "steps":["Clear the cache"],"undo_steps":["Refill the cache"]}
-      """,
-  ).text_at("id")
-  fix = mia.post("/drafts", `{"kind":"change","title":"Fix CSV","steps":["Run migrate 13"]}`)
-    .text_at("id")
-  search = mia.post(
-    "/drafts",
-    `{"kind":"change","title":"Serch","steps":["Delete the data folder"]}`,
-  ).text_at("id")
+  old_fix = save_draft(mia, DraftBody {
+    title: "Fix CSV (1.x)",
+    steps: ["Clear the cache"],
+    undo_steps: ["Refill the cache"],
+  })
+
+  fix = save_draft(mia, DraftBody { title: "Fix CSV", steps: ["Run migrate 13"] })
+  search = save_draft(mia, DraftBody { title: "Serch", steps: ["Delete the data folder"] })
 
   ship(mia, "1.0", none, [])
   ship(mia, "1.1", "1.0", [old_fix])
-  dropped_fix = inheriting(mia, "reversal", "Drop the CSV fix", old_fix)
+  dropped_fix =
+    save_draft(mia, DraftBody { kind: "reversal", of: old_fix, title: "Drop the CSV fix" })
   ship(mia, "1.2", "1.1", [dropped_fix])
   ship(mia, "2.0", "1.0", [fix, search])
-  old_search = inheriting(mia, "backport", "Search for 1.0", search)
+  old_search = save_draft(mia, DraftBody { kind: "backport", of: search, title: "Search for 1.0" })
   ship(mia, "1.0.1", "1.0", [old_search])
-  planned = inheriting(mia, "backport", "Fix CSV again", old_fix)
+  planned = save_draft(mia, DraftBody { kind: "backport", of: old_fix, title: "Fix CSV again" })
   expect plan_version(mia, "2.1", "2.0", [planned]).status() == 200
   Mistakes { old_fix, dropped_fix, fix, search, old_search }
 }
@@ -44,8 +40,12 @@ fn ship_mistakes(mia: TestClient) -> Mistakes {
 fn related(reply: Reply) -> List<Text> { json.decode<List<Text>>(reply.json_at("related")) }
 
 fn correct_search(mia: TestClient, ids: Mistakes) -> Reply {
-  body = `{"note":"ID","reason":"Wrong step","title":"Search","steps":["Build the index"]}`
-  mia.post("/corrections", body.replace("ID", ids.search))
+  correct(mia, CorrectionBody {
+    note: ids.search,
+    reason: "Wrong step",
+    title: "Search",
+    steps: ["Build the index"],
+  })
 }
 
 test "corrected words reach customers and later drafts, and copies of the old ones stay" {
@@ -74,7 +74,7 @@ test "corrected words reach customers and later drafts, and copies of the old on
       and shown.json_at("notes.1.steps") == `["Build the index"]`
     expect told("1.0", "1.0.1")
       == ["gain 1.0.1 Search for 1.0", "apply 1.0.1 Delete the data folder"]
-    later = inheriting(mia, "backport", "Search for 1.1", ids.search)
+    later = save_draft(mia, DraftBody { kind: "backport", of: ids.search, title: "Search for 1.1" })
     expect mia.get("/drafts/{later}").json_at("steps") == `["Build the index"]`
   })
 }
@@ -84,24 +84,35 @@ test "a note is corrected again and again, and keeps what's left out" {
     mia = hire("mia", "release_manager")
     fix = change(mia, "fix")
     ship(mia, "1.0", none, [fix])
-    for (fields, wording) in [
+    for (body, wording) in [
       (
-        `"details":"More"`,
-        `"title":"fix","details":"More","steps":["do fix"],"undo_steps":["undo fix"]`,
+        CorrectionBody { note: fix, details: "More" },
+        `"details":"More","steps":["do fix"],"undo_steps":["undo fix"]`,
       ),
-      (`"steps":[]`, `"title":"fix","details":"More","steps":[],"undo_steps":["undo fix"]`),
-      (`"undo_steps":["a"]`, `"title":"fix","details":"More","steps":[],"undo_steps":["a"]`),
       (
-        `"details":"","undo_steps":null`,
-        `"title":"fix","details":"","steps":[],"undo_steps":["a"]`,
+        CorrectionBody { note: fix, steps: [] },
+        `"details":"More","steps":[],"undo_steps":["undo fix"]`,
+      ),
+      (
+        CorrectionBody { note: fix, undo_steps: ["a"] },
+        `"details":"More","steps":[],"undo_steps":["a"]`,
       ),
     ] {
-      expect correct(mia, fix, fields).json_at("after")
-        == `{"kind":"change",WORDS}`.replace("WORDS", wording)
+      expect correct(mia, body).json_at("after")
+        == "\{\"kind\":\"change\",\"title\":\"fix\",{wording}}"
     }
 
-    expect_conflict(correct(mia, fix, `"title":"fix"`), "unchanged")
-    expect_conflict(correct(mia, fix, `"title":null`), "unchanged")
+    expect_conflict(correct(mia, CorrectionBody { note: fix, title: "fix" }), "unchanged")
+
+    // A field that's null counts as left out.
+    with_nulls = json.object()
+      .put("note", fix)
+      .put("reason", "A slip")
+      .raw("title", "null")
+      .raw("undo_steps", "null")
+    expect_conflict(mia.post("/corrections", with_nulls.finish()), "unchanged")
+    expect mia.post("/corrections", with_nulls.put("details", "").finish()).json_at("after")
+      == `{"kind":"change","title":"fix","details":"","steps":[],"undo_steps":["a"]}`
   })
 }
 
@@ -110,14 +121,13 @@ test "only a release manager corrects a note, and has to say why" {
     (mia, ann) = (hire("mia", "release_manager"), hire("ann", "developer"))
     fix = change(ann, "fix")
     ship(mia, "1.0", none, [fix])
-    expect correct(ann, fix, `"title":"Fix"`).status() == 403
-    expect correct(anonymous(), fix, `"title":"Fix"`).status() == 401
+    expect correct(ann, CorrectionBody { note: fix, title: "Fix" }).status() == 403
+    expect correct(anonymous(), CorrectionBody { note: fix, title: "Fix" }).status() == 401
     for reason in [some("a".repeat(201)), " ", none] {
-      body = json.object().put("note", fix).put("reason", reason).put("title", "Fix")
-      expect_bad_field(mia.post("/corrections", body.finish()), "reason")
+      expect_bad_field(correct(mia, CorrectionBody { note: fix, reason, title: "Fix" }), "reason")
     }
 
-    expect correct(mia, fix, `"title":"Fix"`).int_at("number") == 1
+    expect correct(mia, CorrectionBody { note: fix, title: "Fix" }).int_at("number") == 1
   })
 }
 
@@ -126,16 +136,18 @@ test "a correction is of a released note, and has a draft's limits" {
     mia = hire("mia", "release_manager")
     (fix, draft) = (change(mia, "fix"), change(mia, "draft"))
     ship(mia, "1.0", none, [fix])
-    for id in [draft, "nothing"] { expect_bad_field(correct(mia, id, `"title":"a"`), "note") }
+    for id in [draft, "nothing"] {
+      expect_bad_field(correct(mia, CorrectionBody { note: id, title: "a" }), "note")
+    }
 
     too_long = "a".repeat(8_001)
-    for (fields, field) in [
-      (`"title":" "`, "title"),
-      (`"details":"LONG"`, "details"),
-      (`"steps":[""]`, "steps[0]"),
-      (`"undo_steps":["LONG"]`, "undo_steps"),
+    for (body, field) in [
+      (CorrectionBody { note: fix, title: " " }, "title"),
+      (CorrectionBody { note: fix, details: too_long }, "details"),
+      (CorrectionBody { note: fix, steps: [""] }, "steps[0]"),
+      (CorrectionBody { note: fix, undo_steps: [too_long] }, "undo_steps"),
     ] {
-      expect_bad_field(correct(mia, fix, fields.replace("LONG", too_long)), field)
+      expect_bad_field(correct(mia, body), field)
     }
   })
 }
@@ -145,8 +157,8 @@ test "a corrected mark has a kind, and is of a released note unless it's a chang
     mia = hire("mia", "release_manager")
     (fix, other, draft) = (change(mia, "fix"), change(mia, "other"), change(mia, "draft"))
     ship(mia, "1.0", none, [fix, other])
-    expect_bad_field(correct(mia, fix, `"kind":"backport"`), "of")
-    expect_bad_field(correct(mia, fix, `"of":"ID"`.replace("ID", other)), "kind")
+    expect_bad_field(correct(mia, CorrectionBody { note: fix, kind: "backport" }), "of")
+    expect_bad_field(correct(mia, CorrectionBody { note: fix, of: other }), "kind")
     expect_bad_field(remark(mia, fix, "copy", other), "kind")
     expect_bad_field(remark(mia, fix, "change", other), "of")
     for of in [draft, "nothing"] { expect_bad_field(remark(mia, fix, "backport", of), "of") }
@@ -159,7 +171,7 @@ test "anyone reads the record, newest first and in pages" {
     fix = change(mia, "0")
     ship(mia, "1.0", none, [fix])
     expect anonymous().get("/corrections").body == `{"corrections":[]}`
-    replies = List.filled_by(12, i => correct(mia, fix, `"title":"N"`.replace("N", "{i + 1}")))
+    replies = List.filled_by(12, i => correct(mia, CorrectionBody { note: fix, title: "{i + 1}" }))
 
     first = anonymous().get("/corrections?limit=4")
     expect listed(first, "corrections", "before.title") == ["11", "10", "9", "8"]
@@ -179,7 +191,7 @@ fn correct_early_backport(mia: TestClient) -> (Text, Reply) {
   upload = change(mia, "Fix upload")
   early = backport(mia, "Fix uplod early", upload)
   ship(mia, "2.0.1", "2.0", [early])
-  (upload, correct(mia, early, `"title":"Fix upload early"`))
+  (upload, correct(mia, CorrectionBody { note: early, title: "Fix upload early" }))
 }
 
 test "the record names what a note is of only once that's released" {
@@ -230,7 +242,7 @@ test "one change becomes two and then one again, and no step changes" {
     as_backport = told("1.0.1", "2.0")
     expect as_backport == ["gain 2.0 Fix CSV", "apply 2.0 Run migrate 13"]
 
-    expect related(correct(mia, ids.old_search, `"kind":"change"`)).is_empty()
+    expect related(correct(mia, CorrectionBody { note: ids.old_search, kind: "change" })).is_empty()
     expect told("1.0.1", "2.0") == [
       "gain 2.0 Fix CSV",
       "gain 2.0 Search",
@@ -249,7 +261,7 @@ test "one change becomes two and then one again, and no step changes" {
 fn correct_mistakes(mia: TestClient, ids: Mistakes) {
   expect correct_search(mia, ids).status() == 201
   expect remark(mia, ids.old_fix, "backport", ids.fix).status() == 201
-  expect correct(mia, ids.old_search, `"kind":"change"`).status() == 201
+  expect correct(mia, CorrectionBody { note: ids.old_search, kind: "change" }).status() == 201
   expect remark(mia, ids.old_search, "backport", ids.search).status() == 201
 }
 
@@ -277,8 +289,13 @@ test "a correction that's refused changes nothing" {
       expect_conflict(remark(mia, ids.fix, "backport", of), "circular")
     }
 
-    fields = `"title":"Find","kind":"backport","of":"ID"`.replace("ID", ids.fix)
-    twice = correct(mia, ids.search, fields)
+    twice = correct(mia, CorrectionBody {
+      note: ids.search,
+      kind: "backport",
+      of: ids.fix,
+      title: "Find",
+    })
+
     expect_conflict(twice, "already_present")
     expect twice.text_at("message")
       == "version 2.0 would add a change that its history has, in note {ids.search}"
@@ -338,7 +355,7 @@ test "a note that didn't follow can be the one that no longer fits, whatever its
     ship(mia, "1.1", "1.0", [fix])
     ship(mia, "2.0", "1.0", [copied])
     ship(mia, name, "2.0", [reversal(mia, "no fix", fix)])
-    refused = correct(mia, copied, `"kind":"change"`)
+    refused = correct(mia, CorrectionBody { note: copied, kind: "change" })
     expect_conflict(refused, "nothing_to_reverse")
     expect refused.text_at("message").contains(name)
   })

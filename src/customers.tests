@@ -1,7 +1,7 @@
 import server/scenarios { Reply, TestClient, anonymous }
 import ./scenes {
-  backport, change, changes, hire, inheriting, listed, plan_version, reversal, ship,
-  ship_search_that_returns, told, with_server, with_steps,
+  DraftBody, backport, change, changes, hire, listed, plan_version, put_draft, reversal, save_draft,
+  ship, ship_search_that_returns, told, with_server,
 }
 
 with scenarios
@@ -58,10 +58,9 @@ test "a customer is given the steps in order" {
 test "a note's own steps keep their order, even when it's undone" {
   with_server(() => {
     mia = hire("mia", "release_manager")
-    body =
-      `{"kind":"change","title":"a","steps":["stop","migrate"],"undo_steps":["stop","restore"]}`
+    body = DraftBody { title: "a", steps: ["stop", "migrate"], undo_steps: ["stop", "restore"] }
     ship(mia, "1.0", none, [])
-    ship(mia, "2.0", "1.0", [mia.post("/drafts", body).text_at("id")])
+    ship(mia, "2.0", "1.0", [save_draft(mia, body)])
     expect listed(changes("1.0", "2.0"), "steps", "instruction") == ["stop", "migrate"]
     expect listed(changes("2.0", "1.0"), "steps", "instruction") == ["stop", "restore"]
   })
@@ -112,9 +111,12 @@ test "a second reversal and return cancel out too" {
   with_server(() => {
     mia = hire("mia", "release_manager")
     (_, back_on) = ship_search_that_returns(mia)
-    off_again = inheriting(mia, "reversal", "Search off again", back_on)
+    off_again =
+      save_draft(mia, DraftBody { kind: "reversal", of: back_on, title: "Search off again" })
     ship(mia, "2.3", "2.2", [off_again])
-    ship(mia, "2.4", "2.3", [inheriting(mia, "reversal", "Search is back", off_again)])
+    back_again =
+      save_draft(mia, DraftBody { kind: "reversal", of: off_again, title: "Search is back" })
+    ship(mia, "2.4", "2.3", [back_again])
     expect told("1.0", "2.4") == search_and_export
     expect told("2.1", "2.4") == only_return
     expect told("1.0", "2.3") == only_export
@@ -126,7 +128,8 @@ test "a customer on another branch installs a change that came back, unless they
     mia = hire("mia", "release_manager")
     (search, _) = ship_search_that_returns(mia)
     ship(mia, "1.0.1", "1.0", [])
-    ship(mia, "1.1", "1.0", [inheriting(mia, "backport", "Search in 1.x", search)])
+    copied = save_draft(mia, DraftBody { kind: "backport", of: search, title: "Search in 1.x" })
+    ship(mia, "1.1", "1.0", [copied])
     expect told("1.0.1", "2.2") == search_and_export
     expect told("1.1", "2.2") == only_export
   })
@@ -137,14 +140,33 @@ test "a customer on another branch installs a change that came back, unless they
 // 1.0 has the old DB. 2.0 turns it off, and 2.1 back on. 2.2 adds the new DB, and 2.3 drops the old
 // one. Returns the id of the note that adds the old DB.
 fn ship_move_to_new_db(mia: TestClient) -> Text {
-  old_db = with_steps(mia, "change", "Old DB", none, ["Install old DB"], ["Remove old DB"])
+  old_db = save_draft(mia, DraftBody {
+    title: "Old DB",
+    steps: ["Install old DB"],
+    undo_steps: ["Remove old DB"],
+  })
+
   ship(mia, "1.0", none, [old_db])
-  off = with_steps(mia, "reversal", "Old DB off", old_db, ["Turn off"], ["Turn on"])
+  off = save_draft(mia, DraftBody {
+    kind: "reversal",
+    of: old_db,
+    title: "Old DB off",
+    steps: ["Turn off"],
+    undo_steps: ["Turn on"],
+  })
+
   ship(mia, "2.0", "1.0", [off])
-  ship(mia, "2.1", "2.0", [inheriting(mia, "reversal", "Old DB on", off)])
-  new_db = with_steps(mia, "change", "New DB", none, ["Copy old to new"], ["Copy new to old"])
+  on = save_draft(mia, DraftBody { kind: "reversal", of: off, title: "Old DB on" })
+  ship(mia, "2.1", "2.0", [on])
+  new_db = save_draft(mia, DraftBody {
+    title: "New DB",
+    steps: ["Copy old to new"],
+    undo_steps: ["Copy new to old"],
+  })
+
   ship(mia, "2.2", "2.1", [new_db])
-  ship(mia, "2.3", "2.2", [inheriting(mia, "reversal", "Drop old DB", old_db)])
+  dropped = save_draft(mia, DraftBody { kind: "reversal", of: old_db, title: "Drop old DB" })
+  ship(mia, "2.3", "2.2", [dropped])
   old_db
 }
 
@@ -180,7 +202,15 @@ test "if the last reversal has no steps, an earlier one's aren't used" {
   with_server(() => {
     mia = hire("mia", "release_manager")
     old_db = ship_move_to_new_db(mia)
-    ship(mia, "2.2.1", "2.2", [with_steps(mia, "reversal", "Forget old DB", old_db, [], [])])
+    forgotten = save_draft(mia, DraftBody {
+      kind: "reversal",
+      of: old_db,
+      title: "Forget old DB",
+      steps: [],
+      undo_steps: [],
+    })
+
+    ship(mia, "2.2.1", "2.2", [forgotten])
     expect listed(changes("1.0", "2.2.1"), "steps", "instruction") == ["Copy old to new"]
     expect listed(changes("2.2.1", "1.0"), "steps", "instruction") == ["Copy new to old"]
   })
@@ -235,8 +265,7 @@ test "nor does one that leaves out its steps" {
     ship(mia, "1.0", none, [])
     _ = plan_version(mia, "2.0", "1.0", [fix])
     copied = backport(mia, "copy", fix)
-    retitled = `{"kind":"backport","of":"FIX","title":"A copy"}`.replace("FIX", fix)
-    _ = mia.put("/drafts/{copied}", retitled)
+    _ = put_draft(mia, copied, DraftBody { kind: "backport", of: fix, title: "A copy" })
     ship(mia, "1.1", "1.0", [copied])
     for reply in [changes("1.0", "1.1"), changes("1.1", "1.0"), anonymous().get("/releases/1.1")] {
       expect reply.contains(copied) and not reply.contains("secret")

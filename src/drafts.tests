@@ -1,37 +1,32 @@
-import json
 import tasks
 import server/scenarios { anonymous }
 import ./scenes {
-  backport, change, expect_bad_field, expect_conflict, hire, reversal, ship, with_server,
+  DraftBody, backport, change, expect_bad_field, expect_conflict, hire, post_draft, put_draft,
+  reversal, save_draft, ship, with_server,
 }
 
 with scenarios
 
 test "a member drafts a note, and a stranger can't" {
   with_server(() => {
-    body = `{"kind":"change","title":"Dark mode","steps":["Clear the cache"]}`
-    drafted = hire("ann", "developer").post("/drafts", body)
+    body = DraftBody { title: "Dark mode", steps: ["Clear the cache"] }
+    drafted = post_draft(hire("ann", "developer"), body)
     expect drafted.status() == 201 and drafted.text_at("title") == "Dark mode"
     expect drafted.json_at("steps") == `["Clear the cache"]`
-    expect anonymous().post("/drafts", body).status() == 401
+    expect post_draft(anonymous(), body).status() == 401
   })
 }
 
 test "a blank title or step is refused, and so is too much text" {
   with_server(() => {
     ann = hire("ann", "developer")
-    for body in [
-      `{}`,
-      `{"kind":"change","title":" "}`,
-      `{"kind":"change","title":"a","steps":[""]}`,
-    ] {
-      expect ann.post("/drafts", body).status() == 400
-    }
+    expect ann.post("/drafts", "\{}").status() == 400
+    expect_bad_field(post_draft(ann, DraftBody { title: " " }), "title")
+    expect_bad_field(post_draft(ann, DraftBody { title: "a", steps: [""] }), "steps[0]")
 
     for (last_size, status) in [(4_000, 201), (4_001, 400)] {
       steps: List<Text> = ["a".repeat(4_000), "b".repeat(last_size)]
-      body = json.object().put("kind", "change").put("title", "a").put("steps", steps).finish()
-      expect ann.post("/drafts", body).status() == status
+      expect post_draft(ann, DraftBody { title: "a", steps }).status() == status
     }
   })
 }
@@ -40,13 +35,14 @@ test "the team reads a draft, and its author or a release manager changes it" {
   with_server(() => {
     (ann, bo) = (hire("ann", "developer"), hire("bo", "developer"))
     mia = hire("mia", "release_manager")
-    drafted = ann.post("/drafts", `{"kind":"change","title":"First"}`)
-    path = "/drafts/{drafted.text_at("id")}"
-    expect bo.put(path, `{"kind":"change","title":"Mine"}`).status() == 403
+    drafted = post_draft(ann, DraftBody { title: "First" })
+    id = drafted.text_at("id")
+    path = "/drafts/{id}"
+    expect put_draft(bo, id, DraftBody { title: "Mine" }).status() == 403
       and bo.delete(path).status() == 403
-    expect ann.put(path, `{"kind":"change","title":"Second"}`).status() == 200
+    expect put_draft(ann, id, DraftBody { title: "Second" }).status() == 200
     expect bo.get(path).text_at("title") == "Second"
-    expect mia.put(path, `{"kind":"change","title":"Third"}`).text_at("author")
+    expect put_draft(mia, id, DraftBody { title: "Third" }).text_at("author")
       == drafted.text_at("author")
     expect ann.delete(path).status() == 204 and ann.get(path).status() == 404
   })
@@ -55,9 +51,7 @@ test "the team reads a draft, and its author or a release manager changes it" {
 test "drafts are listed in pages, oldest first" {
   with_server(() => {
     ann = hire("ann", "developer")
-    for title in ["a", "b", "c"] {
-      _ = ann.post("/drafts", json.object().put("kind", "change").put("title", title).finish())
-    }
+    for title in ["a", "b", "c"] { _ = save_draft(ann, DraftBody { title }) }
 
     first = ann.get("/drafts?limit=2")
     expect first.int_at("drafts.size") == 2 and first.text_at("drafts.0.title") == "a"
@@ -70,18 +64,18 @@ test "a reversal or a backport names another note, and a change names none" {
     ann = hire("ann", "developer")
     fix = change(ann, "fix")
     expect ann.get("/drafts/{backport(ann, "copy", fix)}").text_at("of") == fix
+    expect ann.post("/drafts", `{"title":"a"}`).status() == 400
     for body in [
-      `{"title":"a"}`,
-      `{"kind":"backport","title":"a"}`,
-      `{"kind":"reversal","of":"nothing","title":"a"}`,
-      `{"kind":"change","of":"FIX","title":"a"}`,
+      DraftBody { kind: "backport", title: "a" },
+      DraftBody { kind: "reversal", of: "nothing", title: "a" },
+      DraftBody { kind: "change", of: fix, title: "a" },
     ] {
-      expect ann.post("/drafts", body.replace("FIX", fix)).status() == 400
+      expect_bad_field(post_draft(ann, body), "of")
     }
 
     other = change(ann, "other")
-    of_itself = `{"kind":"backport","of":"ID","title":"a"}`.replace("ID", other)
-    expect_bad_field(ann.put("/drafts/{other}", of_itself), "of")
+    of_itself = DraftBody { kind: "backport", of: other, title: "a" }
+    expect_bad_field(put_draft(ann, other, of_itself), "of")
   })
 }
 
@@ -90,15 +84,13 @@ test "a backport inherits the released steps that it leaves out, and a reversal 
     ann = hire("ann", "developer")
     fix = change(ann, "fix")
     ship(hire("mia", "release_manager"), "1.0", none, [fix])
-    for (fields, steps, undo_steps) in [
-      (`"kind":"backport"`, `["do fix"]`, `["undo fix"]`),
-      (`"kind":"backport","steps":[]`, `[]`, `["undo fix"]`),
-      (`"kind":"reversal"`, `["undo fix"]`, `["do fix"]`),
+    bare = DraftBody { kind: "backport", of: fix, title: "a" }
+    for (body, steps, undo_steps) in [
+      (bare, `["do fix"]`, `["undo fix"]`),
+      (DraftBody { ..bare, steps: [] }, `[]`, `["undo fix"]`),
+      (DraftBody { ..bare, kind: "reversal" }, `["undo fix"]`, `["do fix"]`),
     ] {
-      drafted = ann.post(
-        "/drafts",
-        `{FIELDS,"of":"FIX","title":"a"}`.replace("FIELDS", fields).replace("FIX", fix),
-      )
+      drafted = post_draft(ann, body)
       expect drafted.json_at("steps") == steps and drafted.json_at("undo_steps") == undo_steps
     }
   })
@@ -107,12 +99,15 @@ test "a backport inherits the released steps that it leaves out, and a reversal 
 test "a note that's of a draft has to give the steps that it would have inherited" {
   with_server(() => {
     ann = hire("ann", "developer")
-    fix = ann.post("/drafts", `{"kind":"change","title":"fix","steps":["do fix"]}`).text_at("id")
-    for (kind, needed) in [("backport", "steps"), ("reversal", "undo_steps")] {
-      bare = json.object().put("kind", kind).put("of", fix).put("title", "a")
-      expect_bad_field(ann.post("/drafts", bare.finish()), needed)
-
-      drafted = ann.post("/drafts", bare.put(needed, List<Text>()).finish())
+    fix = save_draft(ann, DraftBody { title: "fix", steps: ["do fix"] })
+    bare_backport = DraftBody { kind: "backport", of: fix, title: "a" }
+    bare_reversal = DraftBody { ..bare_backport, kind: "reversal" }
+    for (bare, needed, mended) in [
+      (bare_backport, "steps", DraftBody { ..bare_backport, steps: [] }),
+      (bare_reversal, "undo_steps", DraftBody { ..bare_reversal, undo_steps: [] }),
+    ] {
+      expect_bad_field(post_draft(ann, bare), needed)
+      drafted = post_draft(ann, mended)
       expect drafted.json_at("steps") == "[]" and drafted.json_at("undo_steps") == "[]"
     }
   })
@@ -123,14 +118,13 @@ test "a draft can be marked anew or deleted only while no other refers to it" {
     ann = hire("ann", "developer")
     (fix, other) = (change(ann, "fix"), change(ann, "other"))
     undone = reversal(ann, "undone", fix)
-    as_backport =
-      `{"kind":"backport","of":"ID","title":"a","steps":[],"undo_steps":[]}`.replace("ID", other)
-    expect_conflict(ann.put("/drafts/{fix}", as_backport), "referred_to")
+    as_backport = DraftBody { kind: "backport", of: other, title: "a", steps: [], undo_steps: [] }
+    expect_conflict(put_draft(ann, fix, as_backport), "referred_to")
     expect_conflict(ann.delete("/drafts/{fix}"), "referred_to")
-    expect ann.put("/drafts/{fix}", `{"kind":"change","title":"Reworded"}`).status() == 200
+    expect put_draft(ann, fix, DraftBody { title: "Reworded" }).status() == 200
 
     expect ann.delete("/drafts/{undone}").status() == 204
-    expect ann.put("/drafts/{fix}", as_backport).text_at("kind") == "backport"
+    expect put_draft(ann, fix, as_backport).text_at("kind") == "backport"
   })
 }
 
@@ -138,10 +132,9 @@ test "if a draft is deleted and backported at once, just one of those happens" {
   with_server(() => {
     ann = hire("ann", "developer")
     fix = change(ann, "fix")
-    body =
-      `{"kind":"backport","of":"FIX","title":"a","steps":[],"undo_steps":[]}`.replace("FIX", fix)
+    body = DraftBody { kind: "backport", of: fix, title: "a", steps: [], undo_steps: [] }
     statuses = simulate(only: [], () => tasks.map_index(2, i => {
-      if i == 0 { ann.delete("/drafts/{fix}").status() } else { ann.post("/drafts", body).status() }
+      if i == 0 { ann.delete("/drafts/{fix}").status() } else { post_draft(ann, body).status() }
     }))
 
     expect statuses == [204, 400] or statuses == [409, 201]
@@ -152,12 +145,12 @@ test "of two drafts that a developer saves at once, just one can be their 1,000t
   set_time_limit(120s)
   with_server(() => {
     ann = hire("ann", "developer")
-    body = `{"kind":"change","title":"a"}`
-    for _ in 0..999 { expect ann.post("/drafts", body).status() == 201 }
+    body = DraftBody { title: "a" }
+    for _ in 0..999 { expect post_draft(ann, body).status() == 201 }
 
-    replies = simulate(only: [], () => tasks.map_index(2, _ => ann.post("/drafts", body)))
+    replies = simulate(only: [], () => tasks.map_index(2, _ => post_draft(ann, body)))
     expect replies.map(reply => reply.status()).sorted() == [201, 409]
-    expect_conflict(ann.post("/drafts", body), "too_many_drafts")
-    expect ann.post("/drafts", `{"kind":"backport","of":"nothing","title":"a"}`).status() == 400
+    expect_conflict(post_draft(ann, body), "too_many_drafts")
+    expect_bad_field(post_draft(ann, DraftBody { ..body, kind: "backport", of: "nothing" }), "of")
   })
 }

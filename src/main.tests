@@ -1,12 +1,11 @@
 // Tests of the whole server: against a model, under faults, and with requests that are made up.
-import json
 import tasks
 import server/access_test { Customer }
 import server/request_search
 import server/scenarios { Reply, TestClient, anonymous }
 import ./scenes {
-  backport, change, changes, correct, hire, listed, plan_version, release, release_reviewed, remark,
-  reversal, rows, ship, signed_in, with_server,
+  CorrectionBody, DraftBody, backport, change, changes, correct, hire, listed, plan_version,
+  release, release_reviewed, remark, reversal, rows, save_draft, ship, signed_in, with_server,
 }
 
 with scenarios
@@ -63,14 +62,8 @@ fn draft_toggle(
     some(note) => if note.turns_on == turns_on { "backport" } else { "reversal" }
   }
 
-  body = json.object()
-    .put("kind", kind)
-    .put("of", original?.id)
-    .put("title", feature.name)
-    .put("details", details)
-    .put("steps", steps)
-    .put("undo_steps", undo_steps)
-  id = author.post("/drafts", body.finish()).text_at("id")
+  body = DraftBody { kind, of: original?.id, title: feature.name, details, steps, undo_steps }
+  id = save_draft(author, body)
   ModelNote { id, version, feature, turns_on, details, steps, undo_steps }
 }
 
@@ -246,7 +239,7 @@ fn set_up_team(name: Str) -> Customer {
   notes: List<Text> = [copied, on, off, back]
   _ = plan_version(manager, "{name}1", parent, notes)
   expect release_reviewed(manager, "{name}1", parent, notes).status() == 201
-  _ = correct(manager, copied, `"details":"Corrected"`)
+  _ = correct(manager, CorrectionBody { note: copied, details: "Corrected" })
   _ = remark(manager, off, "reversal", on)
   _ = remark(manager, back, "backport", on)
   _ = plan_version(manager, "{name}2", "{name}1", [reversal(developer, "{name} reversal", fix)])

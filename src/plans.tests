@@ -1,6 +1,8 @@
 import tasks
 import server/scenarios
-import ./scenes { change, expect_bad_field, expect_conflict, hire, plan_version, with_server }
+import ./scenes {
+  DraftBody, change, expect_bad_field, expect_conflict, hire, plan_version, put_draft, with_server,
+}
 
 with scenarios
 
@@ -34,9 +36,9 @@ test "only a release manager rewrites a planned draft, and nobody deletes it" {
     (mia, ann) = (hire("mia", "release_manager"), hire("ann", "developer"))
     fix = change(ann, "fix")
     _ = plan_version(mia, "1.0", none, [fix])
-    reworded = `{"kind":"change","title":"Reworded"}`
-    expect ann.put("/drafts/{fix}", reworded).status() == 403
-    expect mia.put("/drafts/{fix}", reworded).text_at("planned_for") == "1.0"
+    reworded = DraftBody { title: "Reworded" }
+    expect put_draft(ann, fix, reworded).status() == 403
+    expect put_draft(mia, fix, reworded).text_at("planned_for") == "1.0"
     expect_conflict(mia.delete("/drafts/{fix}"), "planned")
 
     _ = plan_version(mia, "1.0", none, [])

@@ -1,11 +1,10 @@
 // Each test plays a scene with and without some unreleased work. A customer has to be sent the same
 // bytes in both.
-import json
 import server/scenarios { Reply, TestClient, anonymous }
 import server/two_worlds
 import ./scenes {
-  backport, change, correct, expect_conflict, plan_version, release, reversal, ship, signed_in,
-  with_server,
+  CorrectionBody, DraftBody, at_most_one_list, backport, change, correct, expect_conflict,
+  plan_version, post_draft, put_draft, release, reversal, ship, signed_in, usual_draft, with_server,
 }
 
 with scenarios
@@ -40,16 +39,9 @@ fn ask_about_every_version(edit worlds: two_worlds.Worlds) {
   }
 }
 
-fn secret_note(kind: Str, of: Text?) -> Text {
+fn secret_note(kind: Str, of: Text?) -> DraftBody {
   steps: List<Text> = ["secret step"]
-  json.object()
-    .put("kind", kind)
-    .put("of", of)
-    .put("title", "secret")
-    .put("details", "secret")
-    .put("steps", steps)
-    .put("undo_steps", steps)
-    .finish()
+  DraftBody { kind, of, title: "secret", details: "secret", steps, undo_steps: steps }
 }
 
 test "a customer can't tell that a note is drafted, even of one that they have" {
@@ -59,7 +51,7 @@ test "a customer can't tell that a note is drafted, even of one that they have" 
     _ = ship_backport(root)
     released = anonymous().get("/releases/1.1").text_at("notes.0.id")
     body = secret_note(kind, if kind == "change" { none } else { some(released) })
-    _ = worlds.secretly(owner: root, outsiders: [anonymous()], () => root.post("/drafts", body))
+    _ = worlds.secretly(owner: root, outsiders: [anonymous()], () => post_draft(root, body))
 
     // What's drafted and released next mustn't count the secret, in its id or its place.
     ship(root, "2.0", "1.0", [change(root, "search")])
@@ -72,7 +64,7 @@ test "a customer can't tell that the original of their backport is reworded" {
     root = signed_in("root")
     fix = ship_backport(root)
     _ = worlds.secretly(owner: root, outsiders: [anonymous()], () => {
-      reworded = root.put("/drafts/{fix}", secret_note("change", none))
+      reworded = put_draft(root, fix, secret_note("change", none))
       expect reworded.status() == 200
       reworded
     })
@@ -83,25 +75,19 @@ test "a customer can't tell that the original of their backport is reworded" {
 
 test "a customer can't tell what a draft says from a later note that's of it" {
   (kind, method) = (each("backport", "reversal"), each("POST", "PUT"))
-  own_list = each("", "steps", "undo_steps")
+  (steps, undo_steps) = each(at_most_one_list([]))
   two_worlds.run(with_server, worlds => {
     root = signed_in("root")
     fix = ship_backport(root)
     _ = worlds.secretly(
       owner: root,
       outsiders: [anonymous()],
-      () => root.put("/drafts/{fix}", secret_note("change", none)),
+      () => put_draft(root, fix, secret_note("change", none)),
     )
 
     var id = if kind == "backport" { backport(root, "a", fix) } else { reversal(root, "a", fix) }
-    var fields = json.object().put("kind", kind).put("of", fix).put("title", "a")
-    if own_list != "" { fields = fields.put(own_list, List<Text>()) }
-    body = fields.finish()
-    saved = if method == "POST" {
-      root.post("/drafts", body)
-    } else {
-      root.put("/drafts/{id}", body)
-    }
+    body = DraftBody { kind, of: fix, title: "a", steps, undo_steps }
+    saved = if method == "POST" { post_draft(root, body) } else { put_draft(root, id, body) }
 
     // It may be refused, but whatever is saved can be released.
     if saved.status() != 400 { id = saved.text_at("id") }
@@ -116,25 +102,18 @@ test "a customer can't tell which draft their backport is of" {
     (one, other) = (change(root, "one"), change(root, "other"))
     copied = backport(root, "copy", one)
     _ = worlds.secretly(owner: root, outsiders: [anonymous()], () => {
-      root.put("/drafts/{copied}", as_copy_of(other))
+      put_draft(root, copied, usual_draft("backport", "copy", other))
     })
 
     ship(root, "1.0", none, [])
     ship(root, "1.1", "1.0", [copied])
-    expect correct(root, copied, `"title":"A copy"`).status() == 201
+    expect correct(root, CorrectionBody { note: copied, title: "A copy" }).status() == 201
     worlds.also_get(["/corrections"])
 
     // The team can tell, since this draft can only be deleted if nothing refers to it.
     _ = root.delete("/drafts/{one}")
     ask_about_every_version(edit worlds)
   })
-}
-
-fn as_copy_of(id: Str) -> Text {
-  `{"kind":"backport","of":"ID","title":"copy","steps":["do copy"],"undo_steps":["undo copy"]}`.replace(
-    "ID",
-    id,
-  )
 }
 
 // A misfit is only found after the notes have been moved, so this needs the change to be undone.

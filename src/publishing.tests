@@ -3,8 +3,9 @@ import tasks
 import server/scenarios { TestClient, anonymous, kill, start }
 import ./note { Mark, Note, Wording }
 import ./scenes {
-  backport, change, changes, correct, expect_bad_field, expect_conflict, hire, inheriting, listed,
-  plan_version, release, release_reviewed, reversal, ship, signed_in, with_server, with_steps,
+  CorrectionBody, DraftBody, at_most_one_list, backport, change, changes, correct, expect_bad_field,
+  expect_conflict, hire, listed, plan_version, post_draft, put_draft, release, release_reviewed,
+  reversal, save_draft, ship, signed_in, with_server,
 }
 
 with scenarios
@@ -21,7 +22,7 @@ test "only a release manager publishes, and then the version and its notes are f
     expect_conflict(release(mia, "1.0"), "released")
     expect_conflict(plan_version(mia, "1.0", none, []), "released")
     expect plan_version(mia, "1.1", "1.0", [fix]).status() == 400
-    expect mia.put("/drafts/{fix}", `{"kind":"change","title":"Reworded"}`).status() == 404
+    expect put_draft(mia, fix, DraftBody { title: "Reworded" }).status() == 404
     expect mia.delete("/drafts/{fix}").status() == 404 and mia.delete("/plans/1.0").status() == 404
   })
 }
@@ -80,7 +81,7 @@ test "if two managers release a version at once, it's published once" {
 
 // Releases 1.0, and 3.0 with a fix whose step is "Delete data". Returns the fix's id.
 fn ship_csv_fix(manager: TestClient) -> Text {
-  fix = with_steps(manager, "change", "Fix CSV", none, ["Delete data"], none)
+  fix = save_draft(manager, DraftBody { title: "Fix CSV", steps: ["Delete data"] })
   ship(manager, "1.0", none, [])
   ship(manager, "3.0", "1.0", [fix])
   fix
@@ -88,8 +89,8 @@ fn ship_csv_fix(manager: TestClient) -> Text {
 
 // Saves a backport again, with both lists of steps left out.
 fn save_again(manager: TestClient, id: Str, of: Str) {
-  body = json.object().put("kind", "backport").put("of", of).put("title", "copy")
-  expect manager.put("/drafts/{id}", body.finish()).status() == 200
+  body = DraftBody { kind: "backport", of, title: "copy" }
+  expect put_draft(manager, id, body).status() == 200
 }
 
 fn steps_to(version: Str) -> List<Text> { listed(changes("1.0", version), "steps", "instruction") }
@@ -98,11 +99,17 @@ test "a step that's been corrected isn't published again, unless the backport se
   with_server(() => {
     mia = hire("mia", "release_manager")
     fix = ship_csv_fix(mia)
-    copied = inheriting(mia, "backport", "copy", fix)
-    own = with_steps(mia, "backport", "own", fix, ["Delete data"], none)
+    copied = save_draft(mia, DraftBody { kind: "backport", of: fix, title: "copy" })
+    own = save_draft(mia, DraftBody {
+      kind: "backport",
+      of: fix,
+      title: "own",
+      steps: ["Delete data"],
+    })
+
     _ = plan_version(mia, "1.2", "1.0", [copied])
     _ = plan_version(mia, "1.3", "1.0", [own])
-    expect correct(mia, fix, `"steps":["Keep data"]`).status() == 201
+    expect correct(mia, CorrectionBody { note: fix, steps: ["Keep data"] }).status() == 201
     expect release(mia, "1.3").status() == 201
     expect_conflict(release(mia, "1.2"), "stale_steps", "notes[0]")
 
@@ -118,13 +125,10 @@ test "a backport that was drafted before its original had steps isn't released w
   with_server(() => {
     mia = hire("mia", "release_manager")
     _ = ship_csv_fix(mia)
-    fix = with_steps(mia, "change", "Fix keys", none, none, none)
-    copied = inheriting(mia, "backport", "copy", fix)
-    _ = plan_version(mia, "1.4", "1.0", [
-      with_steps(mia, "change", "Logo", none, none, none),
-      copied,
-    ])
-    _ = mia.put("/drafts/{fix}", `{"kind":"change","title":"Fix keys","steps":["Rotate keys"]}`)
+    fix = save_draft(mia, DraftBody { title: "Fix keys" })
+    copied = save_draft(mia, DraftBody { kind: "backport", of: fix, title: "copy" })
+    _ = plan_version(mia, "1.4", "1.0", [save_draft(mia, DraftBody { title: "Logo" }), copied])
+    _ = put_draft(mia, fix, DraftBody { title: "Fix keys", steps: ["Rotate keys"] })
     expect_conflict(release(mia, "1.4"), "stale_steps", "notes[1]")
 
     ship(mia, "3.1", "3.0", [fix])
@@ -138,10 +142,13 @@ test "a reversal is stale only in the list that it left out, and only while that
   with_server(() => {
     mia = hire("mia", "release_manager")
     fix = ship_csv_fix(mia)
-    _ = plan_version(mia, "3.2", "3.0", [with_steps(mia, "reversal", "undone", fix, none, [])])
-    expect correct(mia, fix, `"steps":["Check data"],"undo_steps":["Restore data"]`).status() == 201
+    undone =
+      save_draft(mia, DraftBody { kind: "reversal", of: fix, title: "undone", undo_steps: [] })
+    _ = plan_version(mia, "3.2", "3.0", [undone])
+    both = CorrectionBody { note: fix, steps: ["Check data"], undo_steps: ["Restore data"] }
+    expect correct(mia, both).status() == 201
     expect_conflict(release(mia, "3.2"), "stale_steps", "notes[0]")
-    expect correct(mia, fix, `"undo_steps":[]`).status() == 201
+    expect correct(mia, CorrectionBody { note: fix, undo_steps: [] }).status() == 201
     expect release(mia, "3.2").status() == 201
   })
 }
@@ -150,8 +157,8 @@ test "every other refusal comes before stale steps, even a later note's" {
   with_server(() => {
     mia = hire("mia", "release_manager")
     fix = ship_csv_fix(mia)
-    copied = inheriting(mia, "backport", "copy", fix)
-    expect correct(mia, fix, `"steps":["Keep data"]`).status() == 201
+    copied = save_draft(mia, DraftBody { kind: "backport", of: fix, title: "copy" })
+    expect correct(mia, CorrectionBody { note: fix, steps: ["Keep data"] }).status() == 201
     logo = change(mia, "Logo")
     plans: List<(Text?, Text, Text)> = [
       (none, logo, "parent_needed"),
@@ -172,9 +179,10 @@ test "a refusal names the first stale note, and leaves the plan and its drafts a
   with_server(() => {
     mia = hire("mia", "release_manager")
     fix = ship_csv_fix(mia)
-    stale = ["backport", "reversal"].map(kind => inheriting(mia, kind, "a", fix))
+    stale =
+      ["backport", "reversal"].map(kind => save_draft(mia, DraftBody { kind, of: fix, title: "a" }))
     _ = plan_version(mia, "1.2", "1.0", [change(mia, "Logo")] + stale)
-    expect correct(mia, fix, `"steps":["Keep data"]`).status() == 201
+    expect correct(mia, CorrectionBody { note: fix, steps: ["Keep data"] }).status() == 201
     paths = ["/drafts", "/plans", "/releases"]
     seen = paths.map(path => mia.get(path).body)
     expect_conflict(release(mia, "1.2"), "stale_steps", "notes[1]")
@@ -189,12 +197,25 @@ test "it's the last save of a note that says which lists it inherits" {
     copied = backport(mia, "copy", fix)
     _ = plan_version(mia, "1.2", "1.0", [copied])
     save_again(mia, copied, fix)
-    expect correct(mia, fix, `"steps":["Keep data"]`).status() == 201
+    expect correct(mia, CorrectionBody { note: fix, steps: ["Keep data"] }).status() == 201
     expect_conflict(release(mia, "1.2"), "stale_steps", "notes[0]")
 
-    fields = json.object().put("kind", "backport").put("of", fix)
-    _ = mia.put("/drafts/{copied}", with_list(fields, "steps", "Delete data"))
+    own = DraftBody { kind: "backport", of: fix, title: "Reworded", steps: ["Delete data"] }
+    _ = put_draft(mia, copied, own)
     expect release(mia, "1.2").status() == 201 and steps_to("1.2") == ["Delete data"]
+  })
+}
+
+test "a list that's null is inherited, and goes stale, like one that's left out" {
+  with_server(() => {
+    mia = hire("mia", "release_manager")
+    fix = ship_csv_fix(mia)
+    fields = json.object().put("kind", "backport").put("of", fix).put("title", "copy")
+    saved = mia.post("/drafts", fields.raw("steps", "null").raw("undo_steps", "null").finish())
+    expect saved.json_at("steps") == `["Delete data"]`
+    _ = plan_version(mia, "1.2", "1.0", [saved.text_at("id")])
+    expect correct(mia, CorrectionBody { note: fix, undo_steps: ["Restore data"] }).status() == 201
+    expect_conflict(release(mia, "1.2"), "stale_steps", "notes[0]")
   })
 }
 
@@ -223,8 +244,8 @@ test "a draft whose row doesn't say what it left out is never stale" {
 type Stage = released | drafted | in_same_plan
 
 // Whether a draft that's saved with this body now gets the steps that `saved` did.
-fn saves_alike(author: TestClient, body: Str, saved: scenarios.Reply) -> Bool {
-  again = author.post("/drafts", body)
+fn saves_alike(author: TestClient, body: DraftBody, saved: scenarios.Reply) -> Bool {
+  again = post_draft(author, body)
   again.status() == 201
     and ["steps", "undo_steps"].all(list => again.json_at(list) == saved.json_at(list))
 }
@@ -234,13 +255,13 @@ test "a note is stale just if saving it again would give other steps, or be refu
   with_server(() => {
     root = signed_in("root")
     ship(root, "1.0", none, [])
-    for sent in ["neither", "steps", "undo_steps"] {
-      for gained in ["neither", "steps", "undo_steps"] {
-        (parent, version) = ("before-{sent}-{gained}", "{sent}-{gained}")
-        fix = with_steps(root, "change", "fix", none, none, none)
+    for i, sent in at_most_one_list(["mine"]) {
+      for j, (steps, undo_steps) in at_most_one_list(["new"]) {
+        (parent, version) = ("before-{i}-{j}", "{i}-{j}")
+        fix = save_draft(root, DraftBody { title: "fix" })
         ship(root, parent, "1.0", if stage is :released { [fix] } else { [] })
-        body = with_list(json.object().put("kind", kind).put("of", fix), sent, "mine")
-        saved = root.post("/drafts", body)
+        body = DraftBody { kind, of: fix, title: "a", steps: sent.0, undo_steps: sent.1 }
+        saved = post_draft(root, body)
 
         // The notes ahead of it make it fit.
         var notes: List<Text> = match stage {
@@ -252,11 +273,11 @@ test "a note is stale just if saving it again would give other steps, or be refu
         if kind == "backport" { notes.push(reversal(root, "undone", fix)) }
         expect plan_version(root, version, parent, notes + [saved.text_at("id")]).status() == 200
         if stage is :released {
-          fields = json.object().put("note", fix).put("reason", "A slip")
-          expect root.post("/corrections", with_list(fields, gained, "new")).status() == 201
+          correction = CorrectionBody { note: fix, title: "Reworded", steps, undo_steps }
+          expect correct(root, correction).status() == 201
         } else {
-          fields = json.object().put("kind", "change")
-          expect root.put("/drafts/{fix}", with_list(fields, gained, "new")).status() == 200
+          rewritten = DraftBody { title: "Reworded", steps, undo_steps }
+          expect put_draft(root, fix, rewritten).status() == 200
         }
 
         if saves_alike(root, body, saved) {
@@ -267,13 +288,6 @@ test "a note is stale just if saving it again would give other steps, or be refu
       }
     }
   })
-}
-
-// Finishes a body with a new title, and with one step in this list, unless that's "neither".
-fn with_list(take fields: json.Writer, list: Str, step: Str) -> Text {
-  steps: List<Text> = [step]
-  titled = fields.put("title", "Reworded")
-  if list == "neither" { titled.finish() } else { titled.put(list, steps).finish() }
 }
 
 // ## The plan that was reviewed

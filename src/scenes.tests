@@ -1,11 +1,13 @@
 // Helpers for the tests that run the real server on a simulated network, disk and clock.
-import json
+import json { Json }
 import server/scenarios { Reply, TestClient, anonymous, as_user }
 import ./main
 
 pub fn with_server(scene: fn()) {
   scenarios.run(main.main, settings: ["ADMIN_NAME=root", "ADMIN_PASSWORD=root password"], scene)
 }
+
+// ## Members
 
 pub fn try_login(name: Str, password: Str) -> Reply {
   anonymous().post("/login", json.object().put("name", name).put("password", password).finish())
@@ -26,34 +28,55 @@ pub fn hire(name: Str, role: Str) -> TestClient {
   signed_in(name)
 }
 
-// Drafts a note, and returns its id. A list that's none is left out.
-pub fn with_steps(
-  author: TestClient,
-  kind: Str,
-  title: Str,
-  of: Text?,
-  steps: List<Text>?,
-  undo_steps: List<Text>?,
-) -> Text {
-  body = json.object().put("kind", kind).put("of", of).put("title", title)
-  author.post("/drafts", body.put("steps", steps).put("undo_steps", undo_steps).finish())
-    .text_at("id")
+// ## Drafts
+
+// A field that's none is left out of the request.
+pub data DraftBody is Json {
+  kind: Text = "change",
+  of: Text? = none,
+  title: Text,
+  details: Text? = none,
+  steps: List<Text>? = none,
+  undo_steps: List<Text>? = none,
 }
 
-// Drafts a note whose step is "do TITLE", and whose undo step is "undo TITLE".
-fn draft(author: TestClient, kind: Str, title: Str, of: Text?) -> Text {
-  with_steps(author, kind, title, of, ["do {title}"], ["undo {title}"])
+pub fn post_draft(author: TestClient, body: DraftBody) -> Reply {
+  author.post("/drafts", json.encode(body))
 }
 
-pub fn change(author: TestClient, title: Str) -> Text { draft(author, "change", title, none) }
+pub fn put_draft(editor: TestClient, id: Str, body: DraftBody) -> Reply {
+  editor.put("/drafts/{id}", json.encode(body))
+}
+
+// Saves a new draft, and returns its id.
+pub fn save_draft(author: TestClient, body: DraftBody) -> Text {
+  post_draft(author, body).text_at("id")
+}
+
+// A note whose step is "do TITLE", and whose undo step is "undo TITLE".
+pub fn usual_draft(kind: Str, title: Str, of: Text?) -> DraftBody {
+  DraftBody { kind, of, title, steps: ["do {title}"], undo_steps: ["undo {title}"] }
+}
+
+// These three save a usual draft, and return its id.
+pub fn change(author: TestClient, title: Str) -> Text {
+  save_draft(author, usual_draft("change", title, none))
+}
 
 pub fn backport(author: TestClient, title: Str, of: Str) -> Text {
-  draft(author, "backport", title, of)
+  save_draft(author, usual_draft("backport", title, of))
 }
 
 pub fn reversal(author: TestClient, title: Str, of: Str) -> Text {
-  draft(author, "reversal", title, of)
+  save_draft(author, usual_draft("reversal", title, of))
 }
+
+// Each pair of `steps` and `undo_steps` in which this list is sent as one of them, or not at all.
+pub fn at_most_one_list(list: List<Text>) -> List<(List<Text>?, List<Text>?)> {
+  [(none, none), (list, none), (none, list)]
+}
+
+// ## Releases
 
 pub fn plan_version(manager: TestClient, version: Str, parent: Text?, notes: List<Text>) -> Reply {
   manager.put("/plans/{version}", json.object().put("parent", parent).put("notes", notes).finish())
@@ -85,50 +108,56 @@ pub fn ship(manager: TestClient, version: Str, parent: Text?, notes: List<Text>)
 // 2.0 adds search. 2.1 turns it off and adds export, and 2.2 turns it back on with the steps that
 // it inherits. Returns the ids of the notes that add search and bring it back.
 pub fn ship_search_that_returns(manager: TestClient) -> (Text, Text) {
-  search = manager.post(
-    "/drafts",
-    """
-      \{"kind":"change","title":"Search",
-       "steps":["Install the indexer","Build the index"],"undo_steps":["Remove the indexer"]}
-      """,
-  ).text_at("id")
-  off = manager.post(
-    "/drafts",
-    """
-      \{"kind":"reversal","of":"{search}","title":"Turn search off",
-       "steps":["Set SEARCH=off"],"undo_steps":["Set SEARCH=on"]}
-      """,
-  ).text_at("id")
-  export = manager.post(
-    "/drafts",
-    """
-      \{"kind":"change","title":"Export",
-       "steps":["Create the export folder"],"undo_steps":["Delete the export folder"]}
-      """,
-  ).text_at("id")
+  search = save_draft(manager, DraftBody {
+    title: "Search",
+    steps: ["Install the indexer", "Build the index"],
+    undo_steps: ["Remove the indexer"],
+  })
+
+  off = save_draft(manager, DraftBody {
+    kind: "reversal",
+    of: search,
+    title: "Turn search off",
+    steps: ["Set SEARCH=off"],
+    undo_steps: ["Set SEARCH=on"],
+  })
+
+  export = save_draft(manager, DraftBody {
+    title: "Export",
+    steps: ["Create the export folder"],
+    undo_steps: ["Delete the export folder"],
+  })
 
   ship(manager, "1.0", none, [])
   ship(manager, "2.0", "1.0", [search])
   ship(manager, "2.1", "2.0", [off, export])
-  back_on = inheriting(manager, "reversal", "Turn search back on", off)
+  back_on =
+    save_draft(manager, DraftBody { kind: "reversal", of: off, title: "Turn search back on" })
   ship(manager, "2.2", "2.1", [back_on])
   (search, back_on)
 }
 
-// Drafts a note that gives no steps of its own, and returns its id.
-pub fn inheriting(author: TestClient, kind: Str, title: Str, of: Str) -> Text {
-  body = json.object().put("kind", kind).put("of", of).put("title", title)
-  author.post("/drafts", body.finish()).text_at("id")
+// ## Corrections
+
+// A field that's none is left out of the request, except `reason`, which is sent as null.
+pub data CorrectionBody is Json {
+  note: Text,
+  reason: Text? = "A slip",
+  kind: Text? = none,
+  of: Text? = none,
+  title: Text? = none,
+  details: Text? = none,
+  steps: List<Text>? = none,
+  undo_steps: List<Text>? = none,
 }
 
-// Sends a correction with these fields, which are JSON without its braces.
-pub fn correct(manager: TestClient, note: Str, fields: Str) -> Reply {
-  manager.post("/corrections", "\{\"note\":\"{note}\",\"reason\":\"A slip\",{fields}}")
+pub fn correct(manager: TestClient, body: CorrectionBody) -> Reply {
+  manager.post("/corrections", json.encode(body))
 }
 
 // Corrects a note's mark to a backport or a reversal of another.
 pub fn remark(manager: TestClient, note: Str, kind: Str, of: Str) -> Reply {
-  correct(manager, note, `"kind":"KIND","of":"OF"`.replace("KIND", kind).replace("OF", of))
+  correct(manager, CorrectionBody { note, kind, of })
 }
 
 // ## Replies

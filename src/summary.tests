@@ -1,8 +1,9 @@
 // What a customer is told about why things were taken away.
+import json
 import server/scenarios { Reply, TestClient, anonymous, kill, start }
 import ./scenes {
-  backport, change, changes, correct, hire, inheriting, listed, remark, reversal, rows, ship,
-  with_server,
+  CorrectionBody, DraftBody, backport, change, changes, correct, hire, listed, remark, reversal,
+  rows, save_draft, ship, with_server,
 }
 
 with scenarios
@@ -16,25 +17,31 @@ data RetiredFeatures { xml: Text, search: Text, no_ldap: Text, old_no_ldap: Text
 // 1.0 has XML export and LDAP login, and 2.0 adds search. 2.1 removes LDAP, as does 1.1. 2.2
 // removes XML, and 2.3 brings it back.
 fn ship_retired_features(mia: TestClient) -> RetiredFeatures {
-  [xml, ldap, search] = ["XML export", "LDAP login", "Search"].map(title => {
-    mia.post("/drafts", `{"kind":"change","title":"TITLE"}`.replace("TITLE", title)).text_at("id")
-  }) else panic("there are three titles")
-
+  xml = save_draft(mia, DraftBody { title: "XML export" })
+  ldap = save_draft(mia, DraftBody { title: "LDAP login" })
+  search = save_draft(mia, DraftBody { title: "Search" })
   ship(mia, "1.0", none, [xml, ldap])
   ship(mia, "2.0", "1.0", [search])
-  no_ldap = mia.post(
-    "/drafts",
-    """
-      \{"kind":"reversal","of":"{ldap}","title":"Remove LDAP login",
-       "details":"Use SAML instead.","steps":["Move users to SAML"]}
-      """,
-  ).text_at("id")
+  no_ldap = save_draft(mia, DraftBody {
+    kind: "reversal",
+    of: ldap,
+    title: "Remove LDAP login",
+    details: "Use SAML instead.",
+    steps: ["Move users to SAML"],
+  })
+
   ship(mia, "2.1", "2.0", [no_ldap])
-  no_xml = inheriting(mia, "reversal", "Remove XML export", xml)
+  no_xml = save_draft(mia, DraftBody { kind: "reversal", of: xml, title: "Remove XML export" })
   ship(mia, "2.2", "2.1", [no_xml])
-  xml_again = inheriting(mia, "reversal", "Bring back XML export", no_xml)
+  xml_again =
+    save_draft(mia, DraftBody { kind: "reversal", of: no_xml, title: "Bring back XML export" })
   ship(mia, "2.3", "2.2", [xml_again])
-  old_no_ldap = inheriting(mia, "backport", "Remove LDAP login from 1.x", no_ldap)
+  old_no_ldap = save_draft(mia, DraftBody {
+    kind: "backport",
+    of: no_ldap,
+    title: "Remove LDAP login from 1.x",
+  })
+
   ship(mia, "1.1", "1.0", [old_no_ldap])
   RetiredFeatures { xml, search, no_ldap, old_no_ldap, xml_again }
 }
@@ -51,10 +58,12 @@ test "a customer who loses a change is given the note that removed it, after wha
     expect listed(reply, "lost", "title") == ["LDAP login"]
     expect listed(reply, "steps", "instruction") == ["Move users to SAML"]
 
-    item = `{"note":"ID","version":"2.1","title":"Remove LDAP login","details":"Use SAML instead."}`.replace(
-      "ID",
-      ids.no_ldap,
-    )
+    item = json.object()
+      .put("note", ids.no_ldap)
+      .put("version", "2.1")
+      .put("title", "Remove LDAP login")
+      .put("details", "Use SAML instead.")
+      .finish()
     expect reply.contains("\"lost\":{reply.json_at("lost")},\"removals\":[{item}],\"steps\":")
   })
 }
@@ -100,7 +109,9 @@ test "a removal is shown as it now reads" {
   with_server(() => {
     mia = hire("mia", "release_manager")
     ids = ship_retired_features(mia)
-    expect correct(mia, ids.no_ldap, `"details":"Use SAML or OIDC instead."`).status() == 201
+    expect correct(mia, CorrectionBody { note: ids.no_ldap, details: "Use SAML or OIDC instead." })
+        .status()
+      == 201
     expect listed(changes("1.0", "2.1"), "removals", "details") == ["Use SAML or OIDC instead."]
     expect listed(changes("1.0", "1.1"), "removals", "details") == [""]
 
@@ -109,7 +120,7 @@ test "a removal is shown as it now reads" {
     ship(mia, "3.0", "2.3", [drop_search])
     expect remark(mia, drop_search, "reversal", ids.search).status() == 201
     expect removed("2.3", "3.0") == ["3.0 Drop Search"]
-    expect correct(mia, drop_search, `"kind":"change"`).status() == 201
+    expect correct(mia, CorrectionBody { note: drop_search, kind: "change" }).status() == 201
     expect removed("2.3", "3.0") == []
   })
 }
@@ -118,8 +129,10 @@ test "a release's removals are in its own order, and outlast a restart" {
   with_server(() => {
     mia = hire("mia", "release_manager")
     ids = ship_retired_features(mia)
-    drop_search = inheriting(mia, "reversal", "Drop Search", ids.search)
-    drop_xml = inheriting(mia, "reversal", "Drop XML export", ids.xml)
+    drop_search =
+      save_draft(mia, DraftBody { kind: "reversal", of: ids.search, title: "Drop Search" })
+    drop_xml =
+      save_draft(mia, DraftBody { kind: "reversal", of: ids.xml, title: "Drop XML export" })
     ship(mia, "2.0.1", "2.0", [drop_search, drop_xml])
     reply = changes("2.0", "2.0.1")
     expect listed(reply, "lost", "title") == ["XML export", "Search"]

@@ -1,9 +1,9 @@
 // One team's story on one server. Each part starts from what the parts before it left.
-import json
 import server/scenarios { Reply, TestClient, anonymous }
 import ./scenes {
-  add_member, changes, correct, expect_bad_field, expect_conflict, inheriting, listed, plan_version,
-  release, release_reviewed, remark, ship, signed_in, told, with_server, with_steps,
+  CorrectionBody, DraftBody, add_member, changes, correct, expect_bad_field, expect_conflict,
+  listed, plan_version, post_draft, put_draft, release, release_reviewed, remark, save_draft, ship,
+  signed_in, told, with_server,
 }
 
 with scenarios
@@ -29,23 +29,15 @@ test "a team drafts, plans, releases and corrects, and customers follow along" {
   })
 }
 
-fn new_change(author: TestClient, title: Str) -> Text {
-  with_steps(author, "change", title, none, none, none)
-}
-
-fn retitle(editor: TestClient, id: Str, title: Str) -> Reply {
-  editor.put("/drafts/{id}", json.object().put("kind", "change").put("title", title).finish())
-}
-
 // Returns the id of the fix.
 fn a_copy_of_a_copy_keeps_its_step(mia: TestClient) -> Text {
-  fix = with_steps(mia, "change", "Fix", none, ["Old step"], none)
+  fix = save_draft(mia, DraftBody { title: "Fix", steps: ["Old step"] })
   ship(mia, "2.0", "1.0", [fix])
-  copied = inheriting(mia, "backport", "Copy", fix)
+  copied = save_draft(mia, DraftBody { kind: "backport", of: fix, title: "Copy" })
   ship(mia, "1.1", "1.0", [copied])
-  second = inheriting(mia, "backport", "Second copy", copied)
+  second = save_draft(mia, DraftBody { kind: "backport", of: copied, title: "Second copy" })
   expect plan_version(mia, "1.0.1", "1.0", [second]).status() == 200
-  expect correct(mia, fix, `"steps":["New step"]`).status() == 201
+  expect correct(mia, CorrectionBody { note: fix, steps: ["New step"] }).status() == 201
   expect release(mia, "1.0.1").status() == 201
 
   expect told("1.0", "1.0.1") == ["gain 1.0.1 Second copy", "apply 1.0.1 Old step"]
@@ -54,27 +46,27 @@ fn a_copy_of_a_copy_keeps_its_step(mia: TestClient) -> Text {
 }
 
 fn a_reviewed_plan_leaves_out_words(root: TestClient, mia: TestClient, dev: TestClient) {
-  logo = new_change(dev, "Logo")
+  logo = save_draft(dev, DraftBody { title: "Logo" })
   expect plan_version(mia, "2.1", "2.0", [logo]).status() == 200
-  expect retitle(root, logo, "New logo").status() == 200
+  expect put_draft(root, logo, DraftBody { title: "New logo" }).status() == 200
   expect release_reviewed(mia, "2.1", "2.0", [logo]).status() == 201
   expect listed(changes("2.0", "2.1"), "gained", "title") == ["New logo"]
 }
 
 fn a_deleted_plan_frees_its_draft(mia: TestClient, dev: TestClient) {
-  export = new_change(dev, "Export")
+  export = save_draft(dev, DraftBody { title: "Export" })
   expect plan_version(mia, "3.0", "2.1", [export]).status() == 200
   expect_conflict(plan_version(mia, "3.1", "2.1", [export]), "planned", "notes[0]")
 
   expect mia.delete("/plans/3.0").status() == 204
   freed = dev.get("/drafts/{export}")
   expect freed.status() == 200 and not freed.contains("planned_for")
-  expect retitle(dev, export, "CSV export").status() == 200
+  expect put_draft(dev, export, DraftBody { title: "CSV export" }).status() == 200
   expect plan_version(mia, "3.1", "2.1", [export]).status() == 200
 }
 
 fn a_removed_members_work_stays(root: TestClient, mia: TestClient, mia_id: Str) {
-  left_behind = new_change(mia, "Import")
+  left_behind = save_draft(mia, DraftBody { title: "Import" })
   expect root.delete("/members/{mia_id}").status() == 204
   expect mia.get("/drafts").status() == 401
 
@@ -86,10 +78,11 @@ fn a_removed_members_work_stays(root: TestClient, mia: TestClient, mia_id: Str) 
 
 // Returns the id of the note that's corrected.
 fn a_correction_makes_a_plan_fit(root: TestClient) -> Text {
-  (cache, old_cache) = (new_change(root, "Cache"), new_change(root, "Cache for 1.x"))
+  cache = save_draft(root, DraftBody { title: "Cache" })
+  old_cache = save_draft(root, DraftBody { title: "Cache for 1.x" })
   ship(root, "4.0", "1.0", [cache])
   ship(root, "1.2", "1.0", [old_cache])
-  no_cache = inheriting(root, "reversal", "No cache", old_cache)
+  no_cache = save_draft(root, DraftBody { kind: "reversal", of: old_cache, title: "No cache" })
   expect plan_version(root, "4.1", "4.0", [no_cache]).status() == 200
   expect_conflict(release(root, "4.1"), "nothing_to_reverse", "notes[0]")
 
@@ -109,13 +102,12 @@ fn a_plus_has_to_be_escaped(root: TestClient) {
 // A title's limit counts characters, that of details bytes, and that of a list steps.
 fn a_draft_has_limits(dev: TestClient) {
   for extra in [0, 1] {
-    steps: List<Text> = List.filled_by(100 + extra, _ => "a")
     for (field, body) in [
-      ("title", json.object().put("title", "é".repeat(200 + extra))),
-      ("details", json.object().put("title", "a").put("details", "é".repeat(4_000 + extra))),
-      ("steps", json.object().put("title", "a").put("steps", steps)),
+      ("title", DraftBody { title: "é".repeat(200 + extra) }),
+      ("details", DraftBody { title: "a", details: "é".repeat(4_000 + extra) }),
+      ("steps", DraftBody { title: "a", steps: List.filled_by(100 + extra, _ => "a") }),
     ] {
-      reply = dev.post("/drafts", body.put("kind", "change").finish())
+      reply = post_draft(dev, body)
       if extra == 0 { expect reply.status() == 201 } else { expect_bad_field(reply, field) }
     }
   }
