@@ -209,7 +209,7 @@ the last shared note that does.
 - A published note's words or mark change only along with a new record, which has the next number,
   the time, and the note as it was and as it became.
 
-**A correction** (src/correcting.stet and src/correction.stet): if it's accepted, the note has the words
+**A correction** (src/correcting.stet and src/correction_record.stet): if it's accepted, the note has the words
 and the mark that were sent and keeps the rest, no other note's words or mark change, and the record
 has the reason that was sent. The public form of a record has all of it, except an `of` that isn't a
 released note's.

@@ -5,7 +5,7 @@ import json { Json }
 import system
 import server/http { Request, Response, Staff }
 import server/verbs { Verbs }
-import ./correction { Correction, PublicCorrection }
+import ./correction_record { Correction, PublicCorrection, Reason }
 import ./marks
 import ./note { Details, Kind, Mark, Note, Notes, Reading, Steps, Title, Wording, checked_mark }
 import ./state { database, State, words_keep_it_valid }
@@ -19,7 +19,7 @@ pub fn add_routes(edit router: http.Router<Text>) {
 // What's left out stays as it is.
 data NewCorrection is Json {
   note: Text,
-  reason: Title,
+  reason: Reason,
   title: Title?,
   details: Details?,
   steps: Steps?,

@@ -4,7 +4,7 @@ import format
 import json { Json }
 import server/http { Anyone, Request, Response }
 import server/verbs { Verbs }
-import ./correction { PublicCorrection }
+import ./correction_record { PublicCorrection }
 import ./note { Kind, Wording }
 import ./paging { PageQuery }
 import ./published { Release }

@@ -1,7 +1,8 @@
 // What a version has, and how two versions differ.
 //
 // A version's history is every note from the first release down to that version, in order. Notes
-// are named here by their positions in a history.
+// are named here by their positions in a history. Each `find_` function works out what a spec
+// function of a like name describes, and shares no code with it.
 import ./note { Effect }
 
 pub data Entry { version: Text, note: Text, effect: Effect }
@@ -46,10 +47,11 @@ pub spec fn mentions(history: [Entry], positions: [Size], change: Text) -> Int {
   positions.count(at => history.get(at)?.effect.change == change)
 }
 
-// Whether this note speaks for a change that `history` has. It's the first to add that change since
-// the fork from `other`, because a reversal and the return that follows it cancel out. If there's
-// no such note, it's the one in force.
-pub spec fn is_source(history: [Entry], other: [Entry], at: Int) -> Bool {
+// Whether this note is the speaker for a change that `history` has, which is the note that an
+// answer lists it by. It's the first to add that change since the fork from `other`, because a
+// reversal and the return that follows it cancel out. If there's no such note, it's the one in
+// force.
+pub spec fn is_speaker(history: [Entry], other: [Entry], at: Int) -> Bool {
   opaque
   Effect { change, adds } = history.get(at)?.effect else return false
   if is_past_fork(history, other, at) {
@@ -67,7 +69,7 @@ pub spec fn extras(history: [Entry], other: [Entry]) -> [Int] {
 }
 
 spec fn is_extra(history: [Entry], other: [Entry], at: Int) -> Bool {
-  is_source(history, other, at) and not has(other, history[at].effect.change)
+  is_speaker(history, other, at) and not has(other, history[at].effect.change)
 }
 
 // The positions in the target's history, oldest first, of the notes that take a change from a
@@ -93,46 +95,46 @@ pub fn shared_size(one: [Entry], other: [Entry]) -> Size {
 }
 
 // Returns each change that a version has, with the position of the note in force.
-fn holdings(history: [Entry]) -> Map<Text, Size> {
+fn find_in_force(history: [Entry]) -> Map<Text, Size> {
   claim every change: Text { result.has(change) == has(history, change) }
   claim every change, at in result {
     is_in_force(history, at) and history[at].effect.change == change
   }
 
-  var held = Map<Text, Size>()
+  var in_force = Map<Text, Size>()
   for at, entry in history {
-    invariant every change: Text { held.has(change) == has(history[..at], change) }
-    invariant every change, given in held {
+    invariant every change: Text { in_force.has(change) == has(history[..at], change) }
+    invariant every change, given in in_force {
       is_in_force(history[..at], given) and history[given].effect.change == change
     }
 
     if entry.effect.adds {
-      held[entry.effect.change] = at
+      in_force[entry.effect.change] = at
     } else {
-      _ = held.swap_remove(entry.effect.change)
+      _ = in_force.swap_remove(entry.effect.change)
     }
   }
 
-  held
+  in_force
 }
 
 // Returns each change that `history` has, with the position of the note that speaks for it.
-pub fn sources(history: [Entry], other: [Entry]) -> Map<Text, Size> {
+pub fn find_speakers(history: [Entry], other: [Entry]) -> Map<Text, Size> {
   claim every change: Text { result.has(change) == has(history, change) }
   claim every change, at in result {
-    is_source(history, other, at) and history[at].effect.change == change
+    is_speaker(history, other, at) and history[at].effect.change == change
   }
 
   claim every at in 0..history.size {
-    is_source(history, other, at) == (result.get(history[at].effect.change) == at)
+    is_speaker(history, other, at) == (result.get(history[at].effect.change) == at)
   }
 
   fork = shared_size(history, other)
   prove every at in 0..history.size { is_past_fork(history, other, at) == (at >= fork) }
 
-  var held = holdings(history)
+  var speakers = find_in_force(history)
   for at in reverse fork..history.size {
-    invariant every change, given in held {
+    invariant every change, given in speakers {
       history.get(given)?.effect == Effect { change, adds: true }
         and (given >= at or is_in_force(history, given))
         and every later in at..history.size {
@@ -141,17 +143,17 @@ pub fn sources(history: [Entry], other: [Entry]) -> Map<Text, Size> {
     }
 
     Effect { change, adds } = history[at].effect
-    if adds and held.has(change) { held[change] = at }
+    if adds and speakers.has(change) { speakers[change] = at }
   }
 
-  held
+  speakers
 }
 
 // Returns the notes, oldest first, that give `history` a change which `other` lacks. These are what
 // a customer gains by moving from `other`, and loses by moving to it.
-pub fn only_in(history: [Entry], other: [Entry]) -> List<Size> {
+pub fn find_extras(history: [Entry], other: [Entry]) -> List<Size> {
   claim result == extras(history, other)
-  claim every at in result { at < history.size and is_source(history, other, at) }
+  claim every at in result { at < history.size and is_speaker(history, other, at) }
   claim every i in 1..result.size { result[i - 1] < result[i] }
 
   // A change that came back is still listed by the note that introduced it.
@@ -165,20 +167,22 @@ pub fn only_in(history: [Entry], other: [Entry]) -> List<Size> {
       == if has(history, change) and not has(other, change) { 1 } else { 0 }
   }
 
-  (held, held_by_other) = (sources(history, other), holdings(other))
+  (speakers, others_in_force) = (find_speakers(history, other), find_in_force(other))
   var found = List<Size>()
   for at, entry in history {
-    invariant every earlier in found { earlier < at and is_source(history, other, earlier) }
+    invariant every earlier in found { earlier < at and is_speaker(history, other, earlier) }
     invariant every change: Text {
       mentions(history, found, change)
-        == if held.get(change) is some(given) and given < at and not held_by_other.has(change) {
-          1
-        } else {
-          0
-        }
+        == if speakers.get(change) is some(given)
+            and given < at
+            and not others_in_force.has(change) {
+              1
+            } else {
+              0
+            }
     }
 
-    if held.get(entry.effect.change) == at and not held_by_other.has(entry.effect.change) {
+    if speakers.get(entry.effect.change) == at and not others_in_force.has(entry.effect.change) {
       found.push(at)
     }
   }
@@ -190,7 +194,7 @@ pub fn only_in(history: [Entry], other: [Entry]) -> List<Size> {
 // Returns the notes on the target's branch, oldest first, that reverse a change which the customer
 // loses. `lost` has those changes' positions in `start`. Any other reversal there is of work that
 // they never had, or is cancelled by a return, or is one that they already have.
-pub fn removals_of(lost: [Size], start: [Entry], target: [Entry]) -> List<Size> {
+pub fn find_removals(lost: [Size], start: [Entry], target: [Entry]) -> List<Size> {
   proved require every at in lost { at < start.size }
   proved require every change: Text {
     (mentions(start, lost, change) > 0) == (has(start, change) and not has(target, change))
@@ -243,16 +247,22 @@ pub spec fn fits_for(history: [Entry], entries: [Entry], changes: [Text]) -> Boo
 pub fn first_misfit(history: [Entry], entries: [Entry]) -> Size? {
   claim (result is none) == fits(history, entries)
 
-  var held = Set.of(holdings(history).keys())
+  var present = Set.of(find_in_force(history).keys())
   for at, entry in entries {
-    invariant every each: Text { held.has(each) == has(history + entries[..at], each) }
+    invariant every each: Text { present.has(each) == has(history + entries[..at], each) }
 
-    Effect { change, adds } = entry.effect
-    if held.has(change) == adds { return at }
-    if adds { held.add(change) } else { _ = held.swap_remove(change) }
+    if not apply_if_fits(edit present, entry.effect) { return at }
   }
 
   none
+}
+
+// Applies one note's effect to the changes that are present. Returns false if it would do nothing.
+pub fn apply_if_fits(edit present: Set<Text>, effect: Effect) -> Bool {
+  Effect { change, adds } = effect
+  if present.has(change) == adds { return false }
+  if adds { present.add(change) } else { _ = present.swap_remove(change) }
+  true
 }
 
 // A list that has the chosen positions, in order, is the only such list.
@@ -281,7 +291,7 @@ pub proof fn extras_name_once(history: [Entry], other: [Entry], change: Text, si
       .filter(at => is_extra(history, other, at))
       .count(at => history.get(at)?.effect.change == change)
     == if not has(other, change) and any at in 0..size {
-      is_source(history, other, at) and history[at].effect.change == change
+      is_speaker(history, other, at) and history[at].effect.change == change
     } {
       1
     } else {
@@ -289,13 +299,13 @@ pub proof fn extras_name_once(history: [Entry], other: [Entry], change: Text, si
     }
 
   claim has(history, change) == any at in 0..history.size {
-    is_source(history, other, at) and history[at].effect.change == change
+    is_speaker(history, other, at) and history[at].effect.change == change
   }
 
   // No two notes speak for the same change.
   prove every at in 0..history.size {
     every earlier in 0..at {
-      if is_source(history, other, at) and is_source(history, other, earlier) {
+      if is_speaker(history, other, at) and is_speaker(history, other, earlier) {
         history[earlier].effect.change != history[at].effect.change
       }
     }

@@ -1,24 +1,24 @@
 import ./samples { entries }
 
-fn notes_only_in(history: [Entry], other: [Entry]) -> List<Text> {
-  only_in(history, other).map(at => history[at].note)
+fn extra_notes(history: [Entry], other: [Entry]) -> List<Text> {
+  find_extras(history, other).map(at => history[at].note)
 }
 
 test "a fix that came by a backport isn't new, and isn't lost" {
   (maintenance, trunk) = (entries("1.1", "+fix +old"), entries("2.0", "+new +fix"))
-  expect notes_only_in(trunk, maintenance) == ["2.0+new"]
-  expect notes_only_in(maintenance, trunk) == ["1.1+old"]
+  expect extra_notes(trunk, maintenance) == ["2.0+new"]
+  expect extra_notes(maintenance, trunk) == ["1.1+old"]
 }
 
 test "a change that's made and reversed is nowhere, and one that's made again is there once" {
-  expect notes_only_in(entries("2", "+a") + entries("3", "-a"), []) == []
-  expect notes_only_in(entries("2", "+a -a") + entries("3", "+a"), []) == ["2+a"]
+  expect extra_notes(entries("2", "+a") + entries("3", "-a"), []) == []
+  expect extra_notes(entries("2", "+a -a") + entries("3", "+a"), []) == ["2+a"]
 }
 
 test "a change that's reversed and made again is no difference" {
   start = entries("1", "+a")
   target = start + entries("2", "-a +a")
-  expect only_in(target, start) == [] and only_in(start, target) == []
+  expect find_extras(target, start) == [] and find_extras(start, target) == []
 }
 
 test "a note misfits if it adds what's there, or reverses what isn't" {

@@ -26,7 +26,7 @@ pub fn change_mark(edit state: State, id: Str, mark: Mark) {
   shift_notes(edit state.drafts, followers, shift)
   shift_notes(edit state.published.notes, followers, shift)
   shift_entries(edit state.published.releases, followers, shift)
-  check_fit(state.published, changes)
+  check_releases_still_fit(state.published, changes)
 
   prove has_only_remarked(earlier, state, id, mark)
   prove if earlier.is_valid() { state.has_valid_notes() }
@@ -125,10 +125,10 @@ fn shifted_entry(entry: Entry, ids: Set<Text>, shift: Shift) -> Entry {
 }
 
 // Only the change that the notes left and the one that they joined can have stopped fitting.
-fn check_fit(published: Published, changes: [Text]) {
+fn check_releases_still_fit(published: Published, changes: [Text]) {
   claim if published.is_one_tree() { succeeds == published.has_fitting_notes_for(changes) }
 
-  Entry { version, note, effect } = published.first_misfit(changes) else return
+  Entry { version, note, effect } = published.first_released_misfit(changes) else return
 
   // A released version's name and a released note's id are public, and safe in a log.
   if effect.adds {

@@ -1,9 +1,9 @@
 // All that has been released. A customer's answers are made from this alone, so it holds nothing of
 // a draft or a plan.
 import server/store
-import ./correction { Corrections }
-import ./history { Entry, fits, fits_for, has, fits_after_moves }
-import ./note { Effect, Note, Notes }
+import ./correction_record { Corrections }
+import ./history { Entry, apply_if_fits, fits, fits_for, has, fits_after_moves }
+import ./note { Note, Notes }
 
 // `number` counts releases from 0, in the order that they were published.
 pub data Release { parent: Text?, number: Size, released_at: Moment, entries: List<Entry> }
@@ -237,42 +237,40 @@ pub fn Published.entries_about(self, change: Str) -> List<Entry> {
 // Returns the first entry, in the order of publishing, that adds one of these changes where its
 // history has it, or reverses one where it doesn't. This reads each release once, where checking
 // each against its own history would take time that grows with the square of a branch's length.
-pub fn Published.first_misfit(self, changes: [Text]) -> Entry? {
+pub fn Published.first_released_misfit(self, changes: [Text]) -> Entry? {
   claim if @is_one_tree() { (result is none) == @has_fitting_notes_for(changes) }
 
-  var held_by = Map<Text, Set<Text>>()  // which of `changes` each version has
+  var present_in = Map<Text, Set<Text>>()  // which of `changes` each version has
   names = @releases.all_by(it => it.number).keys()
   for done, name in names {
-    invariant every earlier in names[..done] { held_by.has(earlier) }
+    invariant every earlier in names[..done] { present_in.has(earlier) }
     invariant if @is_one_tree() {
-      every version, held in held_by {
+      every version, present in present_in {
         @releases.row(version) is some(release)
           and fits_for(@history_of(release.parent), release.entries, changes)
-          and every change in changes { held.has(change) == has(@history_of(version), change) }
+          and every change in changes { present.has(change) == has(@history_of(version), change) }
       }
     }
 
     release = @releases.get(name) else panic("the index has only releases' names")
-    var held = match release.parent {
+    var present = match release.parent {
       none => Set<Text>()
-      some(parent) => held_by.get(parent) else panic("a parent is released before its child")
+      some(parent) => present_in.get(parent) else panic("a parent is released before its child")
     }
 
-    spec inherited = @history_of(release.parent)
+    spec parent_history = @history_of(release.parent)
     for at, entry in release.entries {
       invariant if @is_one_tree() {
-        fits_for(inherited, release.entries[..at], changes) and every change in changes {
-          held.has(change) == has(inherited + release.entries[..at], change)
+        fits_for(parent_history, release.entries[..at], changes) and every change in changes {
+          present.has(change) == has(parent_history + release.entries[..at], change)
         }
       }
 
-      Effect { change, adds } = entry.effect
-      if not changes.has(change) { continue }
-      if held.has(change) == adds { return entry }
-      if adds { held.add(change) } else { _ = held.swap_remove(change) }
+      if not changes.has(entry.effect.change) { continue }
+      if not apply_if_fits(edit present, entry.effect) { return entry }
     }
 
-    held_by[name] = held
+    present_in[name] = present
   }
 
   none

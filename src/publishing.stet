@@ -48,9 +48,9 @@ fn publish(edit state: State, version: Str, reviewed: Version?, now: Moment) {
     fail error.conflict("the saved plan differs from the one that was sent", code: "plan_changed")
   }
 
-  inherited = inherited_history(state.published, plan.parent)
+  parent_history = history_of_parent(state.published, plan.parent)
   entries = publish_notes(edit state.drafts, edit state.published.notes, version, plan.notes)
-  check_fit(inherited, entries)
+  check_plan_fits(parent_history, entries)
   check_steps(state, plan.notes)
   number = state.published.releases.size()
   state.published.releases.insert(version, Release {
@@ -139,7 +139,7 @@ spec fn has_moved(
   }
 }
 
-fn inherited_history(published: Published, parent: Text?) -> List<Entry> {
+fn history_of_parent(published: Published, parent: Text?) -> List<Entry> {
   if parent is some(name) {
     return published.history(name)
       else fail error.conflict("its parent has to be released first", code: "parent_unreleased")
@@ -155,8 +155,8 @@ fn inherited_history(published: Published, parent: Text?) -> List<Entry> {
 }
 
 // A note that would do nothing is probably marked wrongly or planned for the wrong branch.
-fn check_fit(inherited: [Entry], entries: [Entry]) {
-  at = history.first_misfit(inherited, entries) else return
+fn check_plan_fits(parent_history: [Entry], entries: [Entry]) {
+  at = history.first_misfit(parent_history, entries) else return
   refusal = if entries[at].effect.adds {
     error.conflict("adds a change that this branch already has", code: "already_present")
   } else {

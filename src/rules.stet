@@ -192,13 +192,13 @@ pub spec fn State.has_current_steps(self, id: Text) -> Bool {
   note = @note_row(id) else return true
   of = note.mark.of else return true
   original = @note_row(of) else return true
-  (own, source) = (note.wording, original.wording)
+  (own, theirs) = (note.wording, original.wording)
   if note.mark.kind is :backport {
-    (not note.left_out.steps or own.steps == source.steps)
-      and (not note.left_out.undo_steps or own.undo_steps == source.undo_steps)
+    (not note.left_out.steps or own.steps == theirs.steps)
+      and (not note.left_out.undo_steps or own.undo_steps == theirs.undo_steps)
   } else {
-    (not note.left_out.steps or own.steps == source.undo_steps)
-      and (not note.left_out.undo_steps or own.undo_steps == source.steps)
+    (not note.left_out.steps or own.steps == theirs.undo_steps)
+      and (not note.left_out.undo_steps or own.undo_steps == theirs.steps)
   }
 }
 

@@ -1,7 +1,7 @@
 // These tests break each named rule in rules.stet on purpose. The routes never do, so nothing else
 // would notice if a rule were weakened or removed.
 import ./access { Role }
-import ./correction { Correction }
+import ./correction_record { Correction }
 import ./history { Entry }
 import ./note { Effect, Title, Wording }
 import ./published { Release }

@@ -51,13 +51,13 @@ pub fn between(published: Published, from: Str, to: Str) -> Summary {
 
   start = published.history(from) else fail not_released("from")
   target = published.history(to) else fail not_released("to")
-  (gained, lost) = (history.only_in(target, start), history.only_in(start, target))
+  (gained, lost) = (history.find_extras(target, start), history.find_extras(start, target))
   summary = Summary {
     from,
     to,
     gained: items_at(published, target, gained),
     lost: items_at(published, start, lost),
-    removals: items_at(published, target, history.removals_of(lost, start, target)),
+    removals: items_at(published, target, history.find_removals(lost, start, target)),
     steps: steps_between(published, start, target),
   }
 
@@ -84,9 +84,9 @@ fn steps_between(published: Published, start: [Entry], target: [Entry]) -> List<
   claim has_no_needless_step(result, start, target)
   claim result == upgrade_steps(published, start, target)
 
-  route = upgrade.route(start, target)
-  steps_of(published, start, route.undone, :undo)
-    + steps_of(published, target, route.applied, :apply)
+  chosen = upgrade.choose_notes(start, target)
+  steps_of(published, start, chosen.undone, :undo)
+    + steps_of(published, target, chosen.applied, :apply)
 }
 
 fn steps_of(

@@ -1,15 +1,15 @@
 // Which notes' steps take a customer from one version to another, and in what order.
 import ./history {
-  Entry, has, introduces, is_filtered_range, is_in_force, is_past_fork, is_source, mentions,
-  shared_size, sources,
+  Entry, has, introduces, is_filtered_range, is_in_force, is_past_fork, is_speaker, mentions,
+  shared_size, find_speakers,
 }
 import ./note { Effect }
 
 // The customer first follows the undo steps of `undone`, which are positions in their own history,
 // and then the steps of `applied`, which are positions in the target's.
-pub data Route { undone: List<Size>, applied: List<Size> }
+pub data ChosenNotes { undone: List<Size>, applied: List<Size> }
 
-pub fn route(start: [Entry], target: [Entry]) -> Route {
+pub fn choose_notes(start: [Entry], target: [Entry]) -> ChosenNotes {
   claim never panics
   claim every at in result.undone { at < start.size and is_past_fork(start, target, at) }
   claim every at in result.applied { at < target.size and is_past_fork(start, target, at) }
@@ -60,14 +60,14 @@ pub fn route(start: [Entry], target: [Entry]) -> Route {
   fork = shared_size(start, target)
   (leaving, arriving) = (branch_of(start, target, fork), branch_of(target, start, fork))
 
-  prove every change, at in leaving.held {
-    at >= fork or arriving.held.has(change) or arriving.reversals.has(change)
+  prove every change, at in leaving.speakers {
+    at >= fork or arriving.speakers.has(change) or arriving.reversals.has(change)
   } by {
     stays_until_reversed(start, target, fork, at)
   }
 
-  prove every change, at in arriving.held {
-    at >= fork or leaving.held.has(change) or leaving.reversals.has(change)
+  prove every change, at in arriving.speakers {
+    at >= fork or leaving.speakers.has(change) or leaving.reversals.has(change)
   } by {
     stays_until_reversed(target, start, fork, at)
   }
@@ -132,7 +132,7 @@ pub fn route(start: [Entry], target: [Entry]) -> Route {
   proof takes_only_final_reversals(start, target)
   proof is_to_undo(start, target, undone)
   proof is_to_apply(start, target, applied)
-  Route { undone, applied }
+  ChosenNotes { undone, applied }
 }
 
 // Whether this note reverses a change, and no later one brings it back.
@@ -159,7 +159,7 @@ spec fn is_undone(start: [Entry], target: [Entry], at: Int) -> Bool {
   Effect { change, adds } = start.get(at)?.effect else return false
   if adds {
     // They lose the change that this note speaks for, and the target's branch has no reversal.
-    is_source(start, target, at)
+    is_speaker(start, target, at)
       and not has(target, change)
       and every other in 0..target.size { not is_reversal_on_branch(target, start, other, change) }
   } else {
@@ -179,7 +179,7 @@ spec fn is_applied(start: [Entry], target: [Entry], at: Int) -> Bool {
   Effect { change, adds } = target.get(at)?.effect else return false
   if adds {
     // They gain the change that the target's branch first added here.
-    is_source(target, start, at) and is_past_fork(start, target, at) and not has(start, change)
+    is_speaker(target, start, at) and is_past_fork(start, target, at) and not has(start, change)
   } else {
     // They lose a change that the target's branch last reversed here.
     is_last_reversal(target, start, at, change) and has(start, change) and not has(target, change)
@@ -197,15 +197,16 @@ spec fn is_reversal_on_branch(history: [Entry], other: [Entry], at: Int, change:
   history.get(at)?.effect == Effect { change, adds: false } and is_past_fork(history, other, at)
 }
 
-// Both maps go from a change to a position. `held` has the note that speaks for it. `reversals` has
-// its last reversal after the fork, since an earlier one and the return that follows it cancel out.
-data Branch { held: Map<Text, Size>, reversals: Map<Text, Size> }
+// Both maps go from a change to a position. `speakers` has the note that speaks for it. `reversals`
+// has its last reversal after the fork, since an earlier one and the return that follows it cancel
+// out.
+data Branch { speakers: Map<Text, Size>, reversals: Map<Text, Size> }
 
 fn branch_of(history: [Entry], other: [Entry], fork: Size) -> Branch {
   require fork <= history.size
-  claim every change: Text { result.held.has(change) == has(history, change) }
-  claim every change, at in result.held {
-    is_source(history, other, at) and history[at].effect.change == change
+  claim every change: Text { result.speakers.has(change) == has(history, change) }
+  claim every change, at in result.speakers {
+    is_speaker(history, other, at) and history[at].effect.change == change
   }
 
   claim every change, at in result.reversals {
@@ -222,14 +223,14 @@ fn branch_of(history: [Entry], other: [Entry], fork: Size) -> Branch {
     if not history[at].effect.adds { reversals[history[at].effect.change] = at }
   }
 
-  Branch { held: sources(history, other), reversals }
+  Branch { speakers: find_speakers(history, other), reversals }
 }
 
 type Move = undo(Size) | apply(Size)
 
 // Chooses the one note whose steps deal with a change, unless both versions agree about it.
 fn move_for(change: Str, leaving: Branch, arriving: Branch, fork: Size) -> Move? {
-  match (leaving.held.get(change), arriving.held.get(change)) {
+  match (leaving.speakers.get(change), arriving.speakers.get(change)) {
     // A change from before the fork is only a gain if the customer's own branch reversed it.
     (none, some(gained)) => if gained < fork {
       :undo(leaving.reversals[change])

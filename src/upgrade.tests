@@ -2,7 +2,7 @@ import ./history
 import ./samples { entries }
 
 fn described(start: [Entry], target: [Entry]) -> Text {
-  Route { undone, applied } = route(start, target)
+  ChosenNotes { undone, applied } = choose_notes(start, target)
   (undone.map(at => "undo {start[at].note}") + applied.map(at => "do {target[at].note}")).join(", ")
 }
 
@@ -84,8 +84,8 @@ fn never_reversed(all: [Entry], fork: Size) -> List<Entry> {
 
 // The notes of what's gained, of what's lost and of the steps.
 fn answer(start: [Entry], target: [Entry]) -> (List<Text>, List<Text>, Text) {
-  gained = history.only_in(target, start).map(at => target[at].note)
-  lost = history.only_in(start, target).map(at => start[at].note)
+  gained = history.find_extras(target, start).map(at => target[at].note)
+  lost = history.find_extras(start, target).map(at => start[at].note)
   (gained, lost, described(start, target))
 }
 

@@ -1,14 +1,19 @@
 // The public record of how a released note was corrected.
 import format
 import json { Json }
+import unicode
 import server/store
-import ./note { Kind, Notes, Reading, Title, Wording }
+import ./note { Kind, Notes, Reading, Wording }
+
+// Why a note was corrected.
+pub type Reason = Text
+  where not unicode.trim(it).is_empty() and it.char_count() <= 200, "must have 1 to 200 characters"
 
 // `version` is where the note was published.
 pub data Correction {
   note: Text,
   version: Text,
-  reason: Title,
+  reason: Reason,
   corrected_at: Moment,
   before: Reading,
   after: Reading,
