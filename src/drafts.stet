@@ -6,9 +6,9 @@ import server/http { Created, Reply, Request, Response, SignedIn }
 import server/saved_state { Tx }
 import server/verbs { Verbs }
 import ./access
+import ./inheritance { inherit }
 import ./note {
   Details, Kind, LeftOut, Mark, Note, Step, Steps, Title, Wording, checked_mark, effect_of,
-  inherited_steps,
 }
 import ./paging { PageQuery }
 import ./published { Published }
@@ -84,30 +84,15 @@ fn DraftRequest.to_note(self, state: State, id: Str, author: Str) -> Note {
   mark = checked_mark(@kind, @of)
   original = if @of == id { none } else { state.original_of(mark) }
   effect = error.check_field("of", effect_of(id, @kind, original), "must be another note's id")
-  (steps, undo_steps) = inherited_steps(@kind, original)
-  is_of_draft = @of is some(of) and state.drafts.has(of)
   wording = Wording {
     title: @title,
     details: @details,
-    steps: @steps else inherit("steps", steps, is_of_draft),
-    undo_steps: @undo_steps else inherit("undo_steps", undo_steps, is_of_draft),
+    steps: @steps else inherit(state, mark, :steps),
+    undo_steps: @undo_steps else inherit(state, mark, :undo_steps),
   }
 
   left_out = LeftOut { steps: @steps is none, undo_steps: @undo_steps is none }
   Note { author, mark, effect, wording, left_out }
-}
-
-// A draft's steps can't be copied, and mustn't be dropped unnoticed, so the author has to give
-// some.
-fn inherit(field: Str, take steps: Steps, is_of_draft: Bool) -> Steps {
-  if is_of_draft and not steps.is_empty() {
-    fail error.with_field(
-      error.bad_request("is needed, since the original's steps haven't been released"),
-      field,
-    )
-  }
-
-  steps
 }
 
 spec fn are_sent_or_released(steps: [Step], sent: Steps?, published: Published, of: Text?) -> Bool {

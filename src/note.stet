@@ -40,7 +40,7 @@ pub fn checked_mark(kind: Kind, of: Text?) -> Mark {
 // the note that first described it, however many backports and reversals lie between.
 pub data Effect { change: Text, adds: Bool }
 
-// Which lists of steps were left out when a note was last saved as a draft.
+// Which lists of steps were left out when a note was last saved as a draft. See inheritance.stet.
 pub data LeftOut { steps: Bool = false, undo_steps: Bool = false }
 
 pub data Note {
@@ -85,23 +85,4 @@ pub fn effect_of(id: Str, kind: Kind, original: Note?) -> Effect? {
       Effect { change: effect.change, adds: not effect.adds }
     }
   }
-}
-
-// Returns the steps and undo steps for a note that gives none of its own. A customer who gets a fix
-// by a backport is never shown the original's steps, so the backport mustn't lose them by default.
-pub fn inherited_steps(kind: Kind, original: Note?) -> (Steps, Steps) {
-  wording = original?.wording else return ([], [])
-  match kind {
-    :change => ([], [])
-    :backport => (wording.steps, wording.undo_steps)
-    :reversal => (wording.undo_steps, wording.steps)
-  }
-}
-
-// Whether a list that this note left out differs from the one that it would inherit now. A note
-// inherits only empty lists from a draft, so this includes one that would now be refused.
-pub fn Note.has_stale_steps(self, original: Note) -> Bool {
-  (steps, undo_steps) = inherited_steps(@mark.kind, original)
-  (@left_out.steps and @wording.steps != steps)
-    or (@left_out.undo_steps and @wording.undo_steps != undo_steps)
 }

@@ -116,7 +116,6 @@ test "a customer can't tell which draft their backport is of" {
   })
 }
 
-// A misfit is only found after the notes have been moved, so this needs the change to be undone.
 test "a customer can't tell that a release was refused" {
   refusal = each("already_present", "nothing_to_reverse", "parent_unreleased", "parent_needed")
   two_worlds.run(with_server, worlds => {

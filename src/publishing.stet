@@ -4,6 +4,7 @@ import json { Json }
 import server/http { Created, Reply, Request, Response, Staff }
 import server/verbs { Verbs }
 import ./history { Entry, fits }
+import ./inheritance
 import ./note { Effect, Notes }
 import ./published { Published, Release, history_is_kept }
 import ./state { database, State }
@@ -34,7 +35,10 @@ fn publish(edit state: State, version: Str, reviewed: Version?, now: Moment) {
 
   claim if succeeds and (old state).published.is_valid() { state.published.has_fitting_notes() }
 
-  // If I send the plan that I reviewed, no other is released.
+  // Every refusal comes before the first edit.
+  claim if fails { identical(state, old state) }
+
+  // Rule 10. If a manager sends the plan that they reviewed, no other is released.
   claim if succeeds and reviewed is some(sent) {
     state.published.releases.row(version) is some(release)
       and release.parent == sent.parent
@@ -49,9 +53,11 @@ fn publish(edit state: State, version: Str, reviewed: Version?, now: Moment) {
   }
 
   parent_history = history_of_parent(state.published, plan.parent)
-  entries = publish_notes(edit state.drafts, edit state.published.notes, version, plan.notes)
+  entries = entries_for(state.drafts, version, plan.notes)
   check_plan_fits(parent_history, entries)
-  check_steps(state, plan.notes)
+  inheritance.check_current(state, plan.notes)
+
+  publish_notes(edit state.drafts, edit state.published.notes, plan.notes)
   number = state.published.releases.size()
   state.published.releases.insert(version, Release {
     parent: plan.parent,
@@ -99,24 +105,28 @@ spec fn planned_entries(drafts: Notes, version: Text, ids: [Text]) -> [Entry] {
   })
 }
 
-// Moves these drafts to the published notes, and returns their entries.
-fn publish_notes(edit drafts: Notes, edit notes: Notes, version: Str, ids: [Text]) -> List<Entry> {
-  claim has_moved(ids, old drafts, old notes, drafts, notes)
-  claim result == planned_entries(old drafts, version, ids)
+fn entries_for(drafts: Notes, version: Str, ids: [Text]) -> List<Entry> {
+  claim result == planned_entries(drafts, version, ids)
   claim result.map(entry => entry.note) == ids
   claim every entry in result {
-    entry.version == version and notes.row(entry.note)?.effect == entry.effect
+    entry.version == version and drafts.row(entry.note)?.effect == entry.effect
   }
 
-  var entries = List<Entry>()
+  ids.map(id => {
+    effect = drafts.read(id, draft => draft.effect) else panic("a planned draft can't be deleted")
+    Entry { version, note: id, effect }
+  })
+}
+
+// Moves these drafts to the published notes.
+fn publish_notes(edit drafts: Notes, edit notes: Notes, ids: [Text]) {
+  claim has_moved(ids, old drafts, old notes, drafts, notes)
+
   for id in ids {
     note = drafts.get(id) else panic("a planned draft can't be deleted")
-    entries.push(Entry { version, note: id, effect: note.effect })
     drafts.remove(id)
     notes.insert(id, note)
   }
-
-  entries
 }
 
 // Whether just these drafts have become published notes, unchanged, and none has replaced another.
@@ -164,19 +174,4 @@ fn check_plan_fits(parent_history: [Entry], entries: [Entry]) {
   }
 
   fail error.with_field(refusal, "notes[{at}]")
-}
-
-// The copy isn't refreshed here, since that would publish steps that nobody has read in this note.
-fn check_steps(state: State, ids: [Text]) {
-  claim succeeds == ids.all(id => state.has_current_steps(id))
-
-  for at, id in ids {
-    note = state.find_note(id) else panic("a planned draft can't be deleted")
-    if state.original_of(note.mark) is some(original) and note.has_stale_steps(original) {
-      fail error.with_field(
-        error.conflict("inherits steps that have changed, so save it again", code: "stale_steps"),
-        "notes[{at}]",
-      )
-    }
-  }
 }
