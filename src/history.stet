@@ -43,7 +43,7 @@ pub spec fn introduces(history: [Entry], other: [Entry], at: Int) -> Bool {
 }
 
 // How many of the notes at these positions are about `change`.
-pub spec fn mentions(history: [Entry], positions: [Size], change: Text) -> Int {
+pub spec fn mentions(history: [Entry], positions: [Int], change: Text) -> Int {
   positions.count(at => history.get(at)?.effect.change == change)
 }
 
@@ -265,6 +265,8 @@ pub fn apply_if_fits(edit present: Set<Text>, effect: Effect) -> Bool {
   true
 }
 
+// ## Lemmas
+
 // A list that has the chosen positions, in order, is the only such list.
 pub proof fn is_filtered_range(positions: [Int], size: Int, is_chosen: fn(Int) -> Bool) {
   require size >= 0, every at in positions { 0 <= at < size }
@@ -283,6 +285,45 @@ pub proof fn has_what_is_in_force(history: [Entry], at: Int) {
   claim if is_in_force(history, at) { has(history, history[at].effect.change) }
 }
 
+// A change has a speaker just if the history has that change.
+pub proof fn has_a_speaker(history: [Entry], other: [Entry], change: Text) {
+  claim has(history, change) == any at in 0..history.size {
+    is_speaker(history, other, at) and history[at].effect.change == change
+  }
+
+  prove every at in 0..history.size {
+    if is_speaker(history, other, at) { has(history, history[at].effect.change) }
+  } by {
+    has_what_is_in_force(history, at)
+  }
+
+  if has(history, change) {
+    prove any at in 0..history.size {
+      is_in_force(history, at) and history[at].effect.change == change
+    }
+
+    has_first_and_last(history.size, at => {
+      history.get(at)?.effect == Effect { change, adds: true } and is_past_fork(history, other, at)
+    })
+  }
+}
+
+// If any position is chosen, then one is the first and one is the last.
+pub proof fn has_first_and_last(size: Int, is_chosen: fn(Int) -> Bool) {
+  claim if any at in 0..size { is_chosen(at) } {
+    (any first in 0..size {
+      is_chosen(first) and every at in 0..first { not is_chosen(at) }
+    })
+      and (any last in 0..size {
+        is_chosen(last) and every at in last + 1..size { not is_chosen(at) }
+      })
+  }
+
+  decreases max(size, 0)
+
+  if size > 0 { has_first_and_last(size - 1, is_chosen) }
+}
+
 // Among the first `size` notes, a change is extra just where a note speaks for it and `other` lacks
 // it.
 pub proof fn extras_name_once(history: [Entry], other: [Entry], change: Text, size: Int) {
@@ -297,10 +338,6 @@ pub proof fn extras_name_once(history: [Entry], other: [Entry], change: Text, si
     } else {
       0
     }
-
-  claim has(history, change) == any at in 0..history.size {
-    is_speaker(history, other, at) and history[at].effect.change == change
-  }
 
   // No two notes speak for the same change.
   prove every at in 0..history.size {

@@ -1,13 +1,24 @@
-// What customers are promised, proved from the developers' marks through to the answer. Nothing
-// calls this code. `State.rules` proves that the stored data is always valid, and these start from
-// that.
+// What customers are promised. Each `pub proof fn` here is one promise, under its number in
+// NOTES.md. It's in its own terms, and not those of the exact specs, so that a mistake in one of
+// those would show. Nothing calls this code.
+//
+// Those that take a State go from the developers' marks through to the answer. They start from
+// valid data, which `State.rules` proves that the server always has.
+part promise_lemmas
+
 import ./history {
-  Entry, extras, extras_name_once, has, has_what_is_in_force, is_in_force, is_past_fork,
+  has_a_speaker, has_first_and_last, Entry, extras, extras_name_once, has, has_what_is_in_force,
+  is_in_force, is_past_fork, find_extras, introduces, is_speaker, mentions, shared_size,
 }
+import ./note { Effect }
 import ./privacy { answer_has_no_other_source }
 import ./published { has_published_notes, have_same_places, histories_line_up }
 import ./state { Hops, State }
-import ./summary { Item, between, describes, has_removal }
+import ./summary { Item, between, describes, has_removal, steps_are_of_chosen_notes }
+import ./upgrade {
+  ChosenNotes, choose_notes, is_applied, is_undone, is_last_reversal, is_reversal_on_branch,
+  stays_until_reversed, to_apply, to_undo,
+}
 
 // Whether following this note's marks, through any backports and reversals, leads to `change`.
 spec fn is_about(state: State, id: Text, change: Text) -> Bool {
@@ -55,6 +66,13 @@ pub proof fn what_doesnt_differ_appears_nowhere(state: State, from: Text, to: Te
   // In both histories, the marks say what the effects do.
   entries_follow_marks(state, from)
   entries_follow_marks(state, to)
+  spec (start, target) = (state.published.history_of(from), state.published.history_of(to))
+  if between(state.published, from, to) returns answer {
+    lists_only_what_differs(state, answer.gained, target, start, change)
+    lists_only_what_differs(state, answer.lost, start, target, change)
+    steps_are_of_chosen_notes(answer, state.published, start, target)
+    chooses_only_differences(start, target)
+  }
 }
 
 // Rule 1. A change that only the target has is gained once, and one that only the start has is lost
@@ -169,111 +187,105 @@ pub proof fn no_removal_is_a_false_alarm(state: State, from: Text, to: Text, cha
   entries_follow_marks(state, to)
 }
 
-proof fn is_reversed_after(history: [Entry], size: Int, change: Text) {
-  require 0 <= size <= history.size, has(history[..size], change), not has(history, change)
-  claim any at in size..history.size {
-    history[at].effect.change == change and not history[at].effect.adds
-  }
+// ## The notes that an answer is made from
+// These hold of any two histories. `summary.between` claims that it gives just these notes' words.
 
-  decreases history.size
-
-  if size < history.size and history[history.size - 1].effect.change != change {
-    is_reversed_after(history[..history.size - 1], size, change)
-  }
-}
-
-proof fn marks_decide_history(one: State, other: State, version: Text) {
-  require one.is_valid(), other.is_valid()
-  require have_same_places(one.published.releases, other.published.releases)
-  require every id: Text { one.note_row(id)?.mark == other.note_row(id)?.mark }
-  claim one.published.history_of(version) == other.published.history_of(version)
-
-  prove every id: Text {
-    every hops: Hops {
-      if one.first_note(id, hops.count) is not none {
-        one.note_row(id)?.effect == other.note_row(id)?.effect
-      }
-    }
-  } by {
-    marks_decide_effect(one, other, id, hops.count)
-  }
-
-  // Both have the same notes in the same places, and each entry has its note's effect.
-  histories_line_up(one.published, other.published, version)
-  has_published_notes(one.published, version)
-  has_published_notes(other.published, version)  // as it does on the other server
-}
-
-proof fn marks_decide_effect(one: State, other: State, id: Text, hops: Int) {
-  require one.has_valid_notes(), other.has_valid_notes()
-  require every each: Text { one.note_row(each)?.mark == other.note_row(each)?.mark }
-  claim if one.first_note(id, hops) is not none {
-    one.note_row(id)?.effect == other.note_row(id)?.effect
-  }
-
-  decreases max(hops, 0)
-
-  if hops > 0 and one.note_row(id)?.mark.of is some(of) {
-    marks_decide_effect(one, other, of, hops - 1)
-  }
-}
-
-proof fn is_listed_once(
-  state: State,
-  items: [Item],
-  entries: [Entry],
-  other: [Entry],
+// Rule 1. Each change that differs takes its steps from one note, and no other change has any.
+pub proof fn what_differs_is_dealt_with_once(
+  start: List<Entry>,
+  target: List<Entry>,
   change: Text,
 ) {
-  require every entry in entries {
-    is_about(state, entry.note, change) == (entry.effect.change == change)
+  claim if choose_notes(start, target) returns chosen {
+    mentions(start, chosen.undone, change) + mentions(target, chosen.applied, change)
+      == if has(start, change) != has(target, change) { 1 } else { 0 }
   }
 
-  require describes(items, state.published, entries, extras(entries, other))
-  claim items.count(item => is_about(state, item.note, change))
-    == if has(entries, change) and not has(other, change) { 1 } else { 0 }
-
-  extras_name_once(entries, other, change, entries.size)
-  counts_agree(
-    items,
-    item => is_about(state, item.note, change),
-    extras(entries, other),
-    at => entries.get(at)?.effect.change == change,
-  )
+  chooses_once(start, target, change)
 }
 
-// Each entry of a history is about the change that its note's marks lead to, and about no other.
-proof fn entries_follow_marks(state: State, version: Text) {
-  require state.is_valid()
-  claim every entry in state.published.history_of(version) {
-    every change: Text {
-      is_about(state, entry.note, change) == (entry.effect.change == change)
+// Nobody is told to install what they're losing, or to remove what they're gaining.
+pub proof fn steps_lead_to_the_target(start: List<Entry>, target: List<Entry>) {
+  claim if choose_notes(start, target) returns chosen {
+    chosen.undone.all(at => start[at].effect.adds != has(target, start[at].effect.change))
+      and chosen.applied.all(at => target[at].effect.adds == has(target, target[at].effect.change))
+  }
+}
+
+// Rule 3. If I skip a change, its reversal and its return, it's listed by the note that introduced
+// it, and I'm told to install it. Nor is it left installed when I go back, unless the target's
+// branch has a reversal to deal with it.
+pub proof fn what_came_back_is_told_as_new(older: List<Entry>, newer: List<Entry>, at: Int) {
+  require introduces(newer, older, at)
+  claim if find_extras(newer, older) returns listed { listed.has(at) }
+  claim if choose_notes(older, newer) returns chosen { chosen.applied.has(at) }
+  claim if choose_notes(newer, older) returns chosen {
+    chosen.undone.has(at) or mentions(older, chosen.applied, newer[at].effect.change) == 1
+  }
+
+  prove is_speaker(newer, older, at)
+  prove is_applied(older, newer, at)
+
+  prove every other in 0..newer.size {
+    if is_undone(newer, older, other) and newer[other].effect.change == newer[at].effect.change {
+      other == at
     }
   }
 
-  has_published_notes(state.published, version)
-  prove every id: Text {
-    every hops: Hops {
-      if state.first_note(id, hops.count) is some(first) {
-        state.note_row(id)?.effect.change == first
-      }
+  chooses_once(newer, older, newer[at].effect.change)
+}
+
+// Rule 3. If I have a change, and skip its reversal and its return, neither of those gives me a
+// step. Nor do they on the way back to a version that has it.
+pub proof fn what_was_only_away_has_no_step(start: List<Entry>, target: List<Entry>) {
+  claim if choose_notes(start, target) returns chosen {
+    every at in chosen.applied {
+      if has(start, target[at].effect.change) { reverses_for_good(target, at) }
+    }
+  }
+
+  claim if choose_notes(start, target) returns chosen {
+    every at in chosen.undone {
+      if has(target, start[at].effect.change) { reverses_for_good(start, at) }
+    }
+  }
+
+  prove every at in 0..target.size {
+    if is_applied(start, target, at) and has(start, target[at].effect.change) {
+      reverses_for_good(target, at)
     }
   } by {
-    effect_names_first_note(state, id, hops.count)
+    is_reversed_again(target, target[at].effect.change)
+  }
+
+  prove every at in 0..start.size {
+    if is_undone(start, target, at) and has(target, start[at].effect.change) {
+      reverses_for_good(start, at)
+    }
+  } by {
+    // As above, a return after the last reversal would need yet another reversal.
+    is_reversed_again(start, start[at].effect.change)
   }
 }
 
-proof fn effect_names_first_note(state: State, id: Text, hops: Int) {
-  require state.is_valid()
-  claim if state.first_note(id, hops) is some(first) { state.note_row(id)?.effect.change == first }
-  decreases max(hops, 0)
-
-  if hops > 0 and state.note_row(id)?.mark.of is some(of) {
-    effect_names_first_note(state, of, hops - 1)
+// Whether this note reverses a change, and no later one brings it back.
+spec fn reverses_for_good(history: [Entry], at: Int) -> Bool {
+  opaque
+  Effect { change, adds } = history.get(at)?.effect else return false
+  not adds and every later in at + 1..history.size {
+    history[later].effect != Effect { change, adds: true }
   }
 }
 
-proof fn counts_agree<A: Exact, B: Exact>(a: [A], f: fn(A) -> Bool, b: [B], g: fn(B) -> Bool) {
-  require a.size == b.size, every i in 0..a.size { f(a[i]) == g(b[i]) }
-  claim a.count(f) == b.count(g)
+// Rule 4. I back out of my own branch, newest first, and go up the target's, oldest first. Nothing
+// that both versions share gives me a step.
+pub proof fn steps_are_in_order(start: List<Entry>, target: List<Entry>) {
+  claim if choose_notes(start, target) returns chosen {
+    ChosenNotes { undone, applied } = chosen
+    (undone + applied).all(at => is_past_fork(start, target, at))
+      and every i in 1..undone.size { undone[i - 1] > undone[i] }
+      and every i in 1..applied.size { applied[i - 1] < applied[i] }
+  }
+
+  chooses_only_differences(start, target)
 }

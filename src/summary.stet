@@ -1,7 +1,7 @@
 // What a customer is told about moving from one released version to another.
 import error
 import json { Json }
-import ./history { Entry, extras, has, is_removal, mentions, removals }
+import ./history { Entry, extras, is_removal, removals }
 import ./published { Published }
 import ./upgrade { to_apply, to_undo }
 
@@ -26,33 +26,23 @@ pub data Summary {
 pub Summary is Json
 
 pub fn between(published: Published, from: Str, to: Str) -> Summary {
-  spec first = published.releases.row(from)
-  spec last = published.releases.row(to)
-  claim succeeds == (first is not none and last is not none)
+  // Any two released versions get exactly the answer that `is_summary_of` describes. What that
+  // means for a customer is stated and proved in promises.stet.
+  claim succeeds
+    == (published.releases.row(from) is not none and published.releases.row(to) is not none)
+  claim if succeeds {
+    result.from == from
+      and result.to == to
+      and is_summary_of(result, published, published.history_of(from), published.history_of(to))
+  }
 
   // Those two only panic if a stored release lacks its parent or a note.
   claim never panics except [Published.history, Published.note_for]
 
-  claim if succeeds and first is some(leaving) and last is some(arriving) {
-    lists_difference(result.gained, published.lineage(arriving), published.lineage(leaving))
-      and lists_difference(result.lost, published.lineage(leaving), published.lineage(arriving))
-      and has_no_needless_step(
-        result.steps,
-        published.lineage(leaving),
-        published.lineage(arriving),
-      )
-  }
-
-  // The answer is the chosen notes' own words, in order, with nothing left out or repeated.
-  claim if succeeds { result.from == from and result.to == to }
-  claim if succeeds and first is some(leaving) and last is some(arriving) {
-    is_summary_of(result, published, published.lineage(leaving), published.lineage(arriving))
-  }
-
   start = published.history(from) else fail not_released("from")
   target = published.history(to) else fail not_released("to")
   (gained, lost) = (history.find_extras(target, start), history.find_extras(start, target))
-  summary = Summary {
+  Summary {
     from,
     to,
     gained: items_at(published, target, gained),
@@ -60,10 +50,6 @@ pub fn between(published: Published, from: Str, to: Str) -> Summary {
     removals: items_at(published, target, history.find_removals(lost, start, target)),
     steps: steps_between(published, start, target),
   }
-
-  proof names_each_difference(summary.gained, published, target, start, gained)
-  proof names_each_difference(summary.lost, published, start, target, lost)
-  summary
 }
 
 fn not_released(field: Str) -> error.Error {
@@ -81,7 +67,6 @@ fn items_at(published: Published, entries: [Entry], positions: [Size]) -> List<I
 }
 
 fn steps_between(published: Published, start: [Entry], target: [Entry]) -> List<Step> {
-  claim has_no_needless_step(result, start, target)
   claim result == upgrade_steps(published, start, target)
 
   chosen = upgrade.choose_notes(start, target)
@@ -95,10 +80,6 @@ fn steps_of(
   positions: [Size],
   action: Action,
 ) -> List<Step> {
-  claim every step in result {
-    any at in positions { entries.get(at)?.note == step.note }
-  }
-
   claim result == written_steps(published, entries, positions, action)
 
   var steps = List<Step>()
@@ -122,6 +103,8 @@ fn steps_of(
 
   steps
 }
+
+// ## The exact answer
 
 // Whether this is the whole answer for a customer who moves between these two histories.
 pub spec fn is_summary_of(
@@ -151,27 +134,6 @@ pub spec fn describes(
       and item.title == note.wording.title
       and item.details == note.wording.details
   }
-}
-
-// No removal is left out of a list that describes them.
-pub proof fn has_removal(
-  items: [Item],
-  published: Published,
-  start: [Entry],
-  target: [Entry],
-  at: Int,
-) {
-  require describes(items, published, target, removals(start, target))
-  require is_removal(start, target, at)
-  claim any item in items {
-    item.note == target[at].note
-      and item.version == target[at].version
-      and published.notes.row(item.note) is some(note)
-      and item.title == note.wording.title
-      and item.details == note.wording.details
-  }
-
-  prove removals(start, target).has(at)
 }
 
 // The customer backs out of their own branch, and only then goes up the target's.
@@ -205,48 +167,40 @@ spec fn steps_in(published: Published, entry: Entry, action: Action) -> [Step] {
   })
 }
 
-// Whether the items name every change that `entries` has and `other` lacks, and no other.
-spec fn lists_difference(items: [Item], entries: [Entry], other: [Entry]) -> Bool {
-  has_nothing_else = every item in items {
-    any entry in entries {
-      entry.note == item.note
-        and has(entries, entry.effect.change)
-        and not has(other, entry.effect.change)
-    }
-  }
+// ## Lemmas
 
-  has_nothing_else and every change: Text {
-    if has(entries, change) and not has(other, change) {
-      any entry in entries {
-        entry.effect.change == change and items.any(item => item.note == entry.note)
-      }
-    }
-  }
-}
-
-proof fn names_each_difference(
+// No removal is left out of a list that describes them.
+pub proof fn has_removal(
   items: [Item],
   published: Published,
-  entries: [Entry],
-  other: [Entry],
-  positions: [Size],
+  start: [Entry],
+  target: [Entry],
+  at: Int,
 ) {
-  require describes(items, published, entries, positions)
-  require every change: Text {
-    mentions(entries, positions, change)
-      == if has(entries, change) and not has(other, change) { 1 } else { 0 }
+  require describes(items, published, target, removals(start, target))
+  require is_removal(start, target, at)
+  claim any item in items {
+    item.note == target[at].note
+      and item.version == target[at].version
+      and published.notes.row(item.note) is some(note)
+      and item.title == note.wording.title
+      and item.details == note.wording.details
   }
 
-  claim lists_difference(items, entries, other)
+  prove removals(start, target).has(at)
 }
 
-// Whether no step comes from a change that both versions have, or that neither has.
-spec fn has_no_needless_step(steps: [Step], start: [Entry], target: [Entry]) -> Bool {
-  every step in steps {
-    any entry in start + target {
-      entry.note == step.note
-        and has(start, entry.effect.change) != has(target, entry.effect.change)
-    }
+// Each step is from a note that's undone or applied.
+pub proof fn steps_are_of_chosen_notes(
+  summary: Summary,
+  published: Published,
+  start: [Entry],
+  target: [Entry],
+) {
+  require is_summary_of(summary, published, start, target)
+  claim every step in summary.steps {
+    to_undo(start, target).any(at => start.get(at)?.note == step.note)
+      or to_apply(start, target).any(at => target.get(at)?.note == step.note)
   }
 }
 

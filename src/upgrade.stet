@@ -1,7 +1,6 @@
 // Which notes' steps take a customer from one version to another, and in what order.
 import ./history {
-  Entry, has, introduces, is_filtered_range, is_in_force, is_past_fork, is_speaker, mentions,
-  shared_size, find_speakers,
+  Entry, has, is_filtered_range, is_in_force, is_past_fork, is_speaker, shared_size, find_speakers,
 }
 import ./note { Effect }
 
@@ -10,52 +9,15 @@ import ./note { Effect }
 pub data ChosenNotes { undone: List<Size>, applied: List<Size> }
 
 pub fn choose_notes(start: [Entry], target: [Entry]) -> ChosenNotes {
-  claim never panics
-  claim every at in result.undone { at < start.size and is_past_fork(start, target, at) }
-  claim every at in result.applied { at < target.size and is_past_fork(start, target, at) }
-  claim every i in 1..result.undone.size { result.undone[i - 1] > result.undone[i] }
-  claim every i in 1..result.applied.size { result.applied[i - 1] < result.applied[i] }
-
-  // Each change that differs is dealt with once, and no other is touched.
-  claim every change: Text {
-    mentions(start, result.undone, change) + mentions(target, result.applied, change)
-      == if has(start, change) != has(target, change) { 1 } else { 0 }
-  }
-
-  // Each move goes toward the target, so nobody installs what they're losing, or the reverse.
-  claim every at in result.undone {
-    start[at].effect.adds != has(target, start[at].effect.change)
-  }
-
-  claim every at in result.applied {
-    target[at].effect.adds == has(target, target[at].effect.change)
-  }
-
-  // Nobody is left with a change that they were never told to install. Nor is it left installed
-  // when they go back, unless the target's branch has a reversal to deal with it.
-  claim every at in 0..target.size {
-    if introduces(target, start, at) { result.applied.has(at) }
-  }
-
-  claim every at in 0..start.size {
-    if introduces(start, target, at) {
-      result.undone.has(at) or mentions(target, result.applied, start[at].effect.change) == 1
-    }
-  }
-
-  // If I have a change, and skip its reversal and its return, neither of those gives me a step. Nor
-  // do they on the way back to a version that has it.
-  claim every at in result.applied {
-    if has(start, target[at].effect.change) { reverses_for_good(target, at) }
-  }
-
-  claim every at in result.undone {
-    if has(target, start[at].effect.change) { reverses_for_good(start, at) }
-  }
-
-  // Exactly the notes that NOTES.md names are chosen.
+  // Exactly the notes that NOTES.md names are chosen. What that means for a customer is stated and
+  // proved in promises.stet.
   claim result.undone == to_undo(start, target)
   claim result.applied == to_apply(start, target)
+  claim never panics
+
+  // These let a caller look the notes up.
+  claim every at in result.undone { at < start.size }
+  claim every at in result.applied { at < target.size }
 
   fork = shared_size(start, target)
   (leaving, arriving) = (branch_of(start, target, fork), branch_of(target, start, fork))
@@ -89,112 +51,25 @@ pub fn choose_notes(start: [Entry], target: [Entry]) -> ChosenNotes {
   var undone = List<Size>(), applied = List<Size>()
   for at in reverse fork..start.size {
     invariant every i in at..start.size { undone.has(i) == is_undone(start, target, i) }
-    invariant every done in undone {
-      at <= done < start.size
-        and move_for(start[done].effect.change, leaving, arriving, fork) == :undo(done)
-    }
-
+    invariant every done in undone { at <= done < start.size }
     invariant every i in 1..undone.size { undone[i - 1] > undone[i] }
-    invariant every change: Text {
-      mentions(start, undone, change)
-        == if move_for(change, leaving, arriving, fork) is some(:undo(chosen)) and chosen >= at {
-          1
-        } else {
-          0
-        }
-    }
 
     if move_for(start[at].effect.change, leaving, arriving, fork) == :undo(at) { undone.push(at) }
   }
 
   for at in fork..target.size {
     invariant every i in 0..at { applied.has(i) == is_applied(start, target, i) }
-    invariant every done in applied {
-      fork <= done < at
-        and move_for(target[done].effect.change, leaving, arriving, fork) == :apply(done)
-    }
-
+    invariant every done in applied { fork <= done < at }
     invariant every i in 1..applied.size { applied[i - 1] < applied[i] }
-    invariant every change: Text {
-      mentions(target, applied, change)
-        == if move_for(change, leaving, arriving, fork) is some(:apply(chosen)) and chosen < at {
-          1
-        } else {
-          0
-        }
-    }
 
     if move_for(target[at].effect.change, leaving, arriving, fork) == :apply(at) {
       applied.push(at)
     }
   }
 
-  proof takes_only_final_reversals(start, target)
   proof is_to_undo(start, target, undone)
   proof is_to_apply(start, target, applied)
   ChosenNotes { undone, applied }
-}
-
-// Whether this note reverses a change, and no later one brings it back.
-spec fn reverses_for_good(history: [Entry], at: Int) -> Bool {
-  opaque
-  Effect { change, adds } = history.get(at)?.effect else return false
-  not adds and every later in at + 1..history.size {
-    history[later].effect != Effect { change, adds: true }
-  }
-}
-
-// The positions in the customer's history of the notes that they undo, newest first.
-pub spec fn to_undo(start: [Entry], target: [Entry]) -> [Int] {
-  range_list(0, start.size).filter(at => is_undone(start, target, at)).reversed()
-}
-
-// The positions in the target's history of the notes that they apply, oldest first.
-pub spec fn to_apply(start: [Entry], target: [Entry]) -> [Int] {
-  range_list(0, target.size).filter(at => is_applied(start, target, at))
-}
-
-spec fn is_undone(start: [Entry], target: [Entry], at: Int) -> Bool {
-  opaque
-  Effect { change, adds } = start.get(at)?.effect else return false
-  if adds {
-    // They lose the change that this note speaks for, and the target's branch has no reversal.
-    is_speaker(start, target, at)
-      and not has(target, change)
-      and every other in 0..target.size { not is_reversal_on_branch(target, start, other, change) }
-  } else {
-    // They go back past this reversal, to a change that the target has had since before the fork.
-    is_last_reversal(start, target, at, change)
-      and not has(start, change)
-      and any given in 0..target.size {
-        is_in_force(target, given)
-          and target[given].effect.change == change
-          and not is_past_fork(start, target, given)
-      }
-  }
-}
-
-spec fn is_applied(start: [Entry], target: [Entry], at: Int) -> Bool {
-  opaque
-  Effect { change, adds } = target.get(at)?.effect else return false
-  if adds {
-    // They gain the change that the target's branch first added here.
-    is_speaker(target, start, at) and is_past_fork(start, target, at) and not has(start, change)
-  } else {
-    // They lose a change that the target's branch last reversed here.
-    is_last_reversal(target, start, at, change) and has(start, change) and not has(target, change)
-  }
-}
-
-spec fn is_last_reversal(history: [Entry], other: [Entry], at: Int, change: Text) -> Bool {
-  is_reversal_on_branch(history, other, at, change) and every later in at + 1..history.size {
-    not is_reversal_on_branch(history, other, later, change)
-  }
-}
-
-// Whether this note reverses `change`, and comes after `history` has forked from `other`.
-spec fn is_reversal_on_branch(history: [Entry], other: [Entry], at: Int, change: Text) -> Bool {
-  history.get(at)?.effect == Effect { change, adds: false } and is_past_fork(history, other, at)
 }
 
 // Both maps go from a change to a position. `speakers` has the note that speaks for it. `reversals`
@@ -248,8 +123,65 @@ fn move_for(change: Str, leaving: Branch, arriving: Branch, fork: Size) -> Move?
   }
 }
 
+// ## The exact choice
+
+// The positions in the customer's history of the notes that they undo, newest first.
+pub spec fn to_undo(start: [Entry], target: [Entry]) -> [Int] {
+  range_list(0, start.size).filter(at => is_undone(start, target, at)).reversed()
+}
+
+// The positions in the target's history of the notes that they apply, oldest first.
+pub spec fn to_apply(start: [Entry], target: [Entry]) -> [Int] {
+  range_list(0, target.size).filter(at => is_applied(start, target, at))
+}
+
+pub spec fn is_undone(start: [Entry], target: [Entry], at: Int) -> Bool {
+  opaque
+  Effect { change, adds } = start.get(at)?.effect else return false
+  if adds {
+    // They lose the change that this note speaks for, and the target's branch has no reversal.
+    is_speaker(start, target, at)
+      and not has(target, change)
+      and every other in 0..target.size { not is_reversal_on_branch(target, start, other, change) }
+  } else {
+    // They go back past this reversal, to a change that the target has had since before the fork.
+    is_last_reversal(start, target, at, change)
+      and not has(start, change)
+      and any given in 0..target.size {
+        is_in_force(target, given)
+          and target[given].effect.change == change
+          and not is_past_fork(start, target, given)
+      }
+  }
+}
+
+pub spec fn is_applied(start: [Entry], target: [Entry], at: Int) -> Bool {
+  opaque
+  Effect { change, adds } = target.get(at)?.effect else return false
+  if adds {
+    // They gain the change that the target's branch first added here.
+    is_speaker(target, start, at) and is_past_fork(start, target, at) and not has(start, change)
+  } else {
+    // They lose a change that the target's branch last reversed here.
+    is_last_reversal(target, start, at, change) and has(start, change) and not has(target, change)
+  }
+}
+
+pub spec fn is_last_reversal(history: [Entry], other: [Entry], at: Int, change: Text) -> Bool {
+  is_reversal_on_branch(history, other, at, change) and every later in at + 1..history.size {
+    not is_reversal_on_branch(history, other, later, change)
+  }
+}
+
+// Whether this note reverses `change`, and comes after `history` has forked from `other`.
+pub spec fn is_reversal_on_branch(history: [Entry], other: [Entry], at: Int, change: Text) -> Bool {
+  history.get(at)?.effect == Effect { change, adds: false } and is_past_fork(history, other, at)
+}
+
+// ## Lemmas
+
 // A change from before the fork is on the other branch too, unless that branch reversed it.
-proof fn stays_until_reversed(history: [Entry], other: [Entry], fork: Int, at: Int) {
+pub proof fn stays_until_reversed(history: [Entry], other: [Entry], fork: Int, at: Int) {
   require is_in_force(history, at),
     0 <= fork <= history.size,
     fork <= other.size,
@@ -257,38 +189,6 @@ proof fn stays_until_reversed(history: [Entry], other: [Entry], fork: Int, at: I
   claim at >= fork or has(other, history[at].effect.change) or any later in fork..other.size {
     other[later].effect == Effect { change: history[at].effect.change, adds: false }
   }
-}
-
-proof fn takes_only_final_reversals(start: [Entry], target: [Entry]) {
-  claim every at in 0..target.size {
-    if is_applied(start, target, at) and has(start, target[at].effect.change) {
-      reverses_for_good(target, at)
-    }
-  } by {
-    is_reversed_again(target, target[at].effect.change)
-  }
-
-  claim every at in 0..start.size {
-    if is_undone(start, target, at) and has(target, start[at].effect.change) {
-      reverses_for_good(start, at)
-    }
-  } by {
-    // As above, a return after the last reversal would need yet another reversal.
-    is_reversed_again(start, start[at].effect.change)
-  }
-}
-
-// If a history lacks a change, each note that adds it has a reversal after it.
-proof fn is_reversed_again(history: [Entry], change: Text) {
-  claim has(history, change) or every at in 0..history.size {
-    if history[at].effect == Effect { change, adds: true } {
-      any later in at + 1..history.size { history[later].effect == Effect { change, adds: false } }
-    }
-  }
-
-  decreases history.size
-
-  if history.size > 0 { is_reversed_again(history[..history.size - 1], change) }
 }
 
 proof fn is_to_undo(start: [Entry], target: [Entry], positions: [Int]) {
