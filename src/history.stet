@@ -29,19 +29,6 @@ pub spec fn is_past_fork(one: [Entry], other: [Entry], at: Int) -> Bool {
   any earlier in 0..=at { one.get(earlier) != other.get(earlier) }
 }
 
-// Whether someone on `other` lacks a change that `history` has, and this is the first that its
-// branch says of that change, by adding it. Whatever the branch did with it later, they need this.
-pub spec fn introduces(history: [Entry], other: [Entry], at: Int) -> Bool {
-  Effect { change, adds } = history.get(at)?.effect else return false
-  adds
-    and has(history, change)
-    and not has(other, change)
-    and is_past_fork(history, other, at)
-    and every earlier in 0..at {
-      history[earlier].effect.change != change or not is_past_fork(history, other, earlier)
-    }
-}
-
 // How many of the notes at these positions are about `change`.
 pub spec fn mentions(history: [Entry], positions: [Int], change: Text) -> Int {
   positions.count(at => history.get(at)?.effect.change == change)
@@ -153,34 +140,13 @@ pub fn find_speakers(history: [Entry], other: [Entry]) -> Map<Text, Size> {
 // a customer gains by moving from `other`, and loses by moving to it.
 pub fn find_extras(history: [Entry], other: [Entry]) -> List<Size> {
   claim result == extras(history, other)
-  claim every at in result { at < history.size and is_speaker(history, other, at) }
-  claim every i in 1..result.size { result[i - 1] < result[i] }
-
-  // A change that came back is still listed by the note that introduced it.
-  claim every at in 0..history.size {
-    if introduces(history, other, at) { result.has(at) }
-  }
-
-  // Each change that differs is listed once, and no other is listed.
-  claim every change: Text {
-    mentions(history, result, change)
-      == if has(history, change) and not has(other, change) { 1 } else { 0 }
-  }
+  claim every at in result { at < history.size }
 
   (speakers, others_in_force) = (find_speakers(history, other), find_in_force(other))
   var found = List<Size>()
   for at, entry in history {
-    invariant every earlier in found { earlier < at and is_speaker(history, other, earlier) }
-    invariant every change: Text {
-      mentions(history, found, change)
-        == if speakers.get(change) is some(given)
-            and given < at
-            and not others_in_force.has(change) {
-              1
-            } else {
-              0
-            }
-    }
+    invariant every earlier in found { earlier < at }
+    invariant every i in 0..at { found.has(i) == is_extra(history, other, i) }
 
     if speakers.get(entry.effect.change) == at and not others_in_force.has(entry.effect.change) {
       found.push(at)
@@ -195,11 +161,7 @@ pub fn find_extras(history: [Entry], other: [Entry]) -> List<Size> {
 // loses. `lost` has those changes' positions in `start`. Any other reversal there is of work that
 // they never had, or is cancelled by a return, or is one that they already have.
 pub fn find_removals(lost: [Size], start: [Entry], target: [Entry]) -> List<Size> {
-  proved require every at in lost { at < start.size }
-  proved require every change: Text {
-    (mentions(start, lost, change) > 0) == (has(start, change) and not has(target, change))
-  }
-
+  proved require lost == extras(start, target)
   claim result == removals(start, target)
   claim every at in result { at < target.size }
 
@@ -211,6 +173,12 @@ pub fn find_removals(lost: [Size], start: [Entry], target: [Entry]) -> List<Size
 
   changes = Set.of(lost.map(at => start[at].effect.change))
   prove every change: Text { changes.has(change) == (mentions(start, lost, change) > 0) }
+  prove every change: Text {
+    changes.has(change) == (has(start, change) and not has(target, change))
+  } by {
+    has_a_speaker(start, target, change)
+    extras_name_once(start, target, change, start.size)
+  }
 
   var found = List<Size>()
   for at in fork..target.size {

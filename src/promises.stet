@@ -1,6 +1,6 @@
-// What customers are promised. Each `pub proof fn` here is one promise, under its number in
-// NOTES.md. It's in its own terms, and not those of the exact specs, so that a mistake in one of
-// those would show. Nothing calls this code.
+// What customers are promised. Each `pub proof fn` here is one promise, and a rule's number is from
+// NOTES.md. A promise is in its own terms, and not those of the exact specs in summary.stet and
+// upgrade.stet, so that a mistake in one of those would show. Nothing calls this code.
 //
 // Those that take a State go from the developers' marks through to the answer. They start from
 // valid data, which `State.rules` proves that the server always has.
@@ -8,7 +8,7 @@ part promise_lemmas
 
 import ./history {
   has_a_speaker, has_first_and_last, Entry, extras, extras_name_once, has, has_what_is_in_force,
-  is_in_force, is_past_fork, find_extras, introduces, is_speaker, mentions, shared_size,
+  is_in_force, is_past_fork, find_extras, is_speaker, mentions, shared_size,
 }
 import ./note { Effect }
 import ./privacy { answer_has_no_other_source }
@@ -24,6 +24,8 @@ import ./upgrade {
 spec fn is_about(state: State, id: Text, change: Text) -> Bool {
   any hops: Hops { state.first_note(id, hops.count) == change }
 }
+
+// ## The answer
 
 // Rule 1. If a note gave me a fix that I still have, nothing that I gain is that fix or a copy of
 // it.
@@ -224,6 +226,7 @@ pub proof fn what_came_back_is_told_as_new(older: List<Entry>, newer: List<Entry
   }
 
   prove is_speaker(newer, older, at)
+  prove extras(newer, older).has(at)
   prove is_applied(older, newer, at)
 
   prove every other in 0..newer.size {
@@ -233,6 +236,19 @@ pub proof fn what_came_back_is_told_as_new(older: List<Entry>, newer: List<Entry
   }
 
   chooses_once(newer, older, newer[at].effect.change)
+}
+
+// Whether someone on `other` lacks a change that `history` has, and this is the first that its
+// branch says of that change, by adding it. Whatever the branch did with it later, they need this.
+spec fn introduces(history: [Entry], other: [Entry], at: Int) -> Bool {
+  Effect { change, adds } = history.get(at)?.effect else return false
+  adds
+    and has(history, change)
+    and not has(other, change)
+    and is_past_fork(history, other, at)
+    and every earlier in 0..at {
+      history[earlier].effect.change != change or not is_past_fork(history, other, earlier)
+    }
 }
 
 // Rule 3. If I have a change, and skip its reversal and its return, neither of those gives me a
@@ -288,4 +304,11 @@ pub proof fn steps_are_in_order(start: List<Entry>, target: List<Entry>) {
   }
 
   chooses_only_differences(start, target)
+}
+
+// What I gain and what I lose are each listed oldest first.
+pub proof fn items_are_in_order(history: List<Entry>, other: List<Entry>) {
+  claim if find_extras(history, other) returns listed {
+    every i in 1..listed.size { listed[i - 1] < listed[i] }
+  }
 }

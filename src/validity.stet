@@ -66,7 +66,7 @@ pub spec fn State.is_planned_for(self, version: Text, id: Text) -> Bool {
   @plans.row(version) is some(plan) and plan.notes.has(id)
 }
 
-// ## Proof steps
+// ## Lemmas
 
 // Whether each note is of one that was there before the change, and still has the same mark.
 spec fn keeps_originals(before: State, after: State) -> Bool {
