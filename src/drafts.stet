@@ -140,8 +140,17 @@ fn delete(caller: SignedIn<Text>, request: Request, id: Str) -> Response {
 fn check_quota(state: State, tx: Tx) {
   own = state.drafts.count_by(it => it.author, tx.user_id)
   if own >= access.draft_quota and not access.is_release_manager(tx) {
-    fail error.conflict("a developer can have at most 1,000 drafts", code: "too_many_drafts")
+    fail error.conflict(
+      "a developer can have at most {with_commas(access.draft_quota)} drafts",
+      code: "too_many_drafts",
+    )
   }
+}
+
+// An error's message can have numbers in it, but not the text from `Int.with_commas`.
+fn with_commas(count: Size) -> error.Sentence {
+  if count < 1_000 { return "{count}" }
+  "{with_commas(count / 1_000)},{count / 100 % 10}{count / 10 % 10}{count % 10}"
 }
 
 fn editable_draft(state: State, tx: Tx, id: Str) -> Note {

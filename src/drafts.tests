@@ -150,7 +150,13 @@ test "of two drafts that a developer saves at once, just one can be their 1,000t
 
     replies = simulate(only: [], () => tasks.map_index(2, _ => post_draft(ann, body)))
     expect replies.map(reply => reply.status()).sorted() == [201, 409]
-    expect_conflict(post_draft(ann, body), "too_many_drafts")
+    refused = post_draft(ann, body)
+    expect_conflict(refused, "too_many_drafts")
+    expect refused.text_at("message") == "a developer can have at most 1,000 drafts"
     expect_bad_field(post_draft(ann, DraftBody { ..body, kind: "backport", of: "nothing" }), "of")
   })
+}
+
+test "a count in a message has its commas" (count: Size) {
+  expect "{with_commas(count)}" == count.with_commas()
 }

@@ -63,8 +63,8 @@ fn main() {
     staff_role: Role.release_manager.rank,
   }
 
-  // A correction is one change, however many notes follow it. Other changes have limits of their
-  // own.
+  // A correction is one change, however many notes follow it. Other changes are kept small by the
+  // limits on a note and on a version's list of notes.
   store_options = saved_state.Options { max_change_bytes: system.no_limit }
 
   // Check the settings first, since opening the data may upgrade it, and that can't be undone.

@@ -6,7 +6,7 @@ import server/http { Request, Response, SignedIn, Staff }
 import server/verbs { Verbs }
 import ./paging { PageQuery }
 import ./state { database, State }
-import ./version { Version, VersionName }
+import ./version { Version, checked_name }
 
 pub fn add_routes(edit router: http.Router<Text>) {
   router.read("GET /plans", list)
@@ -38,11 +38,7 @@ fn show(_: SignedIn<Text>, request: Request, version: Str) -> PlanResponse {
 
 // The parent needn't exist yet, so versions can be planned in any order.
 fn save(caller: Staff<Text>, request: Request, version: Str, plan: Version) -> Response {
-  name = error.check_field(
-    "version",
-    VersionName.of(version),
-    "must be 1 to 100 letters, digits and . - _ +",
-  )
+  name = checked_name(version)
   database.write(request, caller, (state, _) => {
     state.check_unreleased(name)
     check_notes(state, name, plan.notes)

@@ -31,6 +31,17 @@ test "a plan has a plain name, and lists drafts that no other plan has, once eac
   })
 }
 
+test "a bad name gets the same message in the path as in the body" {
+  with_server(() => {
+    mia = hire("mia", "release_manager")
+    (in_path, in_body) = (plan_version(mia, "1%200", none, []), plan_version(mia, "2.0", "1 0", []))
+    expect_bad_field(in_path, "version")
+    expect_bad_field(in_body, "parent")
+    expect in_path.text_at("message").trim_prefix("version")
+      == in_body.text_at("message").trim_prefix("parent")
+  })
+}
+
 test "only a release manager rewrites a planned draft, and nobody deletes it" {
   with_server(() => {
     (mia, ann) = (hire("mia", "release_manager"), hire("ann", "developer"))

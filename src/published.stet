@@ -1,5 +1,6 @@
-// All that has been released. A customer's answers are made from this alone, so it holds nothing of
-// a draft or a plan.
+// All that has been released. A customer's answers are made from this alone. It has no plan, and
+// none of a draft's words. It can have a draft's id, in a released note's mark or as the change in
+// an effect, so neither of those is sent to a customer as it's stored.
 import server/store
 import ./correction_record { Corrections }
 import ./history { Entry, apply_if_fits, fits, fits_for, has, fits_after_moves }

@@ -10,7 +10,7 @@ import ./scenes {
 
 with scenarios
 
-test "only a release manager publishes, and then the version and its notes are fixed" {
+test "only a release manager publishes, and a release can't be edited as a plan or a draft" {
   with_server(() => {
     (mia, ann) = (hire("mia", "release_manager"), hire("ann", "developer"))
     fix = change(ann, "fix")

@@ -32,7 +32,8 @@ pub spec fn State.has_no_circle(self) -> Bool {
   }
 }
 
-// A count with no limit, which a plain Int has.
+// How many marks are followed. `any hops: Int` would cover only 64 bits, so a proof that adds one
+// more hop would have to rule out overflow. An Int inside a `spec data` has no limit.
 pub spec data Hops { count: Int }
 
 // The new change that's reached by following at most this many marks from a note.

@@ -1,4 +1,5 @@
 // A version's name, and what it's made of.
+import error
 import json { Json }
 import server/store
 
@@ -10,7 +11,14 @@ pub type VersionName = Text
   where 1 <= it.size <= 100 and it.skip(0, name_characters) == it.size,
     "must be 1 to 100 letters, digits and . - _ +"
 
-// A version is released in one change, and this many of the largest notes fit well within one.
+// Makes a name from a request's path, and fails with 400 if it isn't one. A `where` can't share its
+// message with code, so plans.tests checks that these two agree.
+pub fn checked_name(text: Str) -> VersionName {
+  error.check_field("version", VersionName.of(text), "must be 1 to 100 letters, digits and . - _ +")
+}
+
+// A version is released by one request, and other writes wait for it. This many of the largest
+// notes fit well within that request's limits on time and memory.
 pub type NoteIds = List<Text> where it.size <= 1_000, "can have at most 1,000 notes"
 
 // A version is its parent with these notes applied, in order. The first version has no parent.
