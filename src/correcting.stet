@@ -8,7 +8,7 @@ import server/verbs { Verbs }
 import ./correction_record { Correction, PublicCorrection, Reason }
 import ./marks
 import ./note { Details, Kind, Mark, Note, Notes, Reading, Steps, Title, Wording, checked_mark }
-import ./state { database, State, words_keep_it_valid }
+import ./state { State, database, words_keep_it_valid }
 
 pub fn add_routes(edit router: http.Router<Text>) {
   // A corrected mark rewrites every note that follows it, and nothing limits how many those are.

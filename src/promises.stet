@@ -7,8 +7,8 @@
 part promise_lemmas
 
 import ./history {
-  has_a_speaker, has_first_and_last, Entry, extras, extras_name_once, has, has_what_is_in_force,
-  is_in_force, is_past_fork, find_extras, is_speaker, mentions, shared_size,
+  Entry, extras, extras_name_once, find_extras, has, has_a_speaker, has_first_and_last,
+  has_what_is_in_force, is_in_force, is_past_fork, is_speaker, mentions, shared_size,
 }
 import ./note { Effect }
 import ./privacy { answer_has_no_other_source }
@@ -16,7 +16,7 @@ import ./published { has_published_notes, have_same_places, histories_line_up }
 import ./state { Hops, State }
 import ./summary { Item, between, describes, has_removal, steps_are_of_chosen_notes }
 import ./upgrade {
-  ChosenNotes, choose_notes, is_applied, is_undone, is_last_reversal, is_reversal_on_branch,
+  ChosenNotes, choose_notes, is_applied, is_last_reversal, is_reversal_on_branch, is_undone,
   stays_until_reversed, to_apply, to_undo,
 }
 

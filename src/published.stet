@@ -3,7 +3,7 @@
 // an effect, so neither of those is sent to a customer as it's stored.
 import server/store
 import ./correction_record { Corrections }
-import ./history { Entry, apply_if_fits, fits, fits_for, has, fits_after_moves }
+import ./history { Entry, apply_if_fits, fits, fits_after_moves, fits_for, has }
 import ./note { Note, Notes }
 
 // `number` counts releases from 0, in the order that they were published.

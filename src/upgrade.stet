@@ -1,6 +1,6 @@
 // Which notes' steps take a customer from one version to another, and in what order.
 import ./history {
-  Entry, has, is_filtered_range, is_in_force, is_past_fork, is_speaker, shared_size, find_speakers,
+  Entry, find_speakers, has, is_filtered_range, is_in_force, is_past_fork, is_speaker, shared_size,
 }
 import ./note { Effect }
 
