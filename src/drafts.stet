@@ -150,6 +150,8 @@ fn check_quota(state: State, tx: Tx) {
 // An error's message can have numbers in it, but not the text from `Int.with_commas`.
 fn with_commas(count: Size) -> error.Sentence {
   if count < 1_000 { return "{count}" }
+
+  // allow(may-not-terminate): each call drops three digits.
   "{with_commas(count / 1_000)},{count / 100 % 10}{count / 10 % 10}{count % 10}"
 }
 

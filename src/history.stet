@@ -259,17 +259,12 @@ pub proof fn has_a_speaker(history: [Entry], other: [Entry], change: Text) {
     is_speaker(history, other, at) and history[at].effect.change == change
   }
 
-  prove every at in 0..history.size {
-    if is_speaker(history, other, at) { has(history, history[at].effect.change) }
-  } by {
-    has_what_is_in_force(history, at)
-  }
-
   if has(history, change) {
     prove any at in 0..history.size {
       is_in_force(history, at) and history[at].effect.change == change
     }
 
+    // If the branch adds the change at all, one of its notes is the first to do so.
     has_first_and_last(history.size, at => {
       history.get(at)?.effect == Effect { change, adds: true } and is_past_fork(history, other, at)
     })

@@ -158,8 +158,6 @@ proof fn chooses_only_differences(start: [Entry], target: [Entry]) {
       is_past_fork(start, target, at)
         and has(start, target[at].effect.change) != has(target, target[at].effect.change)
     }
-  } by {
-    has_what_is_in_force(target, at)
   }
 }
 
@@ -169,17 +167,6 @@ proof fn undoes_only_a_difference(start: [Entry], target: [Entry], at: Int) {
     is_past_fork(start, target, at)
       and has(start, start[at].effect.change) != has(target, start[at].effect.change)
   }
-
-  prove every given in 0..target.size {
-    if is_in_force(target, given) { has(target, target[given].effect.change) }
-  } by {
-    has_what_is_in_force(target, given)
-  }
-
-  has_what_is_in_force(start, at)
-  spec fork = shared_size(start, target)
-  prove every i in 0..target.size { is_past_fork(target, start, i) == (i >= fork) }
-  if is_in_force(start, at) { stays_until_reversed(start, target, fork, at) }
 }
 
 // The exact choice has one note for a change that differs, and none for any other.
@@ -239,19 +226,9 @@ proof fn chooses_for_a_gain(start: [Entry], target: [Entry], change: Text) {
   if has(target, change) {
     has_first_and_last(start.size, at => is_reversal_on_branch(start, target, at, change))
   }
-
-  spec fork = shared_size(start, target)
-  prove every at in 0..start.size { is_past_fork(start, target, at) == (at >= fork) }
-  prove every at in 0..target.size { is_past_fork(target, start, at) == (at >= fork) }
-  prove every at in 0..fork {
-    if is_in_force(target, at) and target[at].effect.change == change and not has(start, change) {
-      any later in 0..start.size { is_reversal_on_branch(start, target, later, change) }
-    }
-  } by {
-    stays_until_reversed(target, start, fork, at)
-  }
 }
 
+// If no two chosen positions are about the same thing, it's counted once or not at all.
 proof fn counts_at_most_one(size: Int, is_chosen: fn(Int) -> Bool, is_about: fn(Int) -> Bool) {
   require size >= 0
   require every at in 0..size {

@@ -8,7 +8,7 @@ part promise_lemmas
 
 import ./history {
   Entry, extras, extras_name_once, find_extras, has, has_a_speaker, has_first_and_last,
-  has_what_is_in_force, is_in_force, is_past_fork, is_speaker, mentions, shared_size,
+  has_what_is_in_force, is_in_force, is_past_fork, is_speaker, mentions,
 }
 import ./note { Effect }
 import ./privacy { answer_has_no_other_source }
@@ -16,8 +16,7 @@ import ./published { has_published_notes, have_same_places, histories_line_up }
 import ./state { Hops, State }
 import ./summary { Item, between, describes, has_removal, steps_are_of_chosen_notes }
 import ./upgrade {
-  ChosenNotes, choose_notes, is_applied, is_last_reversal, is_reversal_on_branch, is_undone,
-  stays_until_reversed, to_apply, to_undo,
+  ChosenNotes, choose_notes, is_applied, is_reversal_on_branch, is_undone, to_apply, to_undo,
 }
 
 // Whether following this note's marks, through any backports and reversals, leads to `change`.
@@ -271,6 +270,7 @@ pub proof fn what_was_only_away_has_no_step(start: List<Entry>, target: List<Ent
       reverses_for_good(target, at)
     }
   } by {
+    // A return after the last reversal would need yet another reversal.
     is_reversed_again(target, target[at].effect.change)
   }
 
@@ -279,7 +279,7 @@ pub proof fn what_was_only_away_has_no_step(start: List<Entry>, target: List<Ent
       reverses_for_good(start, at)
     }
   } by {
-    // As above, a return after the last reversal would need yet another reversal.
+    // The same holds on the way back.
     is_reversed_again(start, start[at].effect.change)
   }
 }

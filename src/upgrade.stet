@@ -22,6 +22,7 @@ pub fn choose_notes(start: [Entry], target: [Entry]) -> ChosenNotes {
   fork = shared_size(start, target)
   (leaving, arriving) = (branch_of(start, target, fork), branch_of(target, start, fork))
 
+  // A change from before the fork that one side lacks has a reversal on that side's branch.
   prove every change, at in leaving.speakers {
     at >= fork or arriving.speakers.has(change) or arriving.reversals.has(change)
   } by {
@@ -38,6 +39,7 @@ pub fn choose_notes(start: [Entry], target: [Entry]) -> ChosenNotes {
     is_past_fork(start, target, at) == (at >= fork and start != target)
   }
 
+  // So `move_for` agrees with the exact choice.
   prove every at in 0..start.size {
     is_undone(start, target, at)
       == (at >= fork and move_for(start[at].effect.change, leaving, arriving, fork) == :undo(at))
@@ -50,17 +52,17 @@ pub fn choose_notes(start: [Entry], target: [Entry]) -> ChosenNotes {
 
   var undone = List<Size>(), applied = List<Size>()
   for at in reverse fork..start.size {
+    // So far it has just the notes to undo.
     invariant every i in at..start.size { undone.has(i) == is_undone(start, target, i) }
     invariant every done in undone { at <= done < start.size }
-    invariant every i in 1..undone.size { undone[i - 1] > undone[i] }
 
     if move_for(start[at].effect.change, leaving, arriving, fork) == :undo(at) { undone.push(at) }
   }
 
   for at in fork..target.size {
+    // So far it has just the notes to apply.
     invariant every i in 0..at { applied.has(i) == is_applied(start, target, i) }
     invariant every done in applied { fork <= done < at }
-    invariant every i in 1..applied.size { applied[i - 1] < applied[i] }
 
     if move_for(target[at].effect.change, leaving, arriving, fork) == :apply(at) {
       applied.push(at)
@@ -167,7 +169,7 @@ pub spec fn is_applied(start: [Entry], target: [Entry], at: Int) -> Bool {
   }
 }
 
-pub spec fn is_last_reversal(history: [Entry], other: [Entry], at: Int, change: Text) -> Bool {
+spec fn is_last_reversal(history: [Entry], other: [Entry], at: Int, change: Text) -> Bool {
   is_reversal_on_branch(history, other, at, change) and every later in at + 1..history.size {
     not is_reversal_on_branch(history, other, later, change)
   }
@@ -181,7 +183,7 @@ pub spec fn is_reversal_on_branch(history: [Entry], other: [Entry], at: Int, cha
 // ## Lemmas
 
 // A change from before the fork is on the other branch too, unless that branch reversed it.
-pub proof fn stays_until_reversed(history: [Entry], other: [Entry], fork: Int, at: Int) {
+proof fn stays_until_reversed(history: [Entry], other: [Entry], fork: Int, at: Int) {
   require is_in_force(history, at),
     0 <= fork <= history.size,
     fork <= other.size,
